@@ -1,0 +1,69 @@
+// What stands on the land, the floor that each obstacle needs, and which one a cell is named for.
+import ./space { Clearance, Height, Margin, Point, Spot, Step }
+
+pub type Shape =
+  | ground(Height)  // Flat land or sea, under the whole grid.
+  | terrain([Spot; 3])
+  | mast(Spot)
+
+pub data Obstacle { name: Text, shape: Shape, margin: Margin, clearance: Clearance }
+
+// Whether no part of the shape is above the altitude.
+spec fn Shape.stays_under(self, altitude: Int) -> Bool {
+  match self {
+    :ground(height) => height <= altitude
+    :terrain(corners) => every corner in corners { corner.height <= altitude }
+    :mast(tip) => tip.height <= altitude
+  }
+}
+
+fn Shape.top(self) -> Height {
+  match self {
+    :ground(height) => height
+    :terrain([a, b, c]) => max(a.height, max(b.height, c.height))
+    :mast(tip) => tip.height
+  }
+}
+
+// The lowest altitude that clears the obstacle, before it's rounded to a step.
+pub fn Obstacle.required_altitude(self) -> Int { @shape.top() + @clearance }
+
+pub fn Obstacle.floor(self, step: Step) -> Int {
+  // The floor is a whole step that clears all of the shape, and the step below it doesn't.
+  claim result % step == 0
+  claim @shape.stays_under(result - @clearance)
+  claim not @shape.stays_under(result - step - @clearance)
+  claim never panics
+
+  @required_altitude().round_up(step)
+}
+
+// Of two obstacles that touch a cell, the one that outranks the other sets it. Names settle a tie,
+// because the order of the input mustn't.
+pub fn Obstacle.outranks(self, other: Obstacle) -> Bool {
+  mine = @required_altitude()
+  theirs = other.required_altitude()
+  mine > theirs or (mine == theirs and @name < other.name)
+}
+
+// A cell loses no height by ignoring an obstacle that's outranked.
+pub proof fn the_winner_clears_the_loser(winner: Obstacle, loser: Obstacle, step: Step) {
+  require not loser.outranks(winner)
+
+  claim loser.shape.stays_under(winner.floor(step) - loser.clearance)
+}
+
+// Obstacles with different names can be ranked in only one way.
+pub proof fn the_ranking_has_no_ties(a: Obstacle, b: Obstacle, c: Obstacle) {
+  claim if a.name != b.name { a.outranks(b) != b.outranks(a) }
+  claim if a.outranks(b) and b.outranks(c) { a.outranks(c) }
+}
+
+// Sorts the obstacles so that each outranks those after it.
+pub fn ranked(take obstacles: List<Obstacle>) -> List<Obstacle> {
+  claim is_permutation(result, old obstacles)
+  claim every i in 1..result.size { not result[i].outranks(result[i - 1]) }
+
+  obstacles.sort_with((a, b) => a.outranks(b))
+  obstacles
+}

@@ -1,0 +1,17 @@
+// Positions and heights. All are whole numbers, so that no answer depends on a rounding error.
+
+// With this limit, the product of two distances fits in an Int, and that of four in an i128.
+pub const max_number = 1_000_000_000
+
+// Across the land, x grows to the east and y to the north.
+pub type Coordinate = Int where -max_number <= it <= max_number
+pub type Margin = Int where 0 <= it <= max_number
+
+pub type Height = Int where -max_number <= it <= max_number
+pub type Clearance = Int where 0 <= it <= max_number
+pub type Step = Int where 1 <= it <= max_number
+
+pub data Point { x: Coordinate, y: Coordinate }
+
+// A corner of a terrain triangle, or a waypoint of a route.
+pub data Spot { point: Point, height: Height }
