@@ -1,0 +1,55 @@
+// A slow, plain version of the rules. It measures the distance from each shape to each cell, and
+// calls none of the code that it checks.
+import ./grid { Grid }
+import ./space { Point }
+
+// Positive if c is to the left of the line from a to b.
+fn cross(a: Point, b: Point, c: Point) -> i128 {
+  i128(b.x - a.x) * (c.y - a.y) - i128(b.y - a.y) * (c.x - a.x)
+}
+
+fn dot(a: Point, b: Point, c: Point) -> i128 {
+  i128(b.x - a.x) * (c.x - a.x) + i128(b.y - a.y) * (c.y - a.y)
+}
+
+fn is_near_edge(point: Point, a: Point, b: Point, margin: Int) -> Bool {
+  limit = i128(margin) * margin
+  if dot(a, b, point) <= 0 { return dot(a, point, point) <= limit }
+  if dot(b, a, point) <= 0 { return dot(b, point, point) <= limit }
+  cross(a, b, point) * cross(a, b, point) <= limit * dot(a, b, b)
+}
+
+fn edges_are_near(a: Point, b: Point, c: Point, d: Point, margin: Int) -> Bool {
+  they_cross = cross(a, b, c).sign() * cross(a, b, d).sign() < 0
+    and cross(c, d, a).sign() * cross(c, d, b).sign() < 0
+  they_cross
+    or [a, b].any(end => is_near_edge(end, c, d, margin))
+    or [c, d].any(end => is_near_edge(end, a, b, margin))
+}
+
+fn edges(polygon: [Point]) -> List<(Point, Point)> {
+  List.filled_by(polygon.size, i => (polygon[i], polygon[(i + 1) % polygon.size]))
+}
+
+// Counts the polygon's turns around the point, along a ray to the north.
+fn surrounds(polygon: [Point], point: Point) -> Bool {
+  var turns = 0
+  for (a, b) in edges(polygon) {
+    if a.x <= point.x < b.x and cross(a, b, point) < 0 { turns += 1 }
+    if b.x <= point.x < a.x and cross(a, b, point) > 0 { turns -= 1 }
+  }
+
+  turns != 0
+}
+
+pub fn touches(polygon: [Point], margin: Int, grid: Grid, column: Int, row: Int) -> Bool {
+  cell = [(0, 0), (1, 0), (1, 1), (0, 1)].map(((east, north)) => Point {
+    x: grid.columns.start + (column + east) * grid.columns.cell_size,
+    y: grid.rows.start + (row + north) * grid.rows.cell_size,
+  })
+
+  surrounds(polygon, cell[0])
+    or surrounds(cell, polygon[0])
+    or edges(polygon)
+      .any(((a, b)) => edges(cell).any(((c, d)) => edges_are_near(a, b, c, d, margin)))
+}
