@@ -27,6 +27,8 @@ pub fn Axis.edge(self, index: Int) -> Coordinate { @start + index * @cell_size }
 
 pub fn Axis.end(self) -> Coordinate { @edge(@count) }
 
+pub fn Axis.all(self) -> Span { Span { first: 0, end: @count } }
+
 // The cells that reach from `low` or beyond to `high` or before.
 pub inline fn Axis.touching(self, low: Int, high: Int) -> Span {
   claim every cell: Int {

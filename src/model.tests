@@ -1,6 +1,7 @@
 // A slow, plain version of the rules. It measures the distance from each shape to each cell, and
 // calls none of the code that it checks.
 import ./grid { Grid }
+import ./obstacles { Obstacle }
 import ./space { Point }
 
 // Positive if c is to the left of the line from a to b.
@@ -43,13 +44,42 @@ fn surrounds(polygon: [Point], point: Point) -> Bool {
 }
 
 pub fn touches(polygon: [Point], margin: Int, grid: Grid, column: Int, row: Int) -> Bool {
-  cell = [(0, 0), (1, 0), (1, 1), (0, 1)].map(((east, north)) => Point {
+  square = [(0, 0), (1, 0), (1, 1), (0, 1)].map(((east, north)) => Point {
     x: grid.columns.start + (column + east) * grid.columns.cell_size,
     y: grid.rows.start + (row + north) * grid.rows.cell_size,
   })
 
-  surrounds(polygon, cell[0])
-    or surrounds(cell, polygon[0])
+  surrounds(polygon, square[0])
+    or surrounds(square, polygon[0])
     or edges(polygon)
-      .any(((a, b)) => edges(cell).any(((c, d)) => edges_are_near(a, b, c, d, margin)))
+      .any(((a, b)) => edges(square).any(((c, d)) => edges_are_near(a, b, c, d, margin)))
+}
+
+fn obstacle_touches(obstacle: Obstacle, grid: Grid, column: Int, row: Int) -> Bool {
+  polygon: List<Point> = match obstacle.shape {
+    :ground(_) => return true
+    :terrain(corners) => corners.map(corner => corner.point)
+    :mast(tip) => [tip.point]
+  }
+
+  touches(polygon, obstacle.margin, grid, column, row)
+}
+
+fn needed(obstacle: Obstacle) -> Int {
+  top: Int = match obstacle.shape {
+    :ground(height) => height
+    :terrain(corners) => corners.map(corner => corner.height).sorted()[2]
+    :mast(tip) => tip.height
+  }
+
+  top + obstacle.clearance
+}
+
+// A cell's floor, and the name of its source.
+pub fn cell(obstacles: [Obstacle], step: Int, grid: Grid, column: Int, row: Int) -> (Int, Text) {
+  touching = obstacles.filter(obstacle => obstacle_touches(obstacle, grid, column, row))
+  source = touching.sorted_by(obstacle => (-needed(obstacle), obstacle.name[..]))[0]
+  var floor = needed(source)
+  while floor % step != 0 { floor += 1 }
+  (floor, source.name)
 }
