@@ -5,8 +5,9 @@
 // bits. Strips of rows are drawn on all cores.
 import parallel
 import ./grid { Grid, Span }
+import ./interior
 import ./obstacles { Obstacle, ranked }
-import ./space { Margin, Point, Step }
+import ./space { Margin, Outline, Point, Step }
 import ./vacancies { Vacancies }
 import ./widened { Widened }
 
@@ -46,6 +47,7 @@ fn bounds_of(grid: Grid, obstacle: Obstacle) -> Bounds {
     :ground(_) => Bounds { columns: grid.columns.all(), rows: grid.rows.all() }
     :terrain([a, b, c]) => bounds_around(grid, [a.point, b.point, c.point], obstacle.margin)
     :mast(tip) => bounds_around(grid, [tip.point], obstacle.margin)
+    :zone(outline, _) => bounds_around(grid, outline, obstacle.margin)
   }
 }
 
@@ -89,12 +91,26 @@ fn Strip.draw_triangle(
   }
 }
 
+// A widened polygon is its inside and its widened edges.
+fn Strip.draw_polygon(edit self, edit cells: [u32], outline: Outline, margin: Margin, source: u32) {
+  for (row, columns) in interior.runs(outline, @grid, @rows) {
+    @fill(edit cells, row, columns, source)
+  }
+
+  var from = outline[outline.size - 1]
+  for to in outline {
+    @draw_triangle(edit cells, [from, to, to], margin, source)
+    from = to
+  }
+}
+
 fn Strip.draw(edit self, edit cells: [u32], obstacle: Obstacle, source: u32) {
   match obstacle.shape {
     :ground(_) => @vacancies.fill(edit cells, 0, cells.size, source)
     :terrain([a, b, c]) =>
       @draw_triangle(edit cells, [a.point, b.point, c.point], obstacle.margin, source)
     :mast(tip) => @draw_triangle(edit cells, [tip.point; 3], obstacle.margin, source)
+    :zone(outline, _) => @draw_polygon(edit cells, outline, obstacle.margin, source)
   }
 }
 

@@ -1,4 +1,5 @@
 import random
+import ./grid { Axis }
 import ./model
 import ./samples { random_grid, random_obstacles }
 
@@ -47,4 +48,35 @@ test "nowhere within a mast's margin is the floor too low" (seed: u64) {
       }
     }
   }
+}
+
+// Draws a zone on 6 by 6 cells of size 10, with north at the top.
+fn zone_picture(corners: [(Int, Int)], margin: Margin) -> Text {
+  axis = Axis { start: 0, count: 6, cell_size: 10 }
+  outline = corners.map(((x, y)) => Point { x, y })
+  floors = Floors(Grid { columns: axis, rows: axis }, 1, [
+    Obstacle { name: ".", shape: :ground(0), margin: 0, clearance: 0 },
+    Obstacle { name: "#", shape: :zone(outline, 1), margin, clearance: 0 },
+  ])
+
+  List
+    .filled_by(6, row => List.filled_by(6, column => floors.cell(column, 5 - row).1).join(""))
+    .join("/")
+}
+
+test "a concave zone leaves its bay free until the margin reaches in" {
+  horseshoe = [(5, 5), (55, 5), (55, 55), (45, 55), (45, 15), (15, 15), (15, 55), (5, 55)]
+  expect zone_picture(horseshoe, 4) == "##..##/##..##/##..##/##..##/######/######"
+  expect not zone_picture(horseshoe, 5).contains(".")
+}
+
+test "a zone that goes around twice is still filled" {
+  square = [(1, 1), (49, 1), (49, 49), (1, 49)]
+  expect zone_picture(square[..] + square, 0) == "....../#####./#####./#####./#####./#####."
+}
+
+test "a zone can hold the whole grid, or have no area" {
+  far = 1_000_000_000
+  expect not zone_picture([(-far, -far), (far, -far), (0, far)], 0).contains(".")
+  expect zone_picture([(5, 5), (25, 5), (15, 5)], 0) == "....../....../....../....../....../###..."
 }

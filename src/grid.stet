@@ -27,6 +27,11 @@ pub fn Axis.edge(self, index: Int) -> Coordinate { @start + index * @cell_size }
 
 pub fn Axis.end(self) -> Coordinate { @edge(@count) }
 
+// The first cell that starts at or after the position.
+pub fn Axis.first_from(self, position: Coordinate) -> Int {
+  (position - @start).ceil_div(@cell_size)
+}
+
 pub fn Axis.all(self) -> Span { Span { first: 0, end: @count } }
 
 // The cells that reach from `low` or beyond to `high` or before.

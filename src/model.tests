@@ -60,6 +60,7 @@ fn obstacle_touches(obstacle: Obstacle, grid: Grid, column: Int, row: Int) -> Bo
     :ground(_) => return true
     :terrain(corners) => corners.map(corner => corner.point)
     :mast(tip) => [tip.point]
+    :zone(outline, _) => outline
   }
 
   touches(polygon, obstacle.margin, grid, column, row)
@@ -70,6 +71,7 @@ fn needed(obstacle: Obstacle) -> Int {
     :ground(height) => height
     :terrain(corners) => corners.map(corner => corner.height).sorted()[2]
     :mast(tip) => tip.height
+    :zone(_, height) => height
   }
 
   top + obstacle.clearance

@@ -1,10 +1,11 @@
 // What stands on the land, the floor that each obstacle needs, and which one a cell is named for.
-import ./space { Clearance, Height, Margin, Point, Spot, Step }
+import ./space { Clearance, Height, Margin, Outline, Point, Spot, Step }
 
 pub type Shape =
   | ground(Height)  // Flat land or sea, under the whole grid.
   | terrain([Spot; 3])
   | mast(Spot)
+  | zone(outline: Outline, top: Height)  // A restricted polygon.
 
 pub data Obstacle { name: Text, shape: Shape, margin: Margin, clearance: Clearance }
 
@@ -14,6 +15,7 @@ spec fn Shape.stays_under(self, altitude: Int) -> Bool {
     :ground(height) => height <= altitude
     :terrain(corners) => every corner in corners { corner.height <= altitude }
     :mast(tip) => tip.height <= altitude
+    :zone(_, top) => top <= altitude
   }
 }
 
@@ -22,6 +24,7 @@ fn Shape.top(self) -> Height {
     :ground(height) => height
     :terrain([a, b, c]) => max(a.height, max(b.height, c.height))
     :mast(tip) => tip.height
+    :zone(_, top) => top
   }
 }
 

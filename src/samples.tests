@@ -21,8 +21,12 @@ pub fn random_spot(edit rng: random.Rng, grid: Grid) -> Spot {
 }
 
 fn random_shape(edit rng: random.Rng, grid: Grid) -> Shape {
-  match rng.below(2) {
+  match rng.below(3) {
     0 => :terrain(arrays.map([0; 3], _ => random_spot(edit rng, grid)))
+    1 => {
+      outline = List.filled_by(rng.between(3, 8), _ => random_spot(edit rng, grid).point)
+      :zone(outline, rng.between(-10, 20))
+    }
     else => :mast(random_spot(edit rng, grid))
   }
 }

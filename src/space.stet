@@ -15,3 +15,6 @@ pub data Point { x: Coordinate, y: Coordinate }
 
 // A corner of a terrain triangle, or a waypoint of a route.
 pub data Spot { point: Point, height: Height }
+
+// A polygon's corners in order. The last is joined to the first.
+pub type Outline = List<Point> where it.size >= 3
