@@ -1,0 +1,145 @@
+// Reads one line of a scene. README.md gives the format.
+import ./grid { Axis, Grid, max_cells }
+import ./obstacles { Shape }
+import ./space { Clearance, Height, Margin, Outline, Point, Spot, Step, max_number }
+
+// The kinds of shape that have a margin and a clearance.
+pub type Kind = terrain | mast | zone
+
+// A shape as it's written, before its kind's margin and clearance are known.
+pub data Entry { name: Text, kind: Kind, shape: Shape, margin: Margin?, clearance: Clearance? }
+
+pub type Statement =
+  | grid(Grid)
+  | step(Step)
+  | ground(Height)
+  | margin(Kind, Margin)
+  | clearance(Kind, Clearance)
+  | shape(Entry)
+
+pub data BadLine { reason: Text }
+
+fn expected(form: Str) -> BadLine { BadLine { reason: "expected {form}" } }
+
+fn misfit(word: Str, what: Str) -> BadLine { expected("{what}, but found \"{word}\"") }
+
+fn number_from(word: Str, low: Int) -> Int {
+  claim if succeeds { low <= result <= max_number }
+
+  if word.to_int() is some(number) and low <= number <= max_number { return number }
+  fail misfit(word, "a whole number from {low.with_commas()} to {max_number.with_commas()}")
+}
+
+fn signed(word: Str) -> Int { number_from(word, -max_number) }
+
+fn point(word: Str) -> Point {
+  (x, some(y)) = word.cut(',') else fail misfit(word, "X,Y")
+  if y.has(',') { fail misfit(word, "X,Y") }
+  Point { x: signed(x), y: signed(y) }
+}
+
+fn spot(word: Str) -> Spot {
+  (x, some(rest)) = word.cut(',') else fail misfit(word, "X,Y,HEIGHT")
+  (y, some(height)) = rest.cut(',') else fail misfit(word, "X,Y,HEIGHT")
+  Spot { point: Point { x: signed(x), y: signed(y) }, height: signed(height) }
+}
+
+// A comma or an equals sign most likely means that the name was left out.
+fn name(word: Str) -> Text {
+  for c in word.chars {
+    if c is ',' | '=' | '\u{fffe}' | '\u{ffff}' or c.is_space() or c.is_unsafe_to_print() {
+      fail misfit(word, "a printable name with no comma or equals sign")
+    }
+  }
+
+  word
+}
+
+fn kind(word: Str) -> Kind {
+  Kind.from_name(word) else fail misfit(word, "terrain, mast or zone")
+}
+
+fn axis(start: Int, count: Int, cell_size: Int) -> Axis {
+  if start + count * cell_size > max_number {
+    fail BadLine { reason: "the grid reaches past {max_number.with_commas()}" }
+  }
+
+  Axis { start, count, cell_size }
+}
+
+fn grid(words: [Str]) -> Grid {
+  [corner, counts, size] = words else fail expected("grid WEST,SOUTH COLUMNSxROWS CELL_SIZE")
+  (across, some(up)) = counts.cut('x') else fail misfit(counts, "COLUMNSxROWS")
+  southwest = point(corner)
+  columns = axis(southwest.x, number_from(across, 1), number_from(size, 1))
+  rows = axis(southwest.y, number_from(up, 1), columns.cell_size)
+  if columns.count * rows.count > max_cells {
+    fail BadLine { reason: "the grid has more than {max_cells.with_commas()} cells" }
+  }
+
+  Grid { columns, rows }
+}
+
+fn shape(of_kind: Kind, words: [Str]) -> Shape {
+  match of_kind {
+    :terrain => {
+      [_, a, b, c] = words else fail expected("terrain NAME X,Y,HEIGHT X,Y,HEIGHT X,Y,HEIGHT")
+      :terrain([spot(a), spot(b), spot(c)])
+    }
+    :mast => {
+      [_, tip] = words else fail expected("mast NAME X,Y,HEIGHT")
+      :mast(spot(tip))
+    }
+    :zone => {
+      if words.size < 5 { fail expected("zone NAME TOP X,Y X,Y X,Y ...") }
+      :zone(words[2..].map(word => point(word)), signed(words[1]))
+    }
+  }
+}
+
+// Reads a name and a shape, which may be followed by its own margin and clearance.
+fn entry(of_kind: Kind, words: [Str]) -> Entry {
+  var end = words.size, margin: Margin? = none, clearance: Clearance? = none
+  while end > 0 and words[end - 1].cut('=') is (option, some(value)) {
+    match option {
+      "margin" if margin is none => margin = number_from(value, 0)
+      "clearance" if clearance is none => clearance = number_from(value, 0)
+      else => fail misfit(words[end - 1], "margin=N or clearance=N, at most once each")
+    }
+
+    end -= 1
+  }
+
+  outline = shape(of_kind, words[..end])
+  Entry { name: name(words[0]), kind: of_kind, shape: outline, margin, clearance }
+}
+
+// Returns none for a line that's blank or only a comment.
+pub fn parse(line: [u8]) -> Statement? {
+  text = line.utf8() else fail BadLine { reason: "the line isn't UTF-8" }
+  words = text.cut('#').0.words().list()
+  keyword = try words.first()
+  rest = words[1..]
+  if Kind.from_name(keyword) is some(of_kind) { return :shape(entry(of_kind, rest)) }
+
+  match keyword {
+    "grid" => :grid(grid(rest))
+    "step" => {
+      [step] = rest else fail expected("step HEIGHT")
+      :step(number_from(step, 1))
+    }
+    "ground" => {
+      [height] = rest else fail expected("ground HEIGHT")
+      :ground(signed(height))
+    }
+    "margin" => {
+      [of_kind, margin] = rest else fail expected("margin KIND DISTANCE")
+      :margin(kind(of_kind), number_from(margin, 0))
+    }
+    "clearance" => {
+      [of_kind, clearance] = rest else fail expected("clearance KIND HEIGHT")
+      :clearance(kind(of_kind), number_from(clearance, 0))
+    }
+    else => fail misfit(keyword, "grid, step, ground, margin, clearance, terrain, mast or zone")
+  }
+}

@@ -1,0 +1,61 @@
+fn refusal(line: Str) -> Text {
+  _ = parse(line) catch e { return e.reason }
+  "accepted"
+}
+
+expect parse("  \t# nothing here") == none
+expect parse("step 100  # feet") == :step(100)
+expect parse("ground -1300") == :ground(-1300)
+expect parse("margin mast 0") == :margin(:mast, 0)
+expect parse("clearance zone 500") == :clearance(:zone, 500)
+
+expect parse("grid -10,20 4x3 5") == :grid(Grid {
+  columns: Axis { start: -10, count: 4, cell_size: 5 },
+  rows: Axis { start: 20, count: 3, cell_size: 5 },
+})
+
+test "a shape may have its own margin and clearance" {
+  tip = Spot { point: Point { x: 1, y: -2 }, height: 3 }
+  plain = Entry { name: "Ölberg", kind: :mast, shape: :mast(tip), margin: none, clearance: none }
+  expect parse("mast Ölberg 1,-2,3") == :shape(plain)
+  expect parse("mast Ölberg 1,-2,3 margin=7") == :shape(Entry { ..plain, margin: 7 })
+  expect parse("mast Ölberg 1,-2,3 clearance=8 margin=7")
+    == :shape(Entry { ..plain, margin: 7, clearance: 8 })
+}
+
+test refusal {
+  "step 0"                 => "expected a whole number from 1 to 1,000,000,000, but found \"0\""
+  "margin mast -1"         => "expected a whole number from 0 to 1,000,000,000, but found \"-1\""
+  "margin hill 1"          => "expected terrain, mast or zone, but found \"hill\""
+  "grid 0,0 4 5"           => "expected COLUMNSxROWS, but found \"4\""
+  "grid 1,0 2x1 500000000" => "the grid reaches past 1,000,000,000"
+  "grid 0,0 40000x25001 1" => "the grid has more than 1,000,000,000 cells"
+  "grid 0,0 40000x25000 1" => "accepted"
+  "mast 1,2,3"             => "expected mast NAME X,Y,HEIGHT"
+  "mast margin=3"          => "expected mast NAME X,Y,HEIGHT"
+  "mast m 1,2"             => "expected X,Y,HEIGHT, but found \"1,2\""
+  "zone z 5 0,0 1,1"       => "expected zone NAME TOP X,Y X,Y X,Y ..."
+  "zone z 5 0,0 1,1 2,2,2" => "expected X,Y, but found \"2,2,2\""
+  "terrain t 0,0,0 1,1,1"  => "expected terrain NAME X,Y,HEIGHT X,Y,HEIGHT X,Y,HEIGHT"
+}
+
+test "a line that could be misread is refused" {
+  line = each(
+    "mast m 1,2,3.5",
+    "mast m 1,2,3,4",
+    "mast m 1,2,1000000001",
+    "mast m -1000000001,2,3",
+    "mast m 1,2,99999999999999999999",
+    "mast m 1,2,3 margin=9 margin=1",
+    "mast m 1,2,3 margn=9",
+    "mast m margin=9 1,2,3",
+    "mast a\u{a0}b 1,2,3",
+    "mast a\u{1b}b 1,2,3",
+    "terrain 0,0,0 1,0,0 0,1,0 1,1,9",
+    "Mast m 1,2,3",
+  )
+
+  expect parse(line) fails BadLine { .. }
+}
+
+expect parse([0xff]) fails BadLine { reason: "the line isn't UTF-8" }
