@@ -1,0 +1,96 @@
+// Reads a whole scene. Its lines may come in any order, so nothing may be given twice, and a shape
+// only gets its kind's margin and clearance once every line has been read.
+import ./grid { Grid }
+import ./obstacles { Obstacle }
+import ./space { Clearance, Height, Margin, Step }
+import ./statements { Entry, Kind, Statement }
+
+pub data Scene { grid: Grid, step: Step, obstacles: List<Obstacle> }
+
+pub data BadScene { reason: Text }
+
+const ground_name = "ground"
+
+type Draft {
+  grid: Grid? = none,
+  step: Step? = none,
+  ground: Height? = none,
+  margins: Map<Kind, Margin> = Map(),
+  clearances: Map<Kind, Clearance> = Map(),
+  entries: List<Entry> = [],
+  // The line on which each setting or name was given.
+  lines: Map<Text, Int> = Map(),
+}
+
+fn on_line(line: Int, reason: Str) -> BadScene { BadScene { reason: "line {line}: {reason}" } }
+
+// What a statement gives, in the words of a message.
+fn subject(statement: Statement) -> Text {
+  match statement {
+    :grid(_) => "the grid"
+    :step(_) => "the step"
+    :ground(_) => "the ground"
+    :margin(kind, _) => "the {kind.name} margin"
+    :clearance(kind, _) => "the {kind.name} clearance"
+    :shape(entry) => "the name \"{entry.name}\""
+  }
+}
+
+fn Draft.add(edit self, take statement: Statement, line: Int) {
+  first_line = @lines.get_or_insert(subject(statement), line)
+  if first_line != line {
+    fail on_line(line, "{subject(statement)} was already given on line {first_line}")
+  }
+
+  match take statement {
+    :grid(grid) => @grid = grid
+    :step(step) => @step = step
+    :ground(height) => @ground = height
+    :margin(kind, margin) => @margins[kind] = margin
+    :clearance(kind, clearance) => @clearances[kind] = clearance
+    :shape(entry) => {
+      if entry.name == ground_name { fail on_line(line, "the name \"{ground_name}\" is reserved") }
+      @entries.push(entry)
+    }
+  }
+}
+
+fn missing(form: Str, name: Str? = none) -> BadScene {
+  whose = if name is some(shape) { " for \"{shape}\"" } else { "" }
+  BadScene { reason: "the scene needs a line \"{form}\"{whose}" }
+}
+
+fn Draft.finish(take self) -> Scene {
+  grid = @grid else fail missing("grid WEST,SOUTH COLUMNSxROWS CELL_SIZE")
+  step = @step else fail missing("step HEIGHT")
+  over_ground = @clearances.get(:terrain) else fail missing("clearance terrain HEIGHT")
+  var obstacles: List<Obstacle> = [
+    Obstacle {
+      name: ground_name,
+      shape: :ground(@ground else 0),
+      margin: 0,
+      clearance: over_ground,
+    },
+  ]
+
+  for entry in take @entries {
+    margin = (entry.margin else @margins.get(entry.kind))
+      else fail missing("margin {entry.kind.name} DISTANCE", entry.name)
+    clearance = (entry.clearance else @clearances.get(entry.kind))
+      else fail missing("clearance {entry.kind.name} HEIGHT", entry.name)
+    obstacles.push(Obstacle { name: take entry.name, shape: take entry.shape, margin, clearance })
+  }
+
+  Scene { grid, step, obstacles }
+}
+
+pub fn read(input: [u8]) -> Scene {
+  var draft = Draft {}, line_number = 0
+  for line in (input.strip_prefix("\u{feff}") else input).split('\n') {
+    line_number += 1
+    parsed = statements.parse(line) catch e { fail on_line(line_number, e.reason) }
+    if take parsed is some(statement) { draft.add(statement, line_number) }
+  }
+
+  draft.finish()
+}

@@ -1,0 +1,42 @@
+const settings = "grid 0,0 2x2 10\nstep 100\nclearance terrain 1000\n"
+
+fn refusal(input: Str) -> Text {
+  _ = read(input) catch e { return e.reason }
+  "accepted"
+}
+
+fn refusal_after_settings(lines: Str) -> Text { refusal(settings + lines) }
+
+test "a shape takes its kind's margin and clearance, unless it has its own" {
+  scene = read(
+    settings + """
+      mast a 1,1,50
+      mast b 1,1,50 margin=0 clearance=7
+      margin mast 3
+      clearance mast 500
+      """
+  )
+
+  expect scene.obstacles.map(each => "{each.name} {each.margin} {each.clearance}").join(", ")
+    == "ground 0 1000, a 3 500, b 0 7"
+}
+
+expect read(settings).obstacles[0].shape == :ground(0)
+expect read(settings + "ground 40").obstacles[0].shape == :ground(40)
+expect read("\u{feff}" + settings.replace("\n", "\r\n")) == read(settings)
+
+test refusal {
+  ""                       => "the scene needs a line \"grid WEST,SOUTH COLUMNSxROWS CELL_SIZE\""
+  "grid 0,0 1x1 1"         => "the scene needs a line \"step HEIGHT\""
+  "grid 0,0 1x1 1\nstep 1" => "the scene needs a line \"clearance terrain HEIGHT\""
+}
+
+test refusal_after_settings {
+  "\nstep 100"                         => "line 5: the step was already given on line 2"
+  "clearance terrain 5"                => "line 4: the terrain clearance was already given on line 3"
+  "mast a 0,0,0\nzone a 1 0,0 0,1 1,0" => "line 5: the name \"a\" was already given on line 4"
+  "mast ground 0,0,0"                  => "line 4: the name \"ground\" is reserved"
+  "mast a 0,0,0"                       => "the scene needs a line \"margin mast DISTANCE\" for \"a\""
+  "mast a 0,0,0 margin=1"              => "the scene needs a line \"clearance mast HEIGHT\" for \"a\""
+  "mast a"                             => "line 4: expected mast NAME X,Y,HEIGHT"
+}
