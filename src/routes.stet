@@ -1,0 +1,145 @@
+// Finds where a practice route is below the floor.
+//
+// A leg is a straight line in all three dimensions. Progress along it is counted in ticks, which
+// are so short that the leg passes every whole x, y and altitude on a whole tick. So no sampling is
+// needed, and no rounding.
+import ./floors { Floors }
+import ./space { Point, Spot }
+import ./widened { Widened }
+
+pub type Waypoints = List<Spot> where it.size >= 2
+
+pub data Route { name: Text, waypoints: Waypoints }
+
+// An unbroken part of a leg that's below the floor. Legs are numbered from 1, and the ends are
+// rounded down.
+pub data Dip { leg: Int, from: Point, to: Point, worst: Shortfall }
+
+// How far the route is below a source's floor, rounded up.
+pub data Shortfall { depth: Int, source: u32 }
+
+// `off_grid` numbers the waypoints from 1. A leg between two that are on the grid can't leave it.
+pub data Verdict { route: Route, dips: List<Dip>, off_grid: List<Int> }
+
+pub fn Verdict.is_clear(self) -> Bool { @dips.is_empty() and @off_grid.is_empty() }
+
+// Both ends are included.
+type Ticks { first: i128, last: i128 }
+
+// How one of x, y and the altitude changes along a leg. `direction` is -1, 0 or 1.
+type Motion { start: Int, direction: Int, ticks_per_unit: i128 }
+
+type Leg { x: Motion, y: Motion, altitude: Motion, whole: Ticks }
+
+type Stretch { ticks: Ticks, worst: Shortfall }
+
+fn units_between(start: Int, end: Int) -> i128 { max((end - start).abs(), 1) }
+
+fn Motion.new(start: Int, end: Int, duration: i128) -> Motion {
+  Motion {
+    start,
+    direction: (end - start).sign(),
+    ticks_per_unit: duration / units_between(start, end),
+  }
+}
+
+// The value at a tick, rounded down.
+fn Motion.at(self, tick: i128) -> Int {
+  @start + Int((@direction * tick).floor_div(@ticks_per_unit))
+}
+
+// Narrows the ticks to those at which the value is from `low` to `high`. It has to be there at one
+// of them.
+fn Motion.narrow(self, ticks: Ticks, low: Int, high: Int) -> Ticks {
+  if @direction == 0 { return ticks }
+  at_low = @ticks_per_unit * (low - @start) * @direction
+  at_high = @ticks_per_unit * (high - @start) * @direction
+  Ticks {
+    first: max(ticks.first, min(at_low, at_high)),
+    last: min(ticks.last, max(at_low, at_high)),
+  }
+}
+
+fn Leg.new(from: Spot, to: Spot) -> Leg {
+  duration = units_between(from.point.x, to.point.x) * units_between(from.point.y, to.point.y)
+    * units_between(from.height, to.height)
+  Leg {
+    x: Motion(from.point.x, to.point.x, duration),
+    y: Motion(from.point.y, to.point.y, duration),
+    altitude: Motion(from.height, to.height, duration),
+    whole: Ticks { first: 0, last: duration },
+  }
+}
+
+fn Leg.point_at(self, tick: i128) -> Point { Point { x: @x.at(tick), y: @y.at(tick) } }
+
+// The part of the leg that's below the floor of a cell that it touches.
+fn Leg.stretch_below(self, floors: Floors, column: Int, row: Int) -> Stretch? {
+  grid = floors.grid
+  in_row = @y.narrow(@whole, grid.rows.edge(row), grid.rows.edge(row + 1))
+  in_cell = @x.narrow(in_row, grid.columns.edge(column), grid.columns.edge(column + 1))
+  lowest = @altitude.at(if @altitude.direction < 0 { in_cell.last } else { in_cell.first })
+  source = floors.row(row)[column]
+  floor = floors.floor_of(source)
+  if lowest >= floor { return none }
+
+  Stretch {
+    ticks: @altitude.narrow(in_cell, lowest, floor),
+    worst: Shortfall { depth: floor - lowest, source },
+  }
+}
+
+// The deeper one, or else the one whose source ranks higher.
+fn worse(a: Shortfall, b: Shortfall) -> Shortfall {
+  if a.depth > b.depth or (a.depth == b.depth and a.source < b.source) { a } else { b }
+}
+
+// Joins the stretch to the last one if they meet.
+fn add_stretch(edit stretches: List<Stretch>, next: Stretch) {
+  if edit stretches.last() is some(last)
+      and next.ticks.first <= last.ticks.last
+      and last.ticks.first <= next.ticks.last {
+    last.ticks.first = min(last.ticks.first, next.ticks.first)
+    last.ticks.last = max(last.ticks.last, next.ticks.last)
+    last.worst = worse(last.worst, next.worst)
+    return
+  }
+
+  stretches.push(next)
+}
+
+fn leg_dips(floors: Floors, number: Int, from: Spot, to: Spot) -> List<Dip> {
+  leg = Leg(from, to)
+  track = Widened([from.point, to.point, to.point], 0)
+  rows = track.rows(floors.grid.rows)
+  var pieces = List<Stretch>()
+  for row in rows.first..rows.end {
+    columns = track.columns(floors.grid, row)
+    for column in columns.first..columns.end {
+      if leg.stretch_below(floors, column, row) is some(piece) { add_stretch(edit pieces, piece) }
+    }
+  }
+
+  // The cells weren't visited in the order that they're flown over.
+  var stretches = List<Stretch>()
+  for piece in pieces.sorted_by(each => each.ticks.first) { add_stretch(edit stretches, piece) }
+
+  stretches.map(stretch => Dip {
+    leg: number,
+    from: leg.point_at(stretch.ticks.first),
+    to: leg.point_at(stretch.ticks.last),
+    worst: stretch.worst,
+  })
+}
+
+pub fn check(floors: Floors, take route: Route) -> Verdict {
+  var dips = List<Dip>(), off_grid = List<Int>()
+  for index, waypoint in route.waypoints {
+    if not floors.grid.contains(waypoint.point) { off_grid.push(index + 1) }
+    if index > 0 {
+      dips.append(leg_dips(floors, index, route.waypoints[index - 1], waypoint))
+    }
+  }
+
+  Verdict { route, dips, off_grid }
+}

@@ -1,0 +1,122 @@
+import random
+import ./grid { Axis, Grid }
+import ./obstacles { Obstacle }
+import ./samples { random_grid, random_obstacles, random_spot }
+
+fn spot(x: Int, y: Int, height: Int) -> Spot { Spot { point: Point { x, y }, height } }
+
+// The middle one of 3 by 3 cells has a floor of 1000, and the others have 0.
+fn one_high_cell(cell_size: Int) -> Floors {
+  axis = Axis { start: -cell_size * 3 / 2, count: 3, cell_size }
+  Floors(Grid { columns: axis, rows: axis }, 100, [
+    Obstacle { name: "ground", shape: :ground(0), margin: 0, clearance: 0 },
+    Obstacle { name: "mast", shape: :mast(spot(0, 0, 1000)), margin: 0, clearance: 0 },
+  ])
+}
+
+fn fly(from: Spot, to: Spot, cell_size: Int = 20) -> Text {
+  verdict = check(one_high_cell(cell_size), Route { name: "r", waypoints: [from, to] })
+  verdict.dips
+    .map(dip => "{dip.from.x},{dip.from.y} to {dip.to.x},{dip.to.y} by {dip.worst.depth}")
+    .join("; ")
+}
+
+test "flying exactly at the floor is allowed" {
+  expect fly(spot(-30, 0, 1000), spot(30, 0, 1000)) == ""
+  expect fly(spot(-30, 0, 999), spot(30, 0, 999)) == "-10,0 to 10,0 by 1"
+}
+
+test "a climb dips only until it reaches the floor" {
+  expect fly(spot(-30, 0, 700), spot(30, 0, 1300)) == "-10,0 to 0,0 by 100"
+  expect fly(spot(30, 0, 1300), spot(-30, 0, 700)) == "0,0 to -10,0 by 100"
+  expect fly(spot(-30, 0, 800), spot(30, 0, 1400)) == ""
+}
+
+test "a fraction of a unit below the floor is a dip" {
+  expect fly(spot(-11, 0, 999), spot(30, 0, 1039)) == "-10,0 to -10,0 by 1"
+}
+
+test "grazing a cell's corner or edge counts" {
+  expect fly(spot(0, 20, 500), spot(20, 0, 500)) == "10,10 to 10,10 by 500"
+  expect fly(spot(0, 21, 500), spot(20, 0, 500)) == ""
+  expect fly(spot(10, 30, 500), spot(10, -30, 500)) == "10,10 to 10,-10 by 500"
+}
+
+test "a leg may go straight up, or nowhere" {
+  expect fly(spot(1, 2, 400), spot(1, 2, 2000)) == "1,2 to 1,2 by 600"
+  expect fly(spot(1, 2, 400), spot(1, 2, 400)) == "1,2 to 1,2 by 600"
+}
+
+test "the longest leg doesn't overflow" {
+  far = 1_000_000_000
+  expect fly(spot(-far, -far, far), spot(far, far, -far), 600_000_000)
+    == "-1000,-1000 to 900000000,900000000 by 900000000"
+}
+
+test "a route that leaves the grid isn't clear" {
+  waypoints: List<Spot> = [spot(30, 30, 5000), spot(31, 0, 5000), spot(-30, -30, 5000)]
+  verdict = check(one_high_cell(20), Route { name: "r", waypoints })
+  expect verdict.off_grid == [2]
+  expect not verdict.is_clear()
+}
+
+// A plain version, which flies the leg in small hops and looks at every cell after each. Whatever
+// changes does so after an even number of hops, and the odd ones show what's between.
+fn dips_by_hopping(floors: Floors, from: Spot, to: Spot) -> List<Dip> {
+  dx = to.point.x - from.point.x
+  dy = to.point.y - from.point.y
+  dz = to.height - from.height
+  hops = 2 * max(dx.abs(), 1) * max(dy.abs(), 1) * max(dz.abs(), 1)
+  size = floors.grid.columns.cell_size * hops
+  var dips = List<Dip>(), was_below = false
+  for hop in 0..=hops {
+    // These are all multiplied by `hops`.
+    x = (from.point.x - floors.grid.columns.start) * hops + dx * hop
+    y = (from.point.y - floors.grid.rows.start) * hops + dy * hop
+    z = from.height * hops + dz * hop
+    var found = List<Shortfall>()
+    for row in 0..floors.grid.rows.count {
+      for column, source in floors.row(row) {
+        if column * size <= x <= (column + 1) * size and row * size <= y <= (row + 1) * size {
+          below = floors.floor_of(source) * hops - z
+          if below > 0 {
+            found.push(Shortfall { depth: below.ceil_div(hops), source })
+          }
+        }
+      }
+    }
+
+    is_below = not found.is_empty()
+    if is_below {
+      [before, after] = [hop - hop % 2, hop + hop % 2].map(even => Point {
+        x: from.point.x + (dx * even).floor_div(hops),
+        y: from.point.y + (dy * even).floor_div(hops),
+      }) else panic("there are two")
+
+      if not was_below {
+        dips.push(Dip { leg: 1, from: before, to: after, worst: found[0] })
+      }
+
+      edit dip = dips[dips.size - 1]
+      dip.to = after
+      found.push(dip.worst)
+      dip.worst = found.sorted_by(each => (-each.depth, each.source))[0]
+    }
+
+    was_below = is_below
+  }
+
+  dips
+}
+
+test "a leg's dips are those found by flying it in small hops" (seed: u64) {
+  var rng = random.new(seed)
+  grid = random_grid(edit rng, 5, 5)
+  floors = Floors(grid, rng.between(1, 3), random_obstacles(edit rng, grid))
+  for _ in 0..5 {
+    from = random_spot(edit rng, grid)
+    to = random_spot(edit rng, grid)
+    expect check(floors, Route { name: "r", waypoints: [from, to] }).dips
+      == dips_by_hopping(floors, from, to)
+  }
+}
