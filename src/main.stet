@@ -1,16 +1,19 @@
 // clearance SCENE FOLDER
 //
-// Reads a scene, and saves its grid of floors in the folder.
+// Reads a scene, saves its grid of floors in the folder, and prints where its routes dip below
+// them.
 import cli
 import io
 import system
 import ./floors { Floors }
 import ./grid_file
+import ./report
+import ./routes
 import ./scene
 
 // Works out the lowest acceptable altitude over each cell of a scene.
 data Options {
-  scene: cli.File,   // the shapes and their margins
+  scene: cli.File,   // the shapes, their margins and the routes
   folder: cli.File,  // where to save grid.txt
 }
 
@@ -28,7 +31,8 @@ fn save(floors: Floors, scene_path: Path, folder: Path) {
   io.save_with(grid_path, add => grid_file.write(floors, add))
 }
 
-fn run(options: Options) {
+// Returns true if every route is clear.
+fn run(options: Options) -> Bool {
   input = scene.read(io.read(options.scene.path())) catch e {
     fail match e {
       io.Error(error) => Failure.bad_input("{error}")
@@ -37,9 +41,16 @@ fn run(options: Options) {
   }
 
   floors = Floors(input.grid, input.step, take input.obstacles)
+  verdicts = input.routes.map(route => routes.check(floors, route))
   save(floors, options.scene.path(), options.folder.path()) catch io.Error(e) {
     fail Failure.write_failed("{e}")
   }
+
+  io.with_stdout(add => add(report.text(floors, verdicts))) catch e {
+    fail Failure.write_failed("the report is incomplete: {e}")
+  }
+
+  verdicts.all(verdict => verdict.is_clear())
 }
 
 fn report_error(exit_code: u8, message: Str) -> u8 {
@@ -48,12 +59,12 @@ fn report_error(exit_code: u8, message: Str) -> u8 {
 
 fn main() -> u8 {
   options = cli.read<Options>("clearance") catch e { return cli.report(e) }
-  run(options) catch failure {
+  is_clear = run(options) catch failure {
     return match failure {
       :bad_input(message) => report_error(2, message)
       :write_failed(message) => report_error(3, message)
     }
   }
 
-  0
+  if is_clear { 0 } else { 1 }
 }

@@ -16,6 +16,24 @@ const sample = """
   zone Range 3000 4200,200 4800,200 4500,900 margin=100 clearance=0
   """
 
+const sample_routes = """
+
+  route Low 500,1500,1500 2500,1500,1900 4500,1500,2900 5500,1500,4000
+  route High 0,0,3000 5000,3000,3000
+  route Climb 500,500,2000 2500,500,2600
+  """
+
+const sample_report = """
+  Climb: dip 1 on leg 1, from 500,500 to 1500,500, at worst 300 below the floor of 2300 set by Hill
+  High: clear
+  Low: dip 2 on leg 1, from 2000,1500 to 2500,1500, at worst 200 below the floor of 2000 set by Beacon
+  Low: dip 3 on leg 2, from 2500,1500 to 2700,1500, at worst 100 below the floor of 2000 set by Beacon
+  Low: dip 4 on leg 2, from 4000,1500 to 4500,1500, at worst 350 below the floor of 3000 set by Range
+  Low: dip 5 on leg 3, from 4500,1500 to 4590,1500, at worst 100 below the floor of 3000 set by Range
+  Low: waypoint 4 is off the grid, where no floor is known
+
+  """
+
 const sample_grid = """
   grid 0,0 5x3 1000
   step 100
@@ -40,12 +58,27 @@ test "saves the grid" with scenarios {
   })
 }
 
+test "exits with 1 unless every route is clear" with scenarios {
+  with_tool(() => {
+    write_file("all", sample + sample_routes)
+    expect run_command("all out") == CommandResult { exit_code: 1, stdout: sample_report }
+    expect read_file("out/grid.txt") == sample_grid
+
+    write_file("clear", sample + "\nroute High 0,0,3000 5000,3000,3000")
+    expect run_command("clear out") == CommandResult { stdout: "High: clear\n" }
+
+    write_file("leaves", sample + "\nroute High 0,0,3000 5001,3000,3000")
+    expect run_command("leaves out").exit_code == 1
+  })
+}
+
 test "reordering the lines changes nothing" (seed: u64) with scenarios {
-  var lines = sample.lines(), rng = random.new(seed)
+  text = sample + sample_routes
+  var lines = text.lines(), rng = random.new(seed)
   rng.shuffle(edit lines)
   with_tool(() => {
     write_file("shuffled", lines.join("\n"))
-    expect run_command("shuffled a") == run_command("scene b")
+    expect run_command("shuffled a") == CommandResult { exit_code: 1, stdout: sample_report }
     expect read_file("a/grid.txt") == sample_grid
   })
 }
@@ -77,10 +110,11 @@ test "a folder that can't be made is reported" with scenarios {
 
 // Changes one byte of the sample, or cuts it off there.
 test "a damaged scene is read or refused, without a panic" (position: u16, new_byte: u8?) {
-  var input = copy sample.bytes
+  var input = (sample + sample_routes).into_bytes()
   index = Int(position) % input.size
   if new_byte is some(byte) { input[index] = byte } else { input.truncate(index) }
   damaged = scene.read(input) catch _ { return }
   floors = Floors(damaged.grid, damaged.step, damaged.obstacles)
+  for route in damaged.routes { _ = routes.check(floors, route) }
   expect floors.row(0).size == damaged.grid.columns.count
 }

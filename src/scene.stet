@@ -2,10 +2,12 @@
 // only gets its kind's margin and clearance once every line has been read.
 import ./grid { Grid }
 import ./obstacles { Obstacle }
+import ./routes { Route }
 import ./space { Clearance, Height, Margin, Step }
 import ./statements { Entry, Kind, Statement }
 
-pub data Scene { grid: Grid, step: Step, obstacles: List<Obstacle> }
+// The routes are in order of name.
+pub data Scene { grid: Grid, step: Step, obstacles: List<Obstacle>, routes: List<Route> }
 
 pub data BadScene { reason: Text }
 
@@ -18,6 +20,7 @@ type Draft {
   margins: Map<Kind, Margin> = Map(),
   clearances: Map<Kind, Clearance> = Map(),
   entries: List<Entry> = [],
+  routes: List<Route> = [],
   // The line on which each setting or name was given.
   lines: Map<Text, Int> = Map(),
 }
@@ -33,6 +36,7 @@ fn subject(statement: Statement) -> Text {
     :margin(kind, _) => "the {kind.name} margin"
     :clearance(kind, _) => "the {kind.name} clearance"
     :shape(entry) => "the name \"{entry.name}\""
+    :route(route) => "the route \"{route.name}\""
   }
 }
 
@@ -52,6 +56,7 @@ fn Draft.add(edit self, take statement: Statement, line: Int) {
       if entry.name == ground_name { fail on_line(line, "the name \"{ground_name}\" is reserved") }
       @entries.push(entry)
     }
+    :route(route) => @routes.push(route)
   }
 }
 
@@ -81,7 +86,7 @@ fn Draft.finish(take self) -> Scene {
     obstacles.push(Obstacle { name: take entry.name, shape: take entry.shape, margin, clearance })
   }
 
-  Scene { grid, step, obstacles }
+  Scene { grid, step, obstacles, routes: @routes.sorted_by(route => route.name[..]) }
 }
 
 pub fn read(input: [u8]) -> Scene {

@@ -32,11 +32,12 @@ test refusal {
 }
 
 test refusal_after_settings {
-  "\nstep 100"                         => "line 5: the step was already given on line 2"
-  "clearance terrain 5"                => "line 4: the terrain clearance was already given on line 3"
-  "mast a 0,0,0\nzone a 1 0,0 0,1 1,0" => "line 5: the name \"a\" was already given on line 4"
-  "mast ground 0,0,0"                  => "line 4: the name \"ground\" is reserved"
-  "mast a 0,0,0"                       => "the scene needs a line \"margin mast DISTANCE\" for \"a\""
-  "mast a 0,0,0 margin=1"              => "the scene needs a line \"clearance mast HEIGHT\" for \"a\""
-  "mast a"                             => "line 4: expected mast NAME X,Y,HEIGHT"
+  "\nstep 100"                               => "line 5: the step was already given on line 2"
+  "clearance terrain 5"                      => "line 4: the terrain clearance was already given on line 3"
+  "mast a 0,0,0\nzone a 1 0,0 0,1 1,0"       => "line 5: the name \"a\" was already given on line 4"
+  "mast ground 0,0,0"                        => "line 4: the name \"ground\" is reserved"
+  "mast a 0,0,0"                             => "the scene needs a line \"margin mast DISTANCE\" for \"a\""
+  "mast a 0,0,0 margin=1"                    => "the scene needs a line \"clearance mast HEIGHT\" for \"a\""
+  "route r 0,0,0 1,1,1\nroute r 0,0,0 1,1,1" => "line 5: the route \"r\" was already given on line 4"
+  "mast a"                                   => "line 4: expected mast NAME X,Y,HEIGHT"
 }

@@ -1,6 +1,7 @@
 // Reads one line of a scene. README.md gives the format.
 import ./grid { Axis, Grid, max_cells }
 import ./obstacles { Shape }
+import ./routes { Route }
 import ./space { Clearance, Height, Margin, Outline, Point, Spot, Step, max_number }
 
 // The kinds of shape that have a margin and a clearance.
@@ -16,6 +17,7 @@ pub type Statement =
   | margin(Kind, Margin)
   | clearance(Kind, Clearance)
   | shape(Entry)
+  | route(Route)
 
 pub data BadLine { reason: Text }
 
@@ -140,6 +142,11 @@ pub fn parse(line: [u8]) -> Statement? {
       [of_kind, clearance] = rest else fail expected("clearance KIND HEIGHT")
       :clearance(kind(of_kind), number_from(clearance, 0))
     }
-    else => fail misfit(keyword, "grid, step, ground, margin, clearance, terrain, mast or zone")
+    "route" => {
+      if rest.size < 3 { fail expected("route NAME X,Y,HEIGHT X,Y,HEIGHT ...") }
+      :route(Route { name: name(rest[0]), waypoints: rest[1..].map(word => spot(word)) })
+    }
+    else =>
+      fail misfit(keyword, "grid, step, ground, margin, clearance, terrain, mast, zone or route")
   }
 }

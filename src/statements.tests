@@ -33,6 +33,7 @@ test refusal {
   "grid 0,0 40000x25000 1" => "accepted"
   "mast 1,2,3"             => "expected mast NAME X,Y,HEIGHT"
   "mast margin=3"          => "expected mast NAME X,Y,HEIGHT"
+  "route r 1,2,3"          => "expected route NAME X,Y,HEIGHT X,Y,HEIGHT ..."
   "mast m 1,2"             => "expected X,Y,HEIGHT, but found \"1,2\""
   "zone z 5 0,0 1,1"       => "expected zone NAME TOP X,Y X,Y X,Y ..."
   "zone z 5 0,0 1,1 2,2,2" => "expected X,Y, but found \"2,2,2\""
@@ -52,6 +53,7 @@ test "a line that could be misread is refused" {
     "mast a\u{a0}b 1,2,3",
     "mast a\u{1b}b 1,2,3",
     "terrain 0,0,0 1,0,0 0,1,0 1,1,9",
+    "route 0,0,0 1,1,1 2,2,2",
     "Mast m 1,2,3",
   )
 
