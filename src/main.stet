@@ -1,12 +1,13 @@
 // clearance SCENE FOLDER
 //
-// Reads a scene, saves its grid of floors in the folder, and prints where its routes dip below
-// them.
+// Reads a scene, saves its floors as a grid and a picture in the folder, and prints where its
+// routes dip below them.
 import cli
 import io
 import system
 import ./floors { Floors }
 import ./grid_file
+import ./picture
 import ./report
 import ./routes
 import ./scene
@@ -14,7 +15,7 @@ import ./scene
 // Works out the lowest acceptable altitude over each cell of a scene.
 data Options {
   scene: cli.File,   // the shapes, their margins and the routes
-  folder: cli.File,  // where to save grid.txt
+  folder: cli.File,  // where to save grid.txt and picture.svg
 }
 
 Options is cli.Cli { scene as "SCENE", folder as "FOLDER" }
@@ -23,12 +24,16 @@ type Failure = bad_input(Text) | write_failed(Text)
 
 fn save(floors: Floors, scene_path: Path, folder: Path) {
   grid_path: Path = "{folder}/grid.txt"
+  picture_path: Path = "{folder}/picture.svg"
   io.make_folders(folder)
-  if io.is_same_file(scene_path, grid_path) {
+  if io.is_same_file(scene_path, grid_path) or io.is_same_file(scene_path, picture_path) {
     fail Failure.bad_input("the output would overwrite the scene")
   }
 
+  // Without the lock, two runs could leave the grid of one beside the picture of the other.
+  _lock = io.lock("{folder}/")
   io.save_with(grid_path, add => grid_file.write(floors, add))
+  io.save(picture_path, picture.svg(floors))
 }
 
 // Returns true if every route is clear.

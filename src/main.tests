@@ -1,6 +1,6 @@
 // These tests run the real main on a simulated machine.
 import random
-import server/scenarios { CommandResult, read_file, run_command, write_file }
+import server/scenarios { CommandResult, check_concurrent, read_file, run_command, write_file }
 
 // Twin and Beacon need the same altitude, and both touch one cell.
 const sample = """
@@ -51,10 +51,11 @@ fn refused(exit_code: u8, message: Str) -> CommandResult {
   CommandResult { exit_code, stderr: "clearance: {message}\n" }
 }
 
-test "saves the grid" with scenarios {
+test "saves the grid and the picture" with scenarios {
   with_tool(() => {
     expect run_command("scene out") == CommandResult {}
     expect read_file("out/grid.txt") == sample_grid
+    expect read_file("out/picture.svg") is some(svg) and svg.contains(">2300</text>")
   })
 }
 
@@ -80,6 +81,10 @@ test "reordering the lines changes nothing" (seed: u64) with scenarios {
     write_file("shuffled", lines.join("\n"))
     expect run_command("shuffled a") == CommandResult { exit_code: 1, stdout: sample_report }
     expect read_file("a/grid.txt") == sample_grid
+
+    write_file("in-order", text)
+    _ = run_command("in-order b")
+    expect read_file("a/picture.svg") == read_file("b/picture.svg")
   })
 }
 
@@ -95,9 +100,10 @@ test "a bad scene saves nothing" with scenarios {
 
 test "the scene is never overwritten" with scenarios {
   with_tool(() => {
-    write_file("grid.txt", sample)
-    expect run_command("grid.txt .") == refused(2, "the output would overwrite the scene")
-    expect read_file("grid.txt") == sample
+    name = each("grid.txt", "picture.svg")
+    write_file("./{name}", sample)
+    expect run_command("{name} .") == refused(2, "the output would overwrite the scene")
+    expect read_file("./{name}") == sample
   })
 }
 
@@ -105,6 +111,13 @@ test "a folder that can't be made is reported" with scenarios {
   with_tool(() => {
     write_file("taken", "")
     expect run_command("scene taken").exit_code == 3
+  })
+}
+
+test "two runs into one folder leave a grid and a picture that belong together" with scenarios {
+  with_tool(() => {
+    write_file("other", sample + "\nground 700")
+    check_concurrent("scene out", "other out")
   })
 }
 
