@@ -9,7 +9,7 @@ import ./floors { Floors }
 import ./grid_file
 import ./picture
 import ./report
-import ./routes
+import ./routes { Verdict }
 import ./scene
 
 // Works out the lowest acceptable altitude over each cell of a scene.
@@ -22,7 +22,7 @@ Options is cli.Cli { scene as "SCENE", folder as "FOLDER" }
 
 type Failure = bad_input(Text) | write_failed(Text)
 
-fn save(floors: Floors, scene_path: Path, folder: Path) {
+fn save(floors: Floors, verdicts: [Verdict], scene_path: Path, folder: Path) {
   grid_path: Path = "{folder}/grid.txt"
   picture_path: Path = "{folder}/picture.svg"
   io.make_folders(folder)
@@ -33,7 +33,7 @@ fn save(floors: Floors, scene_path: Path, folder: Path) {
   // Without the lock, two runs could leave the grid of one beside the picture of the other.
   _lock = io.lock("{folder}/")
   io.save_with(grid_path, add => grid_file.write(floors, add))
-  io.save(picture_path, picture.svg(floors))
+  io.save(picture_path, picture.svg(floors, verdicts))
 }
 
 // Returns true if every route is clear.
@@ -47,7 +47,7 @@ fn run(options: Options) -> Bool {
 
   floors = Floors(input.grid, input.step, take input.obstacles)
   verdicts = input.routes.map(route => routes.check(floors, route))
-  save(floors, options.scene.path(), options.folder.path()) catch io.Error(e) {
+  save(floors, verdicts, options.scene.path(), options.folder.path()) catch io.Error(e) {
     fail Failure.write_failed("{e}")
   }
 

@@ -1,12 +1,15 @@
 // Draws the floors as an SVG map, with north at the top and a legend on the right.
 import markup
 import ./floors { Floors }
+import ./marks { Projection }
+import ./routes { Verdict }
+import ./space { Point }
 import ./tiles { Band, Tiles }
 
 // Sizes are in pixels.
 const max_map_side = 1000
 const border = 24
-const legend_width = 170
+const legend_width = 200
 const legend_line = 24
 
 // From low to high. None is red, which is kept for dips.
@@ -59,13 +62,34 @@ fn legend(bands: [Band]) -> List<Html> {
     entries.push(legend_entry(entries.size, swatch, range))
   }
 
+  keys: List<(Html, Text)> = [
+    (marks.mast_symbol("12,11"), "Mast"),
+    (marks.zone_line("1,2 23,2 23,16 1,16"), "Restricted zone"),
+    (marks.route_line("0,9 24,9"), "Route"),
+    (marks.dip_line("3,9 21,9"), "Below the floor"),
+  ]
+
+  for (symbol, words) in keys { entries.push(legend_entry(entries.size, symbol, words)) }
+
   entries
 }
 
-pub fn svg(floors: Floors) -> Text {
+fn projection(floors: Floors, tiled: Tiles, frame: Frame) -> Projection {
+  Projection {
+    origin: Point { x: floors.grid.columns.start, y: floors.grid.rows.start },
+    pixels_per_unit: F64(frame.tile_pixels)
+      / F64(tiled.cells_per_side * floors.grid.columns.cell_size),
+    width: frame.width,
+    height: frame.height,
+  }
+}
+
+pub fn svg(floors: Floors, verdicts: [Verdict]) -> Text {
   tiled = Tiles(floors, max_map_side)
   frame = Frame(tiled)
-  bands = tiles.bands(tiled.sources().map(source => floors.floor_of(source)), colors.size)
+  map = projection(floors, tiled, frame)
+  sources = tiled.sources()
+  bands = tiles.bands(sources.map(source => floors.floor_of(source)), colors.size)
   entries = legend(bands)
   width = frame.width + legend_width + 3 * border
   height = max(frame.height, entries.size * legend_line) + 2 * border
@@ -75,7 +99,7 @@ pub fn svg(floors: Floors) -> Text {
     <svg x="{border}" y="{border}" width="{frame.width}" height="{frame.height}">
     <g shape-rendering="crispEdges">
     {terrain(floors, tiled, bands, frame)}</g>
-    </svg>
+    {marks.landmarks(map, floors.obstacles, sources)}{marks.flights(map, verdicts)}</svg>
     <g transform="translate({frame.width + 2 * border} {border})">
     {entries}</g>
     </svg>
