@@ -4,6 +4,7 @@
 // routes dip below them.
 import cli
 import io
+import parallel
 import system
 import ./floors { Floors }
 import ./grid_file
@@ -46,7 +47,7 @@ fn run(options: Options) -> Bool {
   }
 
   floors = Floors(input.grid, input.step, take input.obstacles)
-  verdicts = input.routes.map(route => routes.check(floors, route))
+  verdicts = parallel.map(input.routes, route => routes.check(floors, route))
   save(floors, verdicts, options.scene.path(), options.folder.path()) catch io.Error(e) {
     fail Failure.write_failed("{e}")
   }

@@ -29,7 +29,7 @@ type Ticks { first: i128, last: i128 }
 // How one of x, y and the altitude changes along a leg. `direction` is -1, 0 or 1.
 type Motion { start: Int, direction: Int, ticks_per_unit: i128 }
 
-type Leg { x: Motion, y: Motion, altitude: Motion, whole: Ticks }
+type Leg { x: Motion, y: Motion, altitude: Motion, lowest_altitude: Int, whole: Ticks }
 
 type Stretch { ticks: Ticks, worst: Shortfall }
 
@@ -67,6 +67,7 @@ fn Leg.new(from: Spot, to: Spot) -> Leg {
     x: Motion(from.point.x, to.point.x, duration),
     y: Motion(from.point.y, to.point.y, duration),
     altitude: Motion(from.height, to.height, duration),
+    lowest_altitude: min(from.height, to.height),
     whole: Ticks { first: 0, last: duration },
   }
 }
@@ -75,12 +76,16 @@ fn Leg.point_at(self, tick: i128) -> Point { Point { x: @x.at(tick), y: @y.at(ti
 
 // The part of the leg that's below the floor of a cell that it touches.
 fn Leg.stretch_below(self, floors: Floors, column: Int, row: Int) -> Stretch? {
+  source = floors.row(row)[column]
+  floor = floors.floor_of(source)
+
+  // Most cells are settled here, without any wide arithmetic.
+  if @lowest_altitude >= floor { return none }
+
   grid = floors.grid
   in_row = @y.narrow(@whole, grid.rows.edge(row), grid.rows.edge(row + 1))
   in_cell = @x.narrow(in_row, grid.columns.edge(column), grid.columns.edge(column + 1))
   lowest = @altitude.at(if @altitude.direction < 0 { in_cell.last } else { in_cell.first })
-  source = floors.row(row)[column]
-  floor = floors.floor_of(source)
   if lowest >= floor { return none }
 
   Stretch {
