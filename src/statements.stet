@@ -119,6 +119,12 @@ fn entry(of_kind: Kind, words: [Str]) -> Entry {
 // Returns none for a line that's blank or only a comment.
 pub fn parse(line: [u8]) -> Statement? {
   text = line.utf8() else fail BadLine { reason: "the line isn't UTF-8" }
+
+  // An editor may show this as two lines, and a comment on the first would hide the second.
+  if text.trim_end().has('\r') {
+    fail BadLine { reason: "the line has a carriage return in it" }
+  }
+
   words = text.cut('#').0.words().list()
   keyword = try words.first()
   rest = words[1..]

@@ -54,6 +54,7 @@ test "a line that could be misread is refused" {
     "mast a\u{1b}b 1,2,3",
     "terrain 0,0,0 1,0,0 0,1,0 1,1,9",
     "route 0,0,0 1,1,1 2,2,2",
+    "# a comment\rmast m 1,2,3",
     "Mast m 1,2,3",
   )
 
