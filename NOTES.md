@@ -12,3 +12,18 @@
 4. Reordering the input changes nothing in the grid, the picture or the report.
 5. A route is called clear only if all of it is on the grid and none of it is below the floor.
 6. A scene with a mistake in it is refused. No shape is skipped, and no margin or clearance is guessed.
+
+## Other rules that a user would notice
+- A cell includes its edges and corners, so a shape or a route on a boundary touches the cells on both sides.
+- Margins are round: a shape is widened by the same distance in every direction. A shape off the grid counts if its margin reaches in.
+- A cell's source is the obstacle with the greatest height plus clearance, before rounding. A tie goes to the name that's first in byte order.
+- A zone may be concave or cross itself. A place is inside if the boundary winds around it at all. A shape with no area is still drawn.
+- A name is one printable word with no `,`, `=` or `#`. No shape may be named `ground`.
+- A setting or a name that's given twice is refused, even with the same value. So is a number with a fraction, since rounding it could move a shape off a cell.
+- The whole grid has to lie within a billion of 0, like every other position.
+- Flying exactly at the floor is allowed.
+- Routes are reported in order of name. A dip is an unbroken part of one leg, so one that carries on past a waypoint is reported for each leg. Its ends are rounded down, and its depth up.
+- If a route leaves the grid, the part that's on it is still checked.
+- The picture's bands share out the floors that occur, so they needn't be equally tall. Past 1,000 cells a side, a pixel stands for a square of cells, and shows the highest.
+- The picture names the 30 highest masts and zones that set a floor in it.
+- A refused scene leaves earlier output as it was. Each file is replaced whole, the grid first, so a run that fails or is killed may leave a new grid beside an old picture.
