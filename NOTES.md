@@ -20,7 +20,7 @@
 - A zone may be concave or cross itself. A place is inside if the boundary winds around it at all. A shape with no area is still drawn.
 - A name is one printable word with no `,`, `=` or `#`. No shape may be named `ground`.
 - A setting or a name that's given twice is refused, even with the same value. So is a number with a fraction, since rounding it could move a shape off a cell.
-- The whole grid has to lie within a billion of 0, like every other position.
+- The grid has at most a billion cells. The whole of it has to lie within a billion of 0, like every other position.
 - Flying exactly at the floor is allowed.
 - Routes are reported in order of name. A dip is an unbroken part of one leg, so one that carries on past a waypoint is reported for each leg. Its ends are rounded down, and its depth up.
 - If a route leaves the grid, the part that's on it is still checked.
