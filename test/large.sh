@@ -30,10 +30,11 @@ grep -qx 'high: clear' scene.out/report
 grep -q '^low: dip 1 .* 1 below the floor of 8000 set by z$' scene.out/report
 
 # Every cell is a whole step, and those under a mast or a triangle's corner clear it.
-awk 'NR == FNR {
+awk 'function cell_at(position) { return position == 200000 ? 1999 : int(position / 100) }
+NR == FNR {
   if ($1 != "terrain" && $1 != "mast") next
   split($3, spot, ",")
-  cell = (1999 - int(spot[2] / 100)) * 2000 + int(spot[1] / 100)
+  cell = (1999 - cell_at(spot[2])) * 2000 + cell_at(spot[1])
   needed = spot[3] + ($1 == "mast" ? 500 : 1000)
   if (needed > needs[cell]) needs[cell] = needed
   next
