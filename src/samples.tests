@@ -1,5 +1,4 @@
 // Random scenes for tests. They're small and crowded, so that grazes and ties are common.
-import arrays
 import random
 import ./grid { Axis, Grid }
 import ./obstacles { Obstacle, Shape }
@@ -22,7 +21,11 @@ pub fn random_spot(edit rng: random.Rng, grid: Grid) -> Spot {
 
 fn random_shape(edit rng: random.Rng, grid: Grid) -> Shape {
   match rng.below(3) {
-    0 => :terrain(arrays.map([0; 3], _ => random_spot(edit rng, grid)))
+    0 => :terrain([
+      random_spot(edit rng, grid),
+      random_spot(edit rng, grid),
+      random_spot(edit rng, grid),
+    ])
     1 => {
       outline = List.filled_by(rng.between(3, 8), _ => random_spot(edit rng, grid).point)
       :zone(outline, rng.between(-10, 20))

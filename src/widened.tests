@@ -1,4 +1,3 @@
-import arrays
 import random
 import ./model
 
@@ -84,7 +83,11 @@ test "every triangle on a small lattice matches the model" {
 test "random triangles match the model" (seed: u64) {
   var rng = random.new(seed)
   for reach in [6, 40, 100_000, 1_000_000_000] {
-    corners = arrays.map([0; 3], _ => at(rng.between(-reach, reach), rng.between(-reach, reach)))
+    var corners = [at(0, 0); 3]
+    for edit corner in corners {
+      corner = at(rng.between(-reach, reach), rng.between(-reach, reach))
+    }
+
     expect_as_modeled(corners, rng.between(0, reach / 2), square_grid(-reach, 12, reach / 6))
   }
 }
