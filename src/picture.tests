@@ -31,3 +31,10 @@ test "a mast is named only if it sets a floor, and its name can't add markup" {
   expect picture.contains(">&lt;b&gt;&amp;x</text>")
   expect not picture.contains("hidden")
 }
+
+test "a crowded picture names only the highest masts, and groups their floors" {
+  masts = List.filled_by(40, i => "mast m{i} {i * 10 + 5},5,{i * 100 + 100}\n")
+  picture = picture_of("grid 0,0 40x1 10\n" + masts.join(""))
+  expect picture.contains(">m39<") and picture.contains(">m10<") and not picture.contains(">m9<")
+  expect picture.contains(">100 to 300<") and picture.contains(">3700 to 4000<")
+}

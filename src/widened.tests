@@ -97,3 +97,9 @@ test "shapes that fill the whole range don't overflow" {
   corners = [at(each(ends), each(ends)), at(each(ends), each(ends)), at(each(ends), 1)]
   expect_as_modeled(corners, each(0, 1, 1_000_000_000), square_grid(-1_000_000_000, 4, 500_000_000))
 }
+
+test "a wide root is exact on both sides of a square" {
+  root = each(3_037_000_500, 999_999_999_999_999_999, 2_828_427_124_746_190_097)
+  expect wide_isqrt(i128(root) * root) == root
+  expect wide_isqrt(i128(root) * root - 1) == root - 1
+}
