@@ -1,6 +1,8 @@
 // These tests run the real main on a simulated machine.
 import random
 import server/scenarios { CommandResult, check_concurrent, read_file, run_command, write_file }
+import ./model
+import ./samples { obstacle_lines, random_grid, random_obstacles, random_spot, route_line }
 
 // Twin and Beacon need the same altitude, and both touch one cell.
 const sample = """
@@ -73,6 +75,18 @@ test "exits with 1 unless every route is clear" with scenarios {
   })
 }
 
+test "a route that starts or ends just past any side of the grid isn't clear" with scenarios {
+  outside = each("-1,1500", "5001,1500", "2500,-1", "2500,3001")
+  (route, number) = each(("{outside},9000 9,9,9000", 1), ("9,9,9000 {outside},9000", 2))
+  with_tool(() => {
+    write_file("leaves", sample + "\nroute r {route}")
+    expect run_command("leaves out") == CommandResult {
+      exit_code: 1,
+      stdout: "r: waypoint {number} is off the grid, where no floor is known\n",
+    }
+  })
+}
+
 test "reordering the lines changes nothing" (seed: u64) with scenarios {
   text = sample + sample_routes
   var lines = text.lines(), rng = random.new(seed)
@@ -88,6 +102,36 @@ test "reordering the lines changes nothing" (seed: u64) with scenarios {
   })
 }
 
+test "a random scene gives the model's grid, in any order of its lines" (seed: u64) with scenarios {
+  var rng = random.new(seed)
+  grid = random_grid(edit rng, 12, 12)
+  obstacles = random_obstacles(edit rng, grid)
+  step = rng.between(1, 7)
+  (across, up) = (grid.columns, grid.rows)
+  heading = "grid {across.start},{up.start} {across.count}x{up.count} {up.cell_size}\nstep {step}"
+  var lines = obstacle_lines(edit rng, obstacles) + heading.lines().map(line => "{line}")
+  for index in 0..3 {
+    lines.push(route_line("r{index}", List.filled_by(3, _ => random_spot(edit rng, grid))))
+  }
+
+  var expected = "{heading}\n"
+  for row in reverse 0..up.count {
+    cells = List.filled_by(across.count, column => model.cell(obstacles, step, grid, column, row))
+    expected.add("{cells.map(((floor, source)) => "{floor}:{source}").join(" ")}\n")
+  }
+
+  in_order = lines.join("\n")
+  rng.shuffle(edit lines)
+  with_tool(() => {
+    write_file("in-order", in_order)
+    write_file("shuffled", lines.join("\n"))
+    expect run_command("in-order a") == run_command("shuffled b")
+    expect read_file("a/grid.txt") == expected
+    expect read_file("b/grid.txt") == expected
+    expect read_file("a/picture.svg") == read_file("b/picture.svg")
+  })
+}
+
 test "a bad scene saves nothing" with scenarios {
   with_tool(() => {
     write_file("bad", sample + "\nmast Late 1,2")
@@ -96,6 +140,21 @@ test "a bad scene saves nothing" with scenarios {
     expect run_command("absent out") == refused(2, "\"absent\": no such file or folder")
     expect read_file("out/grid.txt") == none
   })
+}
+
+test "a bad scene leaves earlier output as it was" with scenarios {
+  with_tool(() => {
+    _ = run_command("scene out")
+    picture_before = read_file("out/picture.svg")
+    write_file("bad", sample + "\nground 5000\nmast Late 1,2")
+    expect run_command("bad out").exit_code == 2
+    expect read_file("out/grid.txt") == sample_grid
+    expect read_file("out/picture.svg") == picture_before
+  })
+}
+
+test "a command with no folder is refused" with scenarios {
+  with_tool(() => { expect run_command("scene").exit_code == 2 })
 }
 
 test "the scene is never overwritten" with scenarios {

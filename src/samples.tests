@@ -4,6 +4,8 @@ import ./grid { Axis, Grid }
 import ./obstacles { Obstacle, Shape }
 import ./space { Point, Spot }
 
+const ground_clearance = 2
+
 pub fn random_grid(edit rng: random.Rng, max_columns: Int, max_rows: Int) -> Grid {
   cell_size = rng.between(1, 5)
   Grid {
@@ -36,7 +38,12 @@ fn random_shape(edit rng: random.Rng, grid: Grid) -> Shape {
 
 pub fn random_obstacles(edit rng: random.Rng, grid: Grid) -> List<Obstacle> {
   var obstacles: List<Obstacle> = [
-    Obstacle { name: "ground", shape: :ground(rng.between(-10, 0)), margin: 0, clearance: 2 },
+    Obstacle {
+      name: "ground",
+      shape: :ground(rng.between(-10, 0)),
+      margin: 0,
+      clearance: ground_clearance,
+    },
   ]
 
   for index in 0..rng.below(8) {
@@ -51,4 +58,42 @@ pub fn random_obstacles(edit rng: random.Rng, grid: Grid) -> List<Obstacle> {
 
   rng.shuffle(edit obstacles)
   obstacles
+}
+
+fn written(spot: Spot) -> Text { "{spot.point.x},{spot.point.y},{spot.height}" }
+
+pub fn route_line(name: Str, waypoints: [Spot]) -> Text {
+  "route {name} {waypoints.map(waypoint => written(waypoint)).join(" ")}"
+}
+
+// Writes the obstacles as the lines of a scene. Each kind gets a random margin and clearance, and a
+// shape only gives its own where that differs.
+pub fn obstacle_lines(edit rng: random.Rng, obstacles: [Obstacle]) -> List<Text> {
+  var lines = List<Text>(), defaults = Map<Text, (Int, Int)>()
+  for kind in ["terrain", "mast", "zone"] {
+    margin = rng.below(7)
+    clearance = if kind == "terrain" { ground_clearance } else { rng.below(4) }
+    defaults[kind] = (margin, clearance)
+    lines += ["margin {kind} {margin}", "clearance {kind} {clearance}"]
+  }
+
+  for obstacle in obstacles {
+    (kind, numbers) = match obstacle.shape {
+      :ground(height) => {
+        lines.push("ground {height}")
+        continue
+      }
+      :terrain(corners) => ("terrain", corners.map(corner => written(corner)).join(" "))
+      :mast(tip) => ("mast", written(tip))
+      :zone(outline, top) => ("zone", "{top} {outline.map(at => "{at.x},{at.y}").join(" ")}")
+    }
+
+    (margin, clearance) = defaults.get(kind) else panic("every kind has defaults")
+    var line = "{kind} {obstacle.name} {numbers}"
+    if obstacle.margin != margin { line.add(" margin={obstacle.margin}") }
+    if obstacle.clearance != clearance { line.add(" clearance={obstacle.clearance}") }
+    lines.push(line)
+  }
+
+  lines
 }

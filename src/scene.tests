@@ -21,6 +21,38 @@ test "a shape takes its kind's margin and clearance, unless it has its own" {
     == "ground 0 1000, a 3 500, b 0 7"
 }
 
+test "each kind has a margin and a clearance of its own" {
+  scene = read(
+    settings + """
+      margin terrain 1
+      margin mast 2
+      margin zone 3
+      clearance mast 20
+      clearance zone 30
+      terrain t 0,0,0 1,0,0 0,1,0
+      mast m 1,1,50
+      zone z 5 0,0 1,0 0,1
+      """
+  )
+
+  expect scene.obstacles.map(each => "{each.name} {each.margin} {each.clearance}").join(", ")
+    == "ground 0 1000, t 1 1000, m 2 20, z 3 30"
+}
+
+test "no shape borrows another kind's margin or clearance" {
+  (kind, shape) =
+    each(("terrain", "0,0,0 1,0,0 0,1,0"), ("mast", "0,0,0"), ("zone", "5 0,0 1,0 0,1"))
+  others = ["terrain", "mast", "zone"].filter(other => other != kind)
+  margins = others.map(other => "margin {other} 1\n").join("")
+  expect refusal_after_settings("{margins}{kind} a {shape} clearance=1")
+    == "the scene needs a line \"margin {kind} DISTANCE\" for \"a\""
+
+  if kind != "terrain" {
+    expect refusal_after_settings("clearance {others[1]} 1\n{kind} a {shape} margin=1")
+      == "the scene needs a line \"clearance {kind} HEIGHT\" for \"a\""
+  }
+}
+
 expect read(settings).obstacles[0].shape == :ground(0)
 expect read(settings + "ground 40").obstacles[0].shape == :ground(40)
 expect read("\u{feff}" + settings.replace("\n", "\r\n")) == read(settings)
@@ -33,6 +65,9 @@ test refusal {
 
 test refusal_after_settings {
   "\nstep 100"                               => "line 5: the step was already given on line 2"
+  "grid 0,0 2x2 10"                          => "line 4: the grid was already given on line 1"
+  "ground 1\nground 2"                       => "line 5: the ground was already given on line 4"
+  "margin zone 1\nmargin zone 2"             => "line 5: the zone margin was already given on line 4"
   "clearance terrain 5"                      => "line 4: the terrain clearance was already given on line 3"
   "mast a 0,0,0\nzone a 1 0,0 0,1 1,0"       => "line 5: the name \"a\" was already given on line 4"
   "mast ground 0,0,0"                        => "line 4: the name \"ground\" is reserved"

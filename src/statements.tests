@@ -56,6 +56,17 @@ test "a line that could be misread is refused" {
     "route 0,0,0 1,1,1 2,2,2",
     "# a comment\rmast m 1,2,3",
     "Mast m 1,2,3",
+    "mast m 1,2,3 4,5,6",
+    "mast m 1,2,3 margin=-1",
+    "mast m 1,2,3 clearance=-1",
+    "mast m 1,2,3 clearance=9 clearance=1",
+    "terrain t 0,0,0 1,0,0 0,1,0 1,1,9",
+    "grid 0,0 2x2 10 10",
+    "step 1 000",
+    "ground 1 000",
+    "margin mast 1 000",
+    "clearance mast 1 000",
+    "clearance mast -1",
   )
 
   expect parse(line) fails BadLine { .. }
