@@ -1,8 +1,12 @@
+import random
 import ./routes
+import ./samples { random_grid, random_obstacles }
 import ./scene
 
+const settings = "step 100\nclearance terrain 0\nmargin mast 0\nclearance mast 0\n"
+
 fn picture_of(lines: Str) -> Text {
-  input = scene.read("step 100\nclearance terrain 0\nmargin mast 0\nclearance mast 0\n" + lines)
+  input = scene.read(settings + lines)
   floors = Floors(input.grid, input.step, input.obstacles)
   svg(floors, input.routes.map(route => routes.check(floors, route)))
 }
@@ -37,4 +41,144 @@ test "a crowded picture names only the highest masts, and groups their floors" {
   picture = picture_of("grid 0,0 40x1 10\n" + masts.join(""))
   expect picture.contains(">m39<") and picture.contains(">m10<") and not picture.contains(">m9<")
   expect picture.contains(">100 to 300<") and picture.contains(">3700 to 4000<")
+}
+
+// Where the marks are for a mast, a zone and a route that has one dip.
+fn expect_marks(picture: Str, mast: Str, zone: Str, route: Str, dip: Str, badge: Str) {
+  expect picture.contains("<path transform='translate({mast})'")
+  expect picture.contains("<polygon points='{zone}'")
+  expect picture.contains("<polyline points='{route}' fill='none'")
+  expect picture.contains("<polyline points='{dip}' stroke='#e0102f'")
+  expect picture.contains("<g transform='translate({badge})'><circle")
+}
+
+// The name that's written at a place.
+fn label_at(picture: Str, place: Str) -> Text {
+  between(between(picture, "<text transform='translate({place})'", "/text>"), ">", "<")
+}
+
+test "marks are placed from the grid's own corner" {
+  // A unit is 25 pixels, and the map is 1000 by 500.
+  picture = picture_of("""
+    grid -300,700 4x2 10
+    mast m -285,715,250
+    zone z 50 -268,702 -262,702 -264,708 margin=0 clearance=0
+    route r -298,712,100 -282,712,100
+    """)
+
+  expect picture.contains("'#5f5890' d='M250 0h250v250h-250z'")
+  expect_marks(
+    picture,
+    mast: "375.0,125.0",
+    zone: "800.0,450.0 950.0,450.0 900.0,300.0",
+    route: "50.0,200.0 450.0,200.0",
+    dip: "250.0,200.0 450.0,200.0",
+    badge: "350.0,200.0",
+  )
+
+  expect label_at(picture, "375.0,113.0") == "m"
+  expect label_at(picture, "900.0,288.0") == "z"
+  expect label_at(picture, "50.0,188.0") == "r"
+}
+
+test "marks stay on their cells when a pixel stands for several" {
+  // A pixel is 3 by 3 cells, or 30 units. The map is 1000 by 101, and its top row is partly filled.
+  picture = picture_of("""
+    grid 600,-900 3000x301 10
+    mast m 15615,615,250
+    zone z 50 3600,-600 6600,-600 3600,300 margin=0 clearance=0
+    route r 600,615,100 30600,615,100
+    """)
+
+  expect picture.contains("'#5f5890' d='M500 50h1v1h-1z'")
+  expect_marks(
+    picture,
+    mast: "500.5,50.5",
+    zone: "100.0,91.0 200.0,91.0 100.0,61.0",
+    route: "0.0,50.5 1000.0,50.5",
+    dip: "500.3,50.5 500.7,50.5",
+    badge: "500.5,50.5",
+  )
+}
+
+test "dips are numbered through all the routes, as in the report" {
+  picture = picture_of("""
+    grid 0,0 2x2 10
+    mast m 15,15,250
+    route b 12,12,100 12,14,100 14,14,100
+    route a 18,18,100 18,16,100
+    """)
+
+  numbers = ["900.0,150.0", "600.0,350.0", "650.0,300.0"].map(
+    place => between(between(picture, "translate({place})'><circle", "/text>"), "0102f'>", "<")
+  )
+  expect numbers.join(" ") == "1 2 3"
+}
+
+// What's after the first `start`, up to the next `end`.
+fn between(text: Str, start: Str, end: Str) -> Text {
+  rest = text.cut_text(start).1 else panic("there's no {start}")
+  rest.cut_text(end).0
+}
+
+fn number(text: Str) -> Int { text.to_int() else panic("{text} isn't a number") }
+
+// The floors that the legend gives for each color.
+fn read_legend(picture: Str) -> Map<Text, Band> {
+  var legend = Map<Text, Band>()
+  for line in picture.lines().filter(line => line.contains("<rect width='24'")) {
+    (low, high) = between(line, "y='14'>", "<").cut_text(" to ")
+    fill = between(line, "fill='", "'")
+    expect not legend.has(fill)
+    legend[fill] = Band { low: number(low), high: number(high else low) }
+  }
+
+  legend
+}
+
+// The color of each square of the map, by its column and its row from the top.
+fn read_squares(picture: Str, side: Int) -> Map<(Int, Int), Text> {
+  var squares = Map<(Int, Int), Text>()
+  for line in picture.lines().filter(line => line.starts_with("<path fill=")) {
+    for rectangle in between(line, " d='M", "'").split('M') {
+      x = number(rectangle.cut(' ').0)
+      y = number(between(rectangle, " ", "h"))
+      width = number(between(rectangle, "h", "v"))
+      expect rectangle == "{x} {y}h{width}v{side}h-{width}z"
+      expect [x, y, width].all(pixels => pixels % side == 0)
+      for column in x / side..(x + width) / side {
+        expect squares.put((column, y / side), between(line, "fill='", "'")) is none
+      }
+    }
+  }
+
+  squares
+}
+
+// Reads the picture as a person would, by looking up each cell's color in the legend.
+fn expect_true_colors(floors: Floors) {
+  picture = svg(floors, [])
+  (columns, rows) = (floors.grid.columns.count, floors.grid.rows.count)
+  legend = read_legend(picture)
+  squares = read_squares(picture, 1000 / max(columns, rows))
+  expect squares.size == columns * rows
+  for (column, from_top), fill in squares {
+    floor = floors.floor_of(floors.row(rows - 1 - from_top)[column])
+    expect legend.get(fill) is some(band) and band.low <= floor <= band.high
+  }
+}
+
+test "the legend gives each cell's floor for its color" (seed: u64) {
+  var rng = random.new(seed)
+  grid = random_grid(edit rng, 12, 12)
+  expect_true_colors(Floors(grid, 1, random_obstacles(edit rng, grid)))
+}
+
+test "the legend is true for any number of floors" {
+  count = each(1..=26)
+  masts = List.filled_by(count, i => "mast m{i} {i * 10 + 5},5,{i * 100 + 100}\n")
+  input = scene.read(settings + "grid 0,0 {count}x1 10\n" + masts.join(""))
+  floors = Floors(input.grid, input.step, input.obstacles)
+  expect_true_colors(floors)
+  expect read_legend(svg(floors, [])).size == min(count, 12)
 }
