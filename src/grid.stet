@@ -18,6 +18,8 @@ pub data Span { first: Int, end: Int }
 
 pub fn Span.is_empty(self) -> Bool { @first >= @end }
 
+pub spec fn Span.has(self, index: Int) -> Bool { @first <= index < @end }
+
 pub fn Span.within(self, limit: Span) -> Span {
   Span { first: max(@first, limit.first), end: min(@end, limit.end) }
 }

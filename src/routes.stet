@@ -116,7 +116,7 @@ fn add_stretch(edit stretches: List<Stretch>, next: Stretch) {
 fn leg_dips(floors: Floors, number: Int, from: Spot, to: Spot) -> List<Dip> {
   leg = Leg(from, to)
   track = Widened([from.point, to.point, to.point], 0)
-  rows = track.rows(floors.grid.rows)
+  rows = track.rows(floors.grid)
   var pieces = List<Stretch>()
   for row in rows.first..rows.end {
     columns = track.columns(floors.grid, row)

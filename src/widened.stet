@@ -6,8 +6,11 @@
 // corner. The outline there is an arc around a corner, or an edge that was pushed out by the
 // margin. Its x is rarely whole, but the cells' edges are, so rounding it down loses nothing. The
 // west end is the east end of the mirror image.
+part proofs/widened
+
 import ./grid { Axis, Grid, Span }
 import ./space { Coordinate, Margin, Point }
+import ./touching { Area, WideTriangle, cell, exceeds, wide_triangle }
 
 // The east side of a widened edge that doesn't run southward: an arc around `from`, a straight
 // part, and an arc around `to`.
@@ -23,7 +26,15 @@ type Side {
 // The east half of the outline. If that follows a single edge, both sides are the same.
 type Flank { lower: Side, upper: Side, eastmost_y: Coordinate }
 
-pub type Widened { east: Flank, mirrored_west: Flank, margin: Margin }
+pub type Widened {
+  east: Flank,
+  mirrored_west: Flank,
+  margin: Margin,
+  // The corners are in order from south to north.
+  pub readonly shape: ProofOnly<WideTriangle>,
+}
+  claim @margin == @shape.margin
+  claim @east.traces(@shape) and @mirrored_west.traces(@shape.mirrored())
 
 // The square root, rounded down.
 fn wide_isqrt(n: i128) -> Int {
@@ -42,6 +53,8 @@ fn wide_isqrt(n: i128) -> Int {
 }
 
 fn Side.new(from: Point, to: Point, margin: Margin) -> Side {
+  claim result.widens(from, to, margin)
+
   if from == to { return Side { from, to, shift: 0, push: 0 } }
 
   dx = to.x - from.x
@@ -51,17 +64,22 @@ fn Side.new(from: Point, to: Point, margin: Margin) -> Side {
 
   // Pushing the edge out moves it south by margin * dx / length.
   drop = wide_isqrt(margin_squared * (dx * dx) / length_squared)
+  proof root_of_quotient(drop, margin * margin * (dx * dx), length_squared)
   shift = if dx >= 0 { -drop } else { drop + 1 }
   Side { from, to, shift, push: wide_isqrt(margin_squared * length_squared) }
 }
 
 inline fn arc_reach(center: Point, margin: Margin, y: Coordinate) -> Int {
+  claim arc_ends_at(center, margin, result, y)
+
   rise = y - center.y
   center.x + (margin * margin - rise * rise).isqrt()
 }
 
 // The x of the side at y, rounded down.
 inline fn Side.reach(self, margin: Margin, y: Coordinate) -> Int {
+  claim @ends_at(margin, result, y)
+
   if y < @from.y + @shift { return arc_reach(@from, margin, y) }
   if y >= @to.y + @shift { return arc_reach(@to, margin, y) }
   @from.x + ((@to.x - @from.x) * (y - @from.y) + @push).floor_div(@to.y - @from.y)
@@ -69,6 +87,8 @@ inline fn Side.reach(self, margin: Margin, y: Coordinate) -> Int {
 
 fn Flank.new(low: Point, middle: Point, high: Point, margin: Margin) -> Flank {
   require low.y <= middle.y <= high.y
+
+  claim result.traces(WideTriangle { a: low, b: middle, c: high, margin })
 
   eastmost_end = if low.x > high.x { low } else { high }
   bulges = (middle.x - low.x) * (high.y - low.y) > (middle.y - low.y) * (high.x - low.x)
@@ -88,6 +108,8 @@ fn Flank.new(low: Point, middle: Point, high: Point, margin: Margin) -> Flank {
 
 // The greatest x of the flank between two ys, rounded down.
 inline fn Flank.reach(self, margin: Margin, south: Coordinate, north: Coordinate) -> Int {
+  claim @ends_at(margin, result, @widest_y(south, north))
+
   y = min(max(@eastmost_y, south), north)
   side = if y < @upper.from.y + @upper.shift { @lower } else { @upper }
   side.reach(margin, y)
@@ -96,27 +118,64 @@ inline fn Flank.reach(self, margin: Margin, south: Coordinate, north: Coordinate
 fn mirrored(point: Point) -> Point { Point { x: -point.x, y: point.y } }
 
 pub fn Widened.new(corners: [Point; 3], margin: Margin) -> Widened {
+  claim every area: Area {
+    result.shape.touches(area) == wide_triangle(corners, margin).touches(area)
+  }
+
   var low = corners[0], middle = corners[1], high = corners[2]
   if middle.y < low.y { swap(edit low, edit middle) }
   if high.y < middle.y { swap(edit middle, edit high) }
   if middle.y < low.y { swap(edit low, edit middle) }
 
+  spec shape = WideTriangle { a: low, b: middle, c: high, margin }
+  prove every area: Area {
+    shape.touches(area) == wide_triangle(corners, margin).touches(area)
+  } by {
+    touching.any_order_touches(shape, wide_triangle(corners, margin), area)
+  }
+
   Widened {
     east: Flank(low, middle, high, margin),
     mirrored_west: Flank(mirrored(low), mirrored(middle), mirrored(high), margin),
     margin,
+    shape: proof_only(shape),
   }
 }
 
 // The rows that the shape lies in, though it may be east or west of all their cells.
-pub fn Widened.rows(self, rows: Axis) -> Span {
-  rows.touching(@east.lower.from.y - @margin, @east.upper.to.y + @margin)
+pub fn Widened.rows(self, grid: Grid) -> Span {
+  claim result.first >= 0 and result.end <= grid.rows.count
+  claim every row in 0..grid.rows.count {
+    every column in 0..grid.columns.count {
+      if @shape.touches(cell(grid, column, row)) { result.has(row) }
+    }
+  }
+
+  prove every area: Area {
+    if @shape.touches(area) { @shape.is_near(area) }
+  } by {
+    touching.touches_only_nearby(@shape, area)
+  }
+
+  grid.rows.touching(@east.lower.from.y - @margin, @east.upper.to.y + @margin)
 }
 
 // The cells that the shape touches in a row, which has to be one of `rows`.
 pub inline fn Widened.columns(self, grid: Grid, row: Int) -> Span {
+  claim every column in 0..grid.columns.count {
+    if @shape.touches(cell(grid, column, row)) { result.has(column) }
+  }
+
   south = grid.rows.edge(row)
   north = grid.rows.edge(row + 1)
   west = -@mirrored_west.reach(@margin, south, north)
-  grid.columns.touching(west, @east.reach(@margin, south, north))
+  east = @east.reach(@margin, south, north)
+  prove every column in 0..grid.columns.count {
+    area = cell(grid, column, row)
+    if @shape.touches(area) { area.west <= east and area.east >= west }
+  } by {
+    touched_between_the_flanks(self, west, east, cell(grid, column, row))
+  }
+
+  grid.columns.touching(west, east)
 }

@@ -24,7 +24,7 @@ fn draw(grid: Grid, is_touched: fn(Int, Int) -> Bool) -> Text {
 
 fn touched(corners: [Point; 3], margin: Margin, grid: Grid) -> Text {
   shape = Widened(corners, margin)
-  rows = shape.rows(grid.rows)
+  rows = shape.rows(grid)
   draw(grid, (column, row) => {
     if not (rows.first <= row < rows.end) { return false }
     columns = shape.columns(grid, row)
