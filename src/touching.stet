@@ -51,13 +51,18 @@ pub spec fn is_within(dx: Int, dy: Int, distance: Int) -> Bool {
   dx * dx + dy * dy <= distance * distance
 }
 
-// Whether the walk starts in the triangle, goes no further than the margin, and ends in the area.
-pub spec fn WideTriangle.leads_into(self, walk: Walk, area: Area) -> Bool {
+// Whether the walk starts in the triangle, and goes no further than the margin.
+pub spec fn WideTriangle.allows(self, walk: Walk) -> Bool {
+  scale = walk.a + walk.b + walk.c
   walk.a >= 0
     and walk.b >= 0
     and walk.c >= 0
-    and is_within(walk.dx, walk.dy, @margin * (walk.a + walk.b + walk.c))
-    and area.holds(@place(walk))
+    and scale > 0
+    and is_within(walk.dx, walk.dy, @margin * scale)
+}
+
+pub spec fn WideTriangle.leads_into(self, walk: Walk, area: Area) -> Bool {
+  @allows(walk) and area.holds(@place(walk))
 }
 
 pub spec fn WideTriangle.touches(self, area: Area) -> Bool {

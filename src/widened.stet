@@ -6,11 +6,11 @@
 // corner. The outline there is an arc around a corner, or an edge that was pushed out by the
 // margin. Its x is rarely whole, but the cells' edges are, so rounding it down loses nothing. The
 // west end is the east end of the mirror image.
-part proofs/widened
+part proofs/widened, proofs/widened_reach
 
 import ./grid { Axis, Grid, Span }
 import ./space { Coordinate, Margin, Point }
-import ./touching { Area, WideTriangle, cell, exceeds, wide_triangle }
+import ./touching { Area, Walk, WideTriangle, cell, exceeds, wide_triangle }
 
 // The east side of a widened edge that doesn't run southward: an arc around `from`, a straight
 // part, and an arc around `to`.
@@ -162,8 +162,9 @@ pub fn Widened.rows(self, grid: Grid) -> Span {
 
 // The cells that the shape touches in a row, which has to be one of `rows`.
 pub inline fn Widened.columns(self, grid: Grid, row: Int) -> Span {
+  claim result.first >= 0 and result.end <= grid.columns.count
   claim every column in 0..grid.columns.count {
-    if @shape.touches(cell(grid, column, row)) { result.has(column) }
+    result.has(column) == @shape.touches(cell(grid, column, row))
   }
 
   south = grid.rows.edge(row)
@@ -172,7 +173,7 @@ pub inline fn Widened.columns(self, grid: Grid, row: Int) -> Span {
   east = @east.reach(@margin, south, north)
   prove every column in 0..grid.columns.count {
     area = cell(grid, column, row)
-    if @shape.touches(area) { area.west <= east and area.east >= west }
+    @shape.touches(area) == (area.west <= east and area.east >= west)
   } by {
     touched_between_the_flanks(self, west, east, cell(grid, column, row))
   }

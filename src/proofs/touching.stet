@@ -183,3 +183,184 @@ pub proof fn any_order_touches(shape: WideTriangle, other: WideTriangle, area: A
   corners_swap(c, a, b, other.margin, area)
   corners_swap(c, b, a, other.margin, area)
 }
+
+// Whether the walk ends at y, and at x or further east.
+pub spec fn WideTriangle.leads_past(self, walk: Walk, x: Int, y: Int) -> Bool {
+  place = @place(walk)
+  @allows(walk) and place.x >= x * place.scale and place.y == y * place.scale
+}
+
+pub spec fn WideTriangle.gets_to(self, x: Int, y: Int) -> Bool {
+  opaque
+
+  any walk: Walk { @leads_past(walk, x, y) }
+}
+
+pub proof fn gets_there_by(shape: WideTriangle, walk: Walk, x: Int, y: Int) {
+  require shape.leads_past(walk, x, y)
+
+  claim shape.gets_to(x, y)
+
+  unfold shape.gets_to(x, y)
+}
+
+pub proof fn moves_add(dx: Int, dy: Int, distance: Int, ex: Int, ey: Int, other: Int) {
+  require distance >= 0, other >= 0, is_within(dx, dy, distance), is_within(ex, ey, other)
+
+  claim is_within(dx + ex, dy + ey, distance + other)
+
+  dot = dx * ex + dy * ey
+  prove dot * dot <= (dx * dx + dy * dy) * (ex * ex + ey * ey)
+  product_grows(dx * dx + dy * dy, ex * ex + ey * ey, distance * distance, other * other)
+  mul_nonnegative(distance, other)
+  smaller_square(dot, distance * other)
+}
+
+pub proof fn move_scales(dx: Int, dy: Int, distance: Int, factor: Int) {
+  require is_within(dx, dy, distance)
+
+  claim is_within(dx * factor, dy * factor, distance * factor)
+
+  mul_monotonic(dx * dx + dy * dy, distance * distance, factor * factor)
+}
+
+spec fn blend(one: Walk, weight: Int, other: Walk, other_weight: Int) -> Walk {
+  Walk {
+    a: one.a * weight + other.a * other_weight,
+    b: one.b * weight + other.b * other_weight,
+    c: one.c * weight + other.c * other_weight,
+    dx: one.dx * weight + other.dx * other_weight,
+    dy: one.dy * weight + other.dy * other_weight,
+  }
+}
+
+// A widened triangle is convex.
+proof fn blend_is_allowed(
+  shape: WideTriangle,
+  one: Walk,
+  weight: Int,
+  other: Walk,
+  other_weight: Int,
+) {
+  require shape.allows(one), shape.allows(other), weight > 0, other_weight >= 0
+
+  spec walk = blend(one, weight, other, other_weight)
+  claim shape.allows(walk)
+  claim shape.place(walk).x == shape.place(one).x * weight + shape.place(other).x * other_weight
+  claim shape.place(walk).y == shape.place(one).y * weight + shape.place(other).y * other_weight
+  claim shape.place(walk).scale
+    == shape.place(one).scale * weight + shape.place(other).scale * other_weight
+
+  distance = shape.margin * shape.place(one).scale
+  other_distance = shape.margin * shape.place(other).scale
+  move_scales(one.dx, one.dy, distance, weight)
+  move_scales(other.dx, other.dy, other_distance, other_weight)
+  mul_nonnegative(distance, weight)
+  mul_nonnegative(other_distance, other_weight)
+  moves_add(
+    one.dx * weight,
+    one.dy * weight,
+    distance * weight,
+    other.dx * other_weight,
+    other.dy * other_weight,
+    other_distance * other_weight,
+  )
+  prove distance * weight + other_distance * other_weight
+    == shape.margin * (walk.a + walk.b + walk.c)
+}
+
+// On the way from a place that isn't west of the area to one that isn't east of it, one meets it.
+proof fn touches_between_walks(shape: WideTriangle, eastward: Walk, westward: Walk, area: Area) {
+  spec one = shape.place(eastward)
+  spec other = shape.place(westward)
+
+  require shape.allows(eastward), shape.allows(westward), area.west <= area.east
+  require one.x >= area.west * one.scale, other.x <= area.east * other.scale
+  require area.south * one.scale <= one.y <= area.north * one.scale
+  require area.south * other.scale <= other.y <= area.north * other.scale
+
+  claim shape.touches(area)
+
+  if other.x >= area.west * other.scale {
+    touches_by(shape, westward, area)
+  } else {
+    weight = area.west * other.scale - other.x
+    other_weight = one.x - area.west * one.scale
+    blend_is_allowed(shape, eastward, weight, westward, other_weight)
+    blend_is_inside(
+      one,
+      other,
+      shape.place(blend(eastward, weight, westward, other_weight)),
+      weight,
+      other_weight,
+      area,
+    )
+    touches_by(shape, blend(eastward, weight, westward, other_weight), area)
+  }
+}
+
+proof fn blend_is_inside(
+  one: Place,
+  other: Place,
+  place: Place,
+  weight: Int,
+  other_weight: Int,
+  area: Area,
+) {
+  require area.west <= area.east, place.scale > 0
+  require weight == area.west * other.scale - other.x, weight > 0
+  require other_weight == one.x - area.west * one.scale, other_weight >= 0
+  require area.south * one.scale <= one.y <= area.north * one.scale
+  require area.south * other.scale <= other.y <= area.north * other.scale
+  require place.x == one.x * weight + other.x * other_weight
+  require place.y == one.y * weight + other.y * other_weight
+  require place.scale == one.scale * weight + other.scale * other_weight
+
+  claim area.holds(place)
+
+  prove place.x == area.west * place.scale
+
+  mul_monotonic(area.south * one.scale, one.y, weight)
+  mul_monotonic(one.y, area.north * one.scale, weight)
+  mul_monotonic(area.south * other.scale, other.y, other_weight)
+  mul_monotonic(other.y, area.north * other.scale, other_weight)
+}
+
+// If the shape gets far enough both east and west within a row, it touches the area between.
+pub proof fn touches_between(
+  shape: WideTriangle,
+  west: Int,
+  west_y: Int,
+  east: Int,
+  east_y: Int,
+  area: Area,
+) {
+  require shape.gets_to(east, east_y), shape.mirrored().gets_to(-west, west_y)
+  require area.west <= area.east, area.west <= east, area.east >= west
+  require area.south <= west_y <= area.north, area.south <= east_y <= area.north
+
+  claim shape.touches(area)
+
+  prove every eastward: Walk {
+    if shape.leads_past(eastward, east, east_y) { shape.touches(area) }
+  } by {
+    prove every image: Walk {
+      if shape.mirrored().leads_past(image, -west, west_y) { shape.touches(area) }
+    } by {
+      westward = Walk { ..image, dx: -image.dx }
+      scale = shape.place(eastward).scale
+      mul_monotonic(area.west, east, scale)
+      mul_monotonic(area.south, east_y, scale)
+      mul_monotonic(east_y, area.north, scale)
+      other_scale = shape.place(westward).scale
+      mul_monotonic(west, area.east, other_scale)
+      mul_monotonic(area.south, west_y, other_scale)
+      mul_monotonic(west_y, area.north, other_scale)
+      touches_between_walks(shape, eastward, westward, area)
+    }
+
+    unfold shape.mirrored().gets_to(-west, west_y)
+  }
+
+  unfold shape.gets_to(east, east_y)
+}

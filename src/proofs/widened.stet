@@ -10,6 +10,11 @@ spec fn Side.dy(self) -> Int { @to.y - @from.y }
 
 spec fn Side.length_squared(self) -> Int { @dx() * @dx() + @dy() * @dy() }
 
+// How far north or south the margin moves the edge, rounded down.
+spec fn Side.drop(self) -> Int {
+  if @dx() >= 0 { -@shift } else { @shift - 1 }
+}
+
 // Whether `root` is the square root of a fraction, rounded down.
 spec fn is_root(root: Int, numerator: Int, denominator: Int) -> Bool {
   root >= 0 and root * root * denominator <= numerator < (root + 1) * (root + 1) * denominator
@@ -17,14 +22,13 @@ spec fn is_root(root: Int, numerator: Int, denominator: Int) -> Bool {
 
 // Whether the side is the given edge, pushed out by the margin.
 spec fn Side.widens(self, from: Point, to: Point, margin: Int) -> Bool {
-  drop = if @dx() >= 0 { -@shift } else { @shift - 1 }
   @from == from
     and @to == to
     and is_root(@push, margin * margin * @length_squared(), 1)
     and if from == to {
       @shift == 0
     } else {
-      is_root(drop, margin * margin * (@dx() * @dx()), @length_squared())
+      is_root(@drop(), margin * margin * (@dx() * @dx()), @length_squared())
     }
 }
 
@@ -209,11 +213,9 @@ proof fn beyond_the_arc(side: Side, corner: Point, margin: Margin, x: Int, y: In
   prove side.offset(x + 1, y) == dy * run - dx * rise
   prove rise * rise <= margin * margin
   if side.from != side.to {
-    drop = if dx >= 0 { -side.shift } else { side.shift - 1 }
-
     // The two slopes are mirror images.
     (width, lean) = if dx >= 0 { (dx, -rise) } else { (-dx, rise) }
-    arc_meets_the_edge(run, lean, width, dy, margin, drop)
+    arc_meets_the_edge(run, lean, width, dy, margin, side.drop())
     prove dy * run + width * lean == side.offset(x + 1, y)
     exceeds_is_symmetric(dy * run + width * lean, side.offset(x + 1, y), margin, dy, width, -dx)
   }
@@ -422,40 +424,5 @@ proof fn beyond_a_bent_flank(flank: Flank, shape: WideTriangle, x: Int, y: Int, 
   } else {
     beyond_the_arc(flank.upper, shape.b, shape.margin, x, y)
     corner_keeps_out(shape, shape.b, x, y, flank.eastmost_y, area)
-  }
-}
-
-// A cell that's touched lies between the two flanks' reaches.
-proof fn touched_between_the_flanks(widened: Widened, west: Int, east: Int, area: Area) {
-  spec shape = widened.shape
-
-  require widened.east.ends_at(shape.margin, east, widened.east.widest_y(area.south, area.north))
-  require widened.mirrored_west.ends_at(
-    shape.margin,
-    -west,
-    widened.mirrored_west.widest_y(area.south, area.north),
-  )
-
-  claim if shape.touches(area) { area.west <= east and area.east >= west }
-
-  touching.mirror_touches(shape, area)
-  if area.west > east {
-    nothing_beyond_the_reach(
-      widened.east,
-      shape,
-      east,
-      widened.east.widest_y(area.south, area.north),
-      area,
-    )
-  }
-
-  if area.east < west {
-    nothing_beyond_the_reach(
-      widened.mirrored_west,
-      shape.mirrored(),
-      -west,
-      widened.mirrored_west.widest_y(area.south, area.north),
-      area.mirrored(),
-    )
   }
 }
