@@ -2,7 +2,7 @@
 //
 // These definitions are what the proofs take on trust, so they're plain geometry and share nothing
 // with the code. Fractions are written as whole numbers over a common `scale`.
-part proofs/touching
+part proofs/touching, proofs/winding
 
 import ./grid { Grid }
 import ./space { Margin, Point }
@@ -69,4 +69,70 @@ pub spec fn WideTriangle.touches(self, area: Area) -> Bool {
   opaque
 
   any walk: Walk { @leads_into(walk, area) }
+}
+
+// The corner that a polygon's edge starts from, if it ends at the corner with this index.
+pub spec fn corner_before(outline: [Point], index: Int) -> Point {
+  require 0 <= index < outline.size
+
+  outline[if index == 0 { outline.size - 1 } else { index - 1 }]
+}
+
+pub spec fn wide_edge(outline: [Point], index: Int, margin: Margin) -> WideTriangle {
+  require 0 <= index < outline.size
+
+  WideTriangle { a: corner_before(outline, index), b: outline[index], c: outline[index], margin }
+}
+
+// Where one thing is, as seen from another.
+spec data Offset { x: Int, y: Int }
+
+spec fn seen_from(place: Place, point: Point) -> Offset {
+  Offset { x: point.x * place.scale - place.x, y: point.y * place.scale - place.y }
+}
+
+// 1 if the edge from a to b passes to the west going north, and -1 if it does so going south.
+spec fn passes_west(a: Offset, b: Offset) -> Int {
+  if a.y <= 0 < b.y and a.x * b.y < a.y * b.x { return 1 }
+  if b.y <= 0 < a.y and a.x * b.y > a.y * b.x { return -1 }
+  0
+}
+
+pub spec fn turn(from: Point, to: Point, place: Place) -> Int {
+  passes_west(seen_from(place, from), seen_from(place, to))
+}
+
+// The turns that the first `count` edges make around a place.
+pub spec fn turns(outline: [Point], count: Int, place: Place) -> Int {
+  require 0 <= count <= outline.size
+
+  if count == 0 { return 0 }
+  turns(outline, count - 1, place)
+    + turn(corner_before(outline, count - 1), outline[count - 1], place)
+}
+
+pub spec fn surrounds(outline: [Point], place: Place) -> Bool {
+  turns(outline, outline.size, place) != 0
+}
+
+// How far a value is outside a range.
+spec fn gap(value: Int, low: Int, high: Int) -> Int { max(max(low - value, value - high), 0) }
+
+pub spec fn Area.is_close_to(self, place: Place, margin: Margin) -> Bool {
+  place.scale > 0
+    and is_within(
+      gap(place.x, @west * place.scale, @east * place.scale),
+      gap(place.y, @south * place.scale, @north * place.scale),
+      margin * place.scale,
+    )
+}
+
+// Whether the area comes within the margin of a polygon's boundary, or of a place inside it.
+pub spec fn polygon_touches(outline: [Point], margin: Margin, area: Area) -> Bool {
+  opaque
+
+  (any index in 0..outline.size { wide_edge(outline, index, margin).touches(area) })
+    or any place: Place {
+      surrounds(outline, place) and area.is_close_to(place, margin)
+    }
 }
