@@ -20,6 +20,8 @@ pub fn Span.is_empty(self) -> Bool { @first >= @end }
 
 pub spec fn Span.has(self, index: Int) -> Bool { @first <= index < @end }
 
+pub fn Span.is_part_of(self, axis: Axis) -> Bool { 0 <= @first <= @end <= axis.count }
+
 pub fn Span.within(self, limit: Span) -> Span {
   Span { first: max(@first, limit.first), end: min(@end, limit.end) }
 }

@@ -7,6 +7,15 @@ part of touching
 
 pub spec fn whole_place(x: Int, y: Int) -> Place { Place { x, y, scale: 1 } }
 
+pub spec fn southwest(grid: Grid, column: Int, row: Int) -> Place {
+  whole_place(cell(grid, column, row).west, cell(grid, column, row).south)
+}
+
+// Whether a place on the area's southern edge is inside the polygon.
+pub spec fn overlaps(outline: [Point], area: Area) -> Bool {
+  any x in area.west..area.east + 1 { surrounds(outline, whole_place(x, area.south)) }
+}
+
 // Whether a weighted average of an edge's ends is within 0..=east and 0..=north.
 spec fn meets(a: Offset, b: Offset, back: Int, forth: Int, east: Int, north: Int) -> Bool {
   back >= 0
