@@ -3,12 +3,15 @@
 // The obstacles are drawn from the highest rank down, and a cell keeps the first that touches it.
 // So each cell is written once, and an obstacle that's hidden by others costs only a few tests of
 // bits. Strips of rows are drawn on all cores.
+part proofs/floors
+
 import parallel
 import ./grid { Grid, Span }
 import ./interior
-import ./obstacles { Obstacle, ranked }
+import ./obstacles { Obstacle, is_ranked, ranked }
 import ./space { Margin, Outline, Point, Step }
-import ./vacancies { Vacancies }
+import ./touching { Area, cell, polygon_touches, wide_edge, wide_triangle }
+import ./vacancies { Vacancies, drawn }
 import ./widened { Widened }
 
 // Each strip looks through all the obstacles, so there shouldn't be more than the cores need.
@@ -22,6 +25,21 @@ pub type Floors {
   // An index into `obstacles` for each cell, a row at a time from the southwest.
   sources: List<u32>,
 }
+  claim is_ranked(@obstacles) and @sources.size == @grid.columns.count * @grid.rows.count
+  claim every index, source in @sources {
+    is_first_to_touch(@obstacles, source, cell_at(@grid, index))
+  }
+
+// Whether an obstacle touches the area, and none before it does.
+spec fn is_first_to_touch(obstacles: [Obstacle], source: Int, area: Area) -> Bool {
+  0 <= source < obstacles.size
+    and obstacles[source].touches(area)
+    and every earlier in 0..source { not obstacles[earlier].touches(area) }
+}
+
+spec fn cell_at(grid: Grid, index: Int) -> Area {
+  cell(grid, index % grid.columns.count, index / grid.columns.count)
+}
 
 // A rectangle of cells that a shape stays within.
 type Bounds { columns: Span, rows: Span }
@@ -30,8 +48,19 @@ type Bounds { columns: Span, rows: Span }
 type Strip { grid: Grid, rows: Span, vacancies: Vacancies }
 
 fn bounds_around(grid: Grid, points: [Point], margin: Margin) -> Bounds {
+  claim result.columns.first >= 0 and result.columns.end <= grid.columns.count
+  claim every column in 0..grid.columns.count {
+    if is_near_column(grid, points, margin, column) { result.columns.has(column) }
+  }
+
+  claim every row in 0..grid.rows.count {
+    if is_near_row(grid, points, margin, row) { result.rows.has(row) }
+  }
+
   var west = points[0].x, east = points[0].x, south = points[0].y, north = points[0].y
-  for point in points {
+  for index, point in points {
+    invariant every seen in points[..index] { west <= seen.x <= east and south <= seen.y <= north }
+
     (west, east) = (min(west, point.x), max(east, point.x))
     (south, north) = (min(south, point.y), max(north, point.y))
   }
@@ -43,6 +72,9 @@ fn bounds_around(grid: Grid, points: [Point], margin: Margin) -> Bounds {
 }
 
 fn bounds_of(grid: Grid, obstacle: Obstacle) -> Bounds {
+  claim stays_within(obstacle, result.rows, grid)
+
+  proof touches_only_near_rows(obstacle, grid)
   match obstacle.shape {
     :ground(_) => Bounds { columns: grid.columns.all(), rows: grid.rows.all() }
     :terrain([a, b, c]) => bounds_around(grid, [a.point, b.point, c.point], obstacle.margin)
@@ -54,20 +86,40 @@ fn bounds_of(grid: Grid, obstacle: Obstacle) -> Bounds {
 inline fn Strip.row_start(self, row: Int) -> Int { (row - @rows.first) * @grid.columns.count }
 
 inline fn Strip.has_vacancy(self, row: Int, columns: Span) -> Bool {
+  proved require @is_sound() and @rows.has(row) and columns.is_part_of(@grid.columns)
+
+  claim result or @is_full_in(row, columns)
+
+  proof row_is_contiguous(self, row, columns)
   @vacancies.has_any(@row_start(row) + columns.first, @row_start(row) + columns.end)
 }
 
 inline fn Strip.fill(edit self, edit cells: [u32], row: Int, columns: Span, source: u32) {
+  proved require @owns(cells) and @rows.has(row)
+  proved require columns.first >= 0 and columns.end <= @grid.columns.count
+
+  claim @has_drawn(cells, old self, old cells, source, (x, y) => y == row and columns.has(x))
+
   if columns.is_empty() { return }
+  proof row_is_contiguous(self, row, columns)
   start = @row_start(row)
   @vacancies.fill(edit cells, start + columns.first, start + columns.end, source)
 }
 
 // Returns the first of the rows that has a vacant cell within the bounds.
 inline fn Strip.first_vacant_row(self, bounds: Bounds) -> Int? {
+  proved require @is_sound()
+    and bounds.columns.first >= 0
+    and bounds.columns.end <= @grid.columns.count
+
+  claim if result is some(row) { @rows.has(row) and not bounds.columns.is_empty() }
+  claim @is_full_before(result else @rows.end, bounds)
+
   if bounds.columns.is_empty() { return none }
   rows = bounds.rows.within(@rows)
   for row in rows.first..rows.end {
+    invariant @is_full_before(row, bounds)
+
     if @has_vacancy(row, bounds.columns) { return row }
   }
 
@@ -81,10 +133,30 @@ fn Strip.draw_triangle(
   margin: Margin,
   source: u32,
 ) {
+  spec triangle = wide_triangle(corners, margin)
+  proved require @owns(cells)
+
+  claim @has_drawn(
+    cells,
+    old self,
+    old cells,
+    source,
+    (x, y) => triangle.touches(cell(@grid, x, y)),
+  )
+
   bounds = bounds_around(@grid, corners, margin)
+  proof touches_only_near_cells(corners, margin, @grid)
   first_row = @first_vacant_row(bounds) else return
   shape = Widened(corners, margin)
   for row in first_row..min(bounds.rows.end, @rows.end) {
+    invariant @has_drawn(
+      cells,
+      old self,
+      old cells,
+      source,
+      (x, y) => y < row and triangle.touches(cell(@grid, x, y)),
+    )
+
     if @has_vacancy(row, bounds.columns) {
       @fill(edit cells, row, shape.columns(@grid, row), source)
     }
@@ -93,18 +165,59 @@ fn Strip.draw_triangle(
 
 // A widened polygon is its inside and its widened edges.
 fn Strip.draw_polygon(edit self, edit cells: [u32], outline: Outline, margin: Margin, source: u32) {
-  for (row, columns) in interior.runs(outline, @grid, @rows) {
+  proved require @owns(cells)
+
+  claim @has_drawn(
+    cells,
+    old self,
+    old cells,
+    source,
+    (x, y) => polygon_touches(outline, margin, cell(@grid, x, y)),
+  )
+
+  runs = interior.runs(outline, @grid, @rows)
+  for index, (row, columns) in runs {
+    invariant @has_drawn(
+      cells,
+      old self,
+      old cells,
+      source,
+      (x, y) => is_in_first_runs(runs, index, x, y),
+    )
+
     @fill(edit cells, row, columns, source)
   }
 
   var from = outline[outline.size - 1]
-  for to in outline {
+  for index, to in outline {
+    invariant from == outline[if index == 0 { outline.size - 1 } else { index - 1 }]
+    invariant @has_drawn(
+      cells,
+      old self,
+      old cells,
+      source,
+      (x, y) => is_in_first_runs(runs, runs.size, x, y)
+        or first_edges_touch(outline, index, margin, cell(@grid, x, y)),
+    )
+
     @draw_triangle(edit cells, [from, to, to], margin, source)
     from = to
   }
+
+  proof runs_and_edges_make_the_polygon(runs, outline, margin, @grid, @rows)
 }
 
 fn Strip.draw(edit self, edit cells: [u32], obstacle: Obstacle, source: u32) {
+  proved require @owns(cells)
+
+  claim @has_drawn(
+    cells,
+    old self,
+    old cells,
+    source,
+    (x, y) => obstacle.touches(cell(@grid, x, y)),
+  )
+
   match obstacle.shape {
     :ground(_) => @vacancies.fill(edit cells, 0, cells.size, source)
     :terrain([a, b, c]) =>
@@ -115,11 +228,26 @@ fn Strip.draw(edit self, edit cells: [u32], obstacle: Obstacle, source: u32) {
 }
 
 fn draw_strip(grid: Grid, rows: Span, obstacles: [Obstacle], bounds: [Bounds], edit cells: [u32]) {
+  proved require rows.is_part_of(grid.rows)
+    and cells.size == (rows.end - rows.first) * grid.columns.count
+  proved require are_bounds_of(bounds, obstacles, grid)
+
+  claim every index, source in cells {
+    is_first_to_touch(obstacles, source, cell_at(grid, rows.first * grid.columns.count + index))
+  }
+
   var strip = Strip { grid, rows, vacancies: Vacancies(cells.size) }
   for index, each in bounds {
+    invariant strip.grid == grid and strip.rows == rows and strip.owns(cells)
+    invariant strip.shows(cells, obstacles, index)
+
     if each.rows.within(rows).is_empty() { continue }
     strip.draw(edit cells, obstacles[index], u32(index))
-    if strip.vacancies.count == 0 { return }
+    prove strip.shows(cells, obstacles, index + 1)
+    if strip.vacancies.count == 0 {
+      proof full_strip_is_done(strip, cells, obstacles, index + 1)
+      return
+    }
   }
 
   panic("the ground fills whatever is left")
@@ -128,12 +256,22 @@ fn draw_strip(grid: Grid, rows: Span, obstacles: [Obstacle], bounds: [Bounds], e
 pub fn Floors.new(grid: Grid, step: Step, take unranked: List<Obstacle>) -> Floors {
   require unranked.any(obstacle => obstacle.shape is :ground(_))
 
+  claim result.grid == grid and result.step == step
+  claim is_permutation(result.obstacles, old unranked)
+
   obstacles = ranked(unranked)
   bounds = parallel.map(obstacles, obstacle => bounds_of(grid, obstacle))
+  prove are_bounds_of(bounds, obstacles, grid)
   width = grid.columns.count
+  height = grid.rows.count.ceil_div(max_strips)
   var sources = List.filled(grid.cell_count(), u32(0))
-  sources.parallel_chunks(grid.rows.count.ceil_div(max_strips) * width, (start, edit cells) => {
+  sources.parallel_chunks(height * width, (start, edit cells) => {
+    invariant every index in 0..min(start, sources.size) {
+      is_first_to_touch(obstacles, sources[index], cell_at(grid, index))
+    }
+
     rows = Span { first: start / width, end: (start + cells.size) / width }
+    proof chunk_is_whole_rows(grid, height, start, cells.size)
     draw_strip(grid, rows, obstacles, bounds, edit cells)
   })
 

@@ -1,5 +1,6 @@
 // What stands on the land, the floor that each obstacle needs, and which one a cell is named for.
 import ./space { Clearance, Height, Margin, Outline, Point, Spot, Step }
+import ./touching { Area, WideTriangle, polygon_touches }
 
 pub type Shape =
   | ground(Height)  // Flat land or sea, under the whole grid.
@@ -9,8 +10,20 @@ pub type Shape =
 
 pub data Obstacle { name: Text, shape: Shape, margin: Margin, clearance: Clearance }
 
+// Whether any of the area is within the margin of the obstacle.
+pub spec fn Obstacle.touches(self, area: Area) -> Bool {
+  match @shape {
+    :ground(_) => true
+    :terrain([a, b, c]) =>
+      WideTriangle { a: a.point, b: b.point, c: c.point, margin: @margin }.touches(area)
+    :mast(tip) =>
+      WideTriangle { a: tip.point, b: tip.point, c: tip.point, margin: @margin }.touches(area)
+    :zone(outline, _) => polygon_touches(outline, @margin, area)
+  }
+}
+
 // Whether no part of the shape is above the altitude.
-spec fn Shape.stays_under(self, altitude: Int) -> Bool {
+pub spec fn Shape.stays_under(self, altitude: Int) -> Bool {
   match self {
     :ground(height) => height <= altitude
     :terrain(corners) => every corner in corners { corner.height <= altitude }
@@ -62,10 +75,16 @@ pub proof fn the_ranking_has_no_ties(a: Obstacle, b: Obstacle, c: Obstacle) {
   claim if a.outranks(b) and b.outranks(c) { a.outranks(c) }
 }
 
+pub spec fn is_ranked(obstacles: [Obstacle]) -> Bool {
+  every later in 0..obstacles.size {
+    every earlier in 0..later { not obstacles[later].outranks(obstacles[earlier]) }
+  }
+}
+
 // Sorts the obstacles so that each outranks those after it.
 pub fn ranked(take obstacles: List<Obstacle>) -> List<Obstacle> {
   claim is_permutation(result, old obstacles)
-  claim every i in 1..result.size { not result[i].outranks(result[i - 1]) }
+  claim is_ranked(result)
 
   obstacles.sort_with((a, b) => a.outranks(b))
   obstacles

@@ -317,3 +317,42 @@ pub proof fn edges_and_a_corner_decide(outline: [Point], margin: Margin, area: A
   prove area.is_close_to(whole_place(area.west, area.south), margin)
   unfold polygon_touches(outline, margin, area)
 }
+
+pub proof fn overlap_is_a_touch(outline: [Point], margin: Margin, area: Area) {
+  require overlaps(outline, area), not area.is_empty()
+
+  claim polygon_touches(outline, margin, area)
+
+  prove every x in area.west..area.east + 1 { area.is_close_to(whole_place(x, area.south), margin) }
+
+  unfold polygon_touches(outline, margin, area)
+}
+
+proof fn no_turns_north_or_south(outline: [Point], count: Int, x: Int, y: Int) {
+  require 0 <= count <= outline.size
+  require (every corner in outline { corner.y <= y }) or every corner in outline { corner.y > y }
+
+  claim turns(outline, count, whole_place(x, y)) == 0
+
+  if count > 0 { no_turns_north_or_south(outline, count - 1, x, y) }
+}
+
+pub proof fn polygon_touches_only_nearby(outline: [Point], margin: Margin, area: Area) {
+  require polygon_touches(outline, margin, area), not area.is_empty()
+
+  claim any corner in outline { area.south <= corner.y + margin }
+  claim any corner in outline { area.north >= corner.y - margin }
+
+  edges_and_a_corner_decide(outline, margin, area)
+  prove every index in 0..outline.size {
+    edge = wide_edge(outline, index, margin)
+    if edge.touches(area) { edge.is_near(area) }
+  } by {
+    touches_only_nearby(wide_edge(outline, index, margin), area)
+  }
+
+  if (every corner in outline { corner.y <= area.south })
+      or every corner in outline { corner.y > area.south } {
+    no_turns_north_or_south(outline, outline.size, area.west, area.south)
+  }
+}
