@@ -3,7 +3,7 @@
 // The obstacles are drawn from the highest rank down, and a cell keeps the first that touches it.
 // So each cell is written once, and an obstacle that's hidden by others costs only a few tests of
 // bits. Strips of rows are drawn on all cores.
-part proofs/floors
+part floor_rules, proofs/floors
 
 import parallel
 import ./grid { Grid, Span }
@@ -278,10 +278,26 @@ pub fn Floors.new(grid: Grid, step: Step, take unranked: List<Obstacle>) -> Floo
   Floors { grid, step, obstacles, sources }
 }
 
+pub spec fn Floors.source_at(self, column: Int, row: Int) -> u32 {
+  @sources.get(row * @grid.columns.count + column) else 0
+}
+
+pub spec fn Floors.floor_at(self, column: Int, row: Int) -> Int {
+  source = @obstacles.get(@source_at(column, row)) else return 0
+  source.floor(@step)
+}
+
 // The index in `obstacles` of each source in a row, from west to east.
 pub fn Floors.row(self, row: Int) -> [u32] {
+  claim result.size == @grid.columns.count
+  claim every column, source in result { source == @source_at(column, row) }
+
   @sources[row * @grid.columns.count..(row + 1) * @grid.columns.count]
 }
 
 // A cell has no floor of its own, so its floor and its source can't disagree.
-pub fn Floors.floor_of(self, source: u32) -> Int { @obstacles[source].floor(@step) }
+pub fn Floors.floor_of(self, source: u32) -> Int {
+  claim @obstacles.get(source) is some(obstacle) and result == obstacle.floor(@step)
+
+  @obstacles[source].floor(@step)
+}

@@ -55,6 +55,10 @@ pub inline fn Axis.touching(self, low: Int, high: Int) -> Span {
 
 pub fn Grid.cell_count(self) -> Size { @columns.count * @rows.count }
 
+pub spec fn Grid.has_cell(self, column: Int, row: Int) -> Bool {
+  0 <= column < @columns.count and 0 <= row < @rows.count
+}
+
 pub fn Grid.contains(self, point: Point) -> Bool {
   @columns.start <= point.x <= @columns.end() and @rows.start <= point.y <= @rows.end()
 }

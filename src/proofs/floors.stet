@@ -276,3 +276,26 @@ proof fn chunk_is_whole_rows(grid: Grid, height: Int, start: Int, size: Int) {
   index_splits(first + height, 0, width)
   index_splits(grid.rows.count, 0, width)
 }
+
+proof fn source_is_first_to_touch(floors: Floors, column: Int, row: Int) {
+  require floors.grid.has_cell(column, row)
+
+  claim is_first_to_touch(
+    floors.obstacles,
+    floors.source_at(column, row),
+    cell(floors.grid, column, row),
+  )
+
+  index_splits(row, column, floors.grid.columns.count)
+  scaling_keeps_order(row, floors.grid.rows.count, floors.grid.columns.count)
+}
+
+proof fn source_is_not_outranked(floors: Floors, obstacle: Obstacle, column: Int, row: Int) {
+  require floors.grid.has_cell(column, row), floors.obstacles.has(obstacle)
+  require obstacle.touches(cell(floors.grid, column, row))
+
+  claim floors.obstacles.get(floors.source_at(column, row)) is some(source)
+    and not obstacle.outranks(source)
+
+  source_is_first_to_touch(floors, column, row)
+}

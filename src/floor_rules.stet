@@ -1,0 +1,54 @@
+// The spec's rules about cells, which hold for every Floors. `Floors.new` claims that it keeps the
+// grid, the step and all the obstacles that it's given.
+part of floors
+
+// No cell is lower than any obstacle touching it plus the required clearance.
+pub proof fn no_cell_is_too_low(floors: Floors, obstacle: Obstacle, column: Int, row: Int) {
+  require floors.grid.has_cell(column, row), floors.obstacles.has(obstacle)
+  require obstacle.touches(cell(floors.grid, column, row))
+
+  claim obstacle.shape.stays_under(floors.floor_at(column, row) - obstacle.clearance)
+
+  source_is_first_to_touch(floors, column, row)
+  source_is_not_outranked(floors, obstacle, column, row)
+  obstacles.the_winner_clears_the_loser(
+    floors.obstacles[floors.source_at(column, row)],
+    obstacle,
+    floors.step,
+  )
+}
+
+// A cell's source touches it, and its floor is the lowest whole step that clears that source.
+pub proof fn each_cell_names_what_set_it(floors: Floors, column: Int, row: Int) {
+  spec floor = floors.floor_at(column, row)
+
+  require floors.grid.has_cell(column, row)
+
+  claim floors.obstacles.get(floors.source_at(column, row)) is some(source)
+    and source.touches(cell(floors.grid, column, row))
+    and floor % floors.step == 0
+    and not source.shape.stays_under(floor - floors.step - source.clearance)
+
+  source_is_first_to_touch(floors, column, row)
+}
+
+// Reordering obstacles that have different names changes no cell's floor or source.
+pub proof fn order_changes_no_cell(one: Floors, other: Floors, column: Int, row: Int) {
+  require one.grid == other.grid, one.step == other.step, one.grid.has_cell(column, row)
+  require is_permutation(one.obstacles, other.obstacles)
+  require every a in one.obstacles {
+    every b in one.obstacles { a.name != b.name or a == b }
+  }
+
+  claim one.obstacles.get(one.source_at(column, row))
+    == other.obstacles.get(other.source_at(column, row))
+  claim one.floor_at(column, row) == other.floor_at(column, row)
+
+  source_is_first_to_touch(one, column, row)
+  source_is_first_to_touch(other, column, row)
+  a = one.obstacles[one.source_at(column, row)]
+  b = other.obstacles[other.source_at(column, row)]
+  source_is_not_outranked(one, b, column, row)
+  source_is_not_outranked(other, a, column, row)
+  obstacles.the_ranking_has_no_ties(a, b, a)
+}
