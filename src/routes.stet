@@ -3,8 +3,13 @@
 // A leg is a straight line in all three dimensions. Progress along it is counted in ticks, which
 // are so short that the leg passes every whole x, y and altitude on a whole tick. So no sampling is
 // needed, and no rounding.
-import ./floors { Floors }
+part route_rules, proofs/routes
+
+import ./floors { Floors, no_cell_is_too_low }
+import ./grid { Axis, Grid }
+import ./obstacles { Obstacle }
 import ./space { Point, Spot }
+import ./touching { Area, Place, Walk, WideTriangle, cell }
 import ./widened { Widened }
 
 pub type Waypoints = List<Spot> where it.size >= 2
@@ -29,13 +34,26 @@ type Ticks { first: i128, last: i128 }
 // How one of x, y and the altitude changes along a leg. `direction` is -1, 0 or 1.
 type Motion { start: Int, direction: Int, ticks_per_unit: i128 }
 
-type Leg { x: Motion, y: Motion, altitude: Motion, lowest_altitude: Int, whole: Ticks }
+type Leg {
+  x: Motion,
+  y: Motion,
+  altitude: Motion,
+  lowest_altitude: Int,
+  whole: Ticks,
+  from: ProofOnly<Spot>,
+  to: ProofOnly<Spot>,
+}
+  claim @joins(@from, @to)
 
 type Stretch { ticks: Ticks, worst: Shortfall }
 
 fn units_between(start: Int, end: Int) -> i128 { max((end - start).abs(), 1) }
 
 fn Motion.new(start: Int, end: Int, duration: i128) -> Motion {
+  proved require duration > 0 and duration % max(max(end - start, start - end), 1) == 0
+
+  claim result.spans(start, end, duration)
+
   Motion {
     start,
     direction: (end - start).sign(),
@@ -45,12 +63,16 @@ fn Motion.new(start: Int, end: Int, duration: i128) -> Motion {
 
 // The value at a tick, rounded down.
 fn Motion.at(self, tick: i128) -> Int {
+  claim if @ticks_per_unit > 0 { @rounds_to(tick, result) }
+
   @start + Int((@direction * tick).floor_div(@ticks_per_unit))
 }
 
 // Narrows the ticks to those at which the value is from `low` to `high`. It has to be there at one
 // of them.
 fn Motion.narrow(self, ticks: Ticks, low: Int, high: Int) -> Ticks {
+  claim @narrows(ticks, low, high, result)
+
   if @direction == 0 { return ticks }
   at_low = @ticks_per_unit * (low - @start) * @direction
   at_high = @ticks_per_unit * (high - @start) * @direction
@@ -61,14 +83,23 @@ fn Motion.narrow(self, ticks: Ticks, low: Int, high: Int) -> Ticks {
 }
 
 fn Leg.new(from: Spot, to: Spot) -> Leg {
+  claim result.from == from and result.to == to
+
   duration = units_between(from.point.x, to.point.x) * units_between(from.point.y, to.point.y)
     * units_between(from.height, to.height)
+  proof duration_divides(
+    units_between(from.point.x, to.point.x),
+    units_between(from.point.y, to.point.y),
+    units_between(from.height, to.height),
+  )
   Leg {
     x: Motion(from.point.x, to.point.x, duration),
     y: Motion(from.point.y, to.point.y, duration),
     altitude: Motion(from.height, to.height, duration),
     lowest_altitude: min(from.height, to.height),
     whole: Ticks { first: 0, last: duration },
+    from: proof_only(from),
+    to: proof_only(to),
   }
 }
 
@@ -76,16 +107,23 @@ fn Leg.point_at(self, tick: i128) -> Point { Point { x: @x.at(tick), y: @y.at(ti
 
 // The part of the leg that's below the floor of a cell that it touches.
 fn Leg.stretch_below(self, floors: Floors, column: Int, row: Int) -> Stretch? {
+  spec area = cell(floors.grid, column, row)
+  proved require track_of(@from, @to).touches(area)
+
+  claim (result is not none) == dips_in_cell(floors, @from, @to, column, row)
+
   source = floors.row(row)[column]
   floor = floors.floor_of(source)
 
   // Most cells are settled here, without any wide arithmetic.
+  proof high_legs_never_dip(@from, @to, area, floor)
   if @lowest_altitude >= floor { return none }
 
   grid = floors.grid
   in_row = @y.narrow(@whole, grid.rows.edge(row), grid.rows.edge(row + 1))
   in_cell = @x.narrow(in_row, grid.columns.edge(column), grid.columns.edge(column + 1))
   lowest = @altitude.at(if @altitude.direction < 0 { in_cell.last } else { in_cell.first })
+  proof lowest_tick_decides(self, @from, @to, area, in_row, in_cell, lowest, floor)
   if lowest >= floor { return none }
 
   Stretch {
@@ -101,6 +139,8 @@ fn worse(a: Shortfall, b: Shortfall) -> Shortfall {
 
 // Joins the stretch to the last one if they meet.
 fn add_stretch(edit stretches: List<Stretch>, next: Stretch) {
+  claim not stretches.is_empty()
+
   if edit stretches.last() is some(last)
       and next.ticks.first <= last.ticks.last
       and last.ticks.first <= next.ticks.last {
@@ -114,20 +154,31 @@ fn add_stretch(edit stretches: List<Stretch>, next: Stretch) {
 }
 
 fn leg_dips(floors: Floors, number: Int, from: Spot, to: Spot) -> List<Dip> {
+  claim result.is_empty() == never_dips(floors, from, to)
+
+  proof dips_only_on_the_track(floors, from, to)
   leg = Leg(from, to)
   track = Widened([from.point, to.point, to.point], 0)
   rows = track.rows(floors.grid)
   var pieces = List<Stretch>()
   for row in rows.first..rows.end {
+    invariant pieces.is_empty() == no_dip_before(floors, from, to, 0, row)
+
     columns = track.columns(floors.grid, row)
     for column in columns.first..columns.end {
+      invariant pieces.is_empty() == no_dip_before(floors, from, to, column, row)
+
       if leg.stretch_below(floors, column, row) is some(piece) { add_stretch(edit pieces, piece) }
     }
   }
 
   // The cells weren't visited in the order that they're flown over.
   var stretches = List<Stretch>()
-  for piece in pieces.sorted_by(each => each.ticks.first) { add_stretch(edit stretches, piece) }
+  for index, piece in pieces.sorted_by(each => each.ticks.first) {
+    invariant stretches.is_empty() == (index == 0)
+
+    add_stretch(edit stretches, piece)
+  }
 
   stretches.map(stretch => Dip {
     leg: number,
@@ -138,8 +189,13 @@ fn leg_dips(floors: Floors, number: Int, from: Spot, to: Spot) -> List<Dip> {
 }
 
 pub fn check(floors: Floors, take route: Route) -> Verdict {
+  claim result.route == old route
+  claim result.is_clear() == is_safe(floors, (old route).waypoints)
+
   var dips = List<Dip>(), off_grid = List<Int>()
   for index, waypoint in route.waypoints {
+    invariant (dips.is_empty() and off_grid.is_empty()) == is_safe(floors, route.waypoints[..index])
+
     if not floors.grid.contains(waypoint.point) { off_grid.push(index + 1) }
     if index > 0 {
       dips.append(leg_dips(floors, index, route.waypoints[index - 1], waypoint))
