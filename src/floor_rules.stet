@@ -18,6 +18,61 @@ pub proof fn no_cell_is_too_low(floors: Floors, obstacle: Obstacle, column: Int,
   )
 }
 
+// The same from a pilot's side, without the definition of touching. Wherever one stands within the
+// margin of a mast or a corner, the floor there clears it.
+pub proof fn no_corner_is_flattered(
+  floors: Floors,
+  obstacle: Obstacle,
+  corner: Spot,
+  here: Point,
+  column: Int,
+  row: Int,
+) {
+  spec area = cell(floors.grid, column, row)
+  spec (dx, dy) = (here.x - corner.point.x, here.y - corner.point.y)
+
+  require floors.grid.has_cell(column, row), floors.obstacles.has(obstacle)
+  require area.west <= here.x <= area.east, area.south <= here.y <= area.north
+  require dx * dx + dy * dy <= obstacle.margin * obstacle.margin
+  require match obstacle.shape {
+    :ground(_) => false
+    :terrain(corners) => corners.has(corner)
+    :mast(tip) => corner == tip
+    :zone(outline, top) => outline.has(corner.point) and corner.height == top
+  }
+
+  claim floors.floor_at(column, row) >= corner.height + obstacle.clearance
+
+  if obstacle.shape is :terrain([a, b, c]) {
+    touching.touches_near_a_corner(
+      wide_triangle([a.point, b.point, c.point], obstacle.margin),
+      corner.point,
+      dx,
+      dy,
+      area,
+    )
+  } else if obstacle.shape is :mast(tip) {
+    touching.touches_near_a_corner(
+      wide_triangle([tip.point; 3], obstacle.margin),
+      tip.point,
+      dx,
+      dy,
+      area,
+    )
+  } else if obstacle.shape is :zone(outline, _) and outline.find(corner.point) is some(index) {
+    touching.touches_near_a_corner(
+      wide_edge(outline, index, obstacle.margin),
+      corner.point,
+      dx,
+      dy,
+      area,
+    )
+    touching.edges_and_a_corner_decide(outline, obstacle.margin, area)
+  }
+
+  no_cell_is_too_low(floors, obstacle, column, row)
+}
+
 // A cell's source touches it, and its floor is the lowest whole step that clears that source.
 pub proof fn each_cell_names_what_set_it(floors: Floors, column: Int, row: Int) {
   spec floor = floors.floor_at(column, row)

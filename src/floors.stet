@@ -9,7 +9,7 @@ import parallel
 import ./grid { Grid, Span }
 import ./interior
 import ./obstacles { Obstacle, is_ranked, ranked }
-import ./space { Margin, Outline, Point, Step }
+import ./space { Margin, Outline, Point, Spot, Step }
 import ./touching { Area, cell, polygon_touches, wide_edge, wide_triangle }
 import ./vacancies { Vacancies, drawn }
 import ./widened { Widened }

@@ -9,6 +9,28 @@ pub proof fn touches_by(shape: WideTriangle, walk: Walk, area: Area) {
   unfold shape.touches(area)
 }
 
+pub proof fn touches_near_a_corner(
+  shape: WideTriangle,
+  corner: Point,
+  dx: Int,
+  dy: Int,
+  area: Area,
+) {
+  require corner == shape.a or corner == shape.b or corner == shape.c,
+    is_within(dx, dy, shape.margin)
+  require area.holds(whole_place(corner.x + dx, corner.y + dy))
+
+  claim shape.touches(area)
+
+  if corner == shape.a {
+    touches_by(shape, Walk { a: 1, b: 0, c: 0, dx, dy }, area)
+  } else if corner == shape.b {
+    touches_by(shape, Walk { a: 0, b: 1, c: 0, dx, dy }, area)
+  } else {
+    touches_by(shape, Walk { a: 0, b: 0, c: 1, dx, dy }, area)
+  }
+}
+
 // Whether a dot product with the direction x, y stands for more than the margin.
 pub spec fn exceeds(product: Int, margin: Int, x: Int, y: Int) -> Bool {
   product > 0 and product * product > margin * margin * (x * x + y * y)
