@@ -23,7 +23,13 @@ Options is cli.Cli { scene as "SCENE", folder as "FOLDER" }
 
 type Failure = bad_input(Text) | write_failed(Text)
 
+// A scene that's refused changes no file, and each file is only ever replaced whole.
+claim before save(_, _, _, _) { scene.read returned _ }
+claim never uses files except [files.read, save]
+
 fn save(floors: Floors, verdicts: [Verdict], scene_path: Path, folder: Path) {
+  claim never uses files except [files.read, io.make_folders, io.lock, io.save, io.save_with]
+
   grid_path: Path = "{folder}/grid.txt"
   picture_path: Path = "{folder}/picture.svg"
   io.make_folders(folder)

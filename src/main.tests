@@ -1,6 +1,8 @@
 // These tests run the real main on a simulated machine.
 import random
-import server/scenarios { CommandResult, check_concurrent, read_file, run_command, write_file }
+import server/scenarios {
+  set_disk_fault, CommandResult, check_concurrent, read_file, run_command, write_file,
+}
 import ./model
 import ./samples { obstacle_lines, random_grid, random_obstacles, random_spot, route_line }
 
@@ -163,6 +165,18 @@ test "the scene is never overwritten" with scenarios {
     write_file("./{name}", sample)
     expect run_command("{name} .") == refused(2, "the output would overwrite the scene")
     expect read_file("./{name}") == sample
+  })
+}
+
+test "a full disk is reported, and leaves earlier output as it was" with scenarios {
+  with_tool(() => {
+    _ = run_command("scene out")
+    picture_before = read_file("out/picture.svg")
+    write_file("other", sample + "\nground 700")
+    set_disk_fault(:full)
+    expect run_command("other out").exit_code == 3
+    expect read_file("out/grid.txt") == sample_grid
+    expect read_file("out/picture.svg") == picture_before
   })
 }
 

@@ -26,5 +26,12 @@ diff expected floors/new/grid.txt
 expect_exit 2 "$PROGRAM" missing floors
 expect_text err 'no such file or folder'
 
+# A report that's lost mustn't pass for one that says every route is clear.
+if [ -w /dev/full ]; then
+  echo 'route R 1,1,2000 19,1,2000' >> scene
+  expect_exit 3 sh -c '"$PROGRAM" scene floors/new > /dev/full'
+  expect_text err 'the report is incomplete'
+fi
+
 expect_exit 0 "$PROGRAM" --help
 expect_text out usage
