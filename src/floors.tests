@@ -1,6 +1,8 @@
 import random
 import ./grid { Axis }
 import ./model
+import ./obstacles { Shape }
+import ./routes { Route }
 import ./samples { random_grid, random_obstacles }
 
 fn Floors.cell(self, column: Int, row: Int) -> (Int, Text) {
@@ -26,6 +28,46 @@ test "a small grid matches the model" (seed: u64) { expect_as_modeled(seed, 12, 
 test "rows that take several words match the model" (seed: u64) { expect_as_modeled(seed, 200, 3) }
 
 test "strips of several rows match the model" (seed: u64) { expect_as_modeled(seed, 4, 300) }
+
+// Often the very end of the range.
+fn far_number(edit rng: random.Rng) -> Int {
+  rng.between(-1_300_000_000, 1_300_000_000).clamp(-1_000_000_000, 1_000_000_000)
+}
+
+fn far_spot(edit rng: random.Rng) -> Spot {
+  Spot {
+    point: Point { x: far_number(edit rng), y: far_number(edit rng) },
+    height: far_number(edit rng),
+  }
+}
+
+// The proofs are about calls that return, so this looks for an overflow.
+test "shapes and routes as large as a scene allows match the model, without a panic" (seed: u64) {
+  var rng = random.new(seed)
+  axis = Axis { start: -1_000_000_000, count: 8, cell_size: 250_000_000 }
+  grid = Grid { columns: axis, rows: axis }
+  spots = List.filled_by(9, _ => far_spot(edit rng))
+  ground = Obstacle { name: "ground", shape: :ground(-1_000_000_000), margin: 0, clearance: 0 }
+  shapes: List<Shape> = [
+    :mast(spots[0]),
+    :terrain([spots[1], spots[2], spots[3]]),
+    :zone(spots[4..].map(spot => spot.point), spots[4].height),
+  ]
+
+  for shape in shapes {
+    margin = max(far_number(edit rng), 0)
+    obstacles: List<Obstacle> = [
+      ground,
+      Obstacle { name: "o", shape, margin, clearance: 1_000_000_000 },
+    ]
+    floors = Floors(grid, 7, obstacles)
+    for at in 0..64 {
+      expect floors.cell(at % 8, at / 8) == model.cell(obstacles, 7, grid, at % 8, at / 8)
+    }
+
+    expect routes.check(floors, Route { name: "r", waypoints: spots }).off_grid.is_empty()
+  }
+}
 
 // This asks nothing about distances to cells. It stands at places, and looks at what's nearby.
 test "nowhere within a mast's margin is the floor too low" (seed: u64) {

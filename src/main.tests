@@ -4,6 +4,7 @@ import server/scenarios {
   set_disk_fault, CommandResult, check_concurrent, read_file, run_command, write_file,
 }
 import ./model
+import ./routes { Dip, Route }
 import ./samples { obstacle_lines, random_grid, random_obstacles, random_spot, route_line }
 
 // Twin and Beacon need the same altitude, and both touch one cell.
@@ -104,7 +105,30 @@ test "reordering the lines changes nothing" (seed: u64) with scenarios {
   })
 }
 
-test "a random scene gives the model's grid, in any order of its lines" (seed: u64) with scenarios {
+// The report's lines, written out afresh from the verdicts.
+fn plain_report(floors: Floors, verdicts: [Verdict]) -> Text {
+  var lines = List<Text>(), number = 0
+  for Verdict { route, dips, off_grid } in verdicts {
+    if dips.size + off_grid.size == 0 { lines.push("{route.name}: clear\n") }
+    for Dip { leg, from, to, worst } in dips {
+      number += 1
+      source = floors.obstacles[worst.source]
+      lines.push(
+        "{route.name}: dip {number} on leg {leg}, from {from.x},{from.y} to {to.x},{to.y}, "
+      )
+      lines.push("at worst {worst.depth} below the floor of {source.floor(floors.step)} ")
+      lines.push("set by {source.name}\n")
+    }
+
+    for at in off_grid {
+      lines.push("{route.name}: waypoint {at} is off the grid, where no floor is known\n")
+    }
+  }
+
+  lines.join("")
+}
+
+test "a random scene gives the right output, in any order of its lines" (seed: u64) with scenarios {
   var rng = random.new(seed)
   grid = random_grid(edit rng, 12, 12)
   obstacles = random_obstacles(edit rng, grid)
@@ -112,8 +136,12 @@ test "a random scene gives the model's grid, in any order of its lines" (seed: u
   (across, up) = (grid.columns, grid.rows)
   heading = "grid {across.start},{up.start} {across.count}x{up.count} {up.cell_size}\nstep {step}"
   var lines = obstacle_lines(edit rng, obstacles) + heading.lines().map(line => "{line}")
-  for index in 0..3 {
-    lines.push(route_line("r{index}", List.filled_by(3, _ => random_spot(edit rng, grid))))
+  floors = Floors(grid, step, obstacles)
+  var verdicts = List<Verdict>()
+  for name in ["p", "q", "r"] {
+    waypoints = List.filled_by(rng.between(2, 12), _ => random_spot(edit rng, grid))
+    lines.push(route_line(name, waypoints))
+    verdicts.push(routes.check(floors, Route { name, waypoints }))
   }
 
   var expected = "{heading}\n"
@@ -127,7 +155,10 @@ test "a random scene gives the model's grid, in any order of its lines" (seed: u
   with_tool(() => {
     write_file("in-order", in_order)
     write_file("shuffled", lines.join("\n"))
-    expect run_command("in-order a") == run_command("shuffled b")
+    outcome = run_command("in-order a")
+    expect outcome == run_command("shuffled b")
+    expect outcome.stdout == plain_report(floors, verdicts)
+    expect read_file("a/picture.svg") == picture.svg(floors, verdicts)
     expect read_file("a/grid.txt") == expected
     expect read_file("b/grid.txt") == expected
     expect read_file("a/picture.svg") == read_file("b/picture.svg")

@@ -182,3 +182,27 @@ test "the legend is true for any number of floors" {
   expect_true_colors(floors)
   expect read_legend(svg(floors, [])).size == min(count, 12)
 }
+
+test "the page holds the whole map, and the whole legend beside it" {
+  // The map is 1000 by 100. The legend has a title, two bands and four keys.
+  picture = picture_of("grid 0,0 10x1 10\nmast m 5,5,250")
+  expect picture.contains(`width="1272" height="216" viewBox="0 0 1272 216"`)
+  expect picture.contains(`<svg x="24" y="24" width="1000" height="100">`)
+  expect picture.contains(`<g transform="translate(1048 24)">`)
+  expect between(picture, "translate(0 24)", "</g>").contains(">300<")
+  expect between(picture, "translate(0 48)", "</g>").contains(">0<")
+  expect between(picture, "translate(0 144)", "</g>").contains(">Below the floor<")
+  expect picture_of("grid 0,0 1x10 10").contains(`viewBox="0 0 372 1048"`)
+}
+
+test "a name that's off the map is moved onto it, and runs toward the middle" {
+  picture = picture_of("grid 0,0 2x2 10\nroute a -50,90,0 1,1,0\nroute b 90,-50,0 1,1,0")
+  expect picture.contains("translate(6.0,16.0)' text-anchor='start'")
+  expect picture.contains("translate(994.0,994.0)' text-anchor='end'")
+}
+
+test "a dip is drawn over its route, and not under it" {
+  picture = picture_of("grid 0,0 2x2 10\nmast m 15,15,250\nroute r 2,12,100 18,12,100")
+  after_the_dip = between(picture, "points='500.0,400.0 900.0,400.0'", "</svg>")
+  expect not after_the_dip.contains("<polyline")
+}

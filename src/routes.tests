@@ -53,6 +53,19 @@ test "the longest leg doesn't overflow" {
     == "-1000,-1000 to 900000000,900000000 by 900000000"
 }
 
+test "of two cells that a dip is equally far below, it names the higher-ranking source" {
+  axis = Axis { start: 0, count: 2, cell_size: 10 }
+  (west, east) = each((1000, 950), (950, 1000))
+  floors = Floors(Grid { columns: axis, rows: axis }, 100, [
+    Obstacle { name: "ground", shape: :ground(0), margin: 0, clearance: 0 },
+    Obstacle { name: "{west}", shape: :mast(spot(5, 5, west)), margin: 0, clearance: 0 },
+    Obstacle { name: "{east}", shape: :mast(spot(15, 5, east)), margin: 0, clearance: 0 },
+  ])
+
+  dips = check(floors, Route { name: "r", waypoints: [spot(1, 5, 500), spot(19, 5, 500)] }).dips
+  expect dips.map(dip => floors.obstacles[dip.worst.source].name).join(" ") == "1000"
+}
+
 test "a route that leaves the grid isn't clear" {
   waypoints: List<Spot> = [spot(30, 30, 5000), spot(31, 0, 5000), spot(-30, -30, 5000)]
   verdict = check(one_high_cell(20), Route { name: "r", waypoints })
