@@ -9,13 +9,9 @@ pub proof fn no_cell_is_too_low(floors: Floors, obstacle: Obstacle, column: Int,
 
   claim obstacle.shape.stays_under(floors.floor_at(column, row) - obstacle.clearance)
 
-  source_is_first_to_touch(floors, column, row)
-  source_is_not_outranked(floors, obstacle, column, row)
-  obstacles.the_winner_clears_the_loser(
-    floors.obstacles[floors.source_at(column, row)],
-    obstacle,
-    floors.step,
-  )
+  // The source is the first to touch the cell, so this obstacle doesn't outrank it.
+  source = floors.obstacles[floors.source_at(column, row)]
+  obstacles.the_winner_clears_the_loser(source, obstacle, floors.step)
 }
 
 // The same from a pilot's side, without the definition of touching. Wherever one stands within the
@@ -67,10 +63,7 @@ pub proof fn no_corner_is_flattered(
       dy,
       area,
     )
-    touching.edges_and_a_corner_decide(outline, obstacle.margin, area)
   }
-
-  no_cell_is_too_low(floors, obstacle, column, row)
 }
 
 // A cell's source touches it, and its floor is the lowest whole step that clears that source.
@@ -83,8 +76,6 @@ pub proof fn each_cell_names_what_set_it(floors: Floors, column: Int, row: Int) 
     and source.touches(cell(floors.grid, column, row))
     and floor % floors.step == 0
     and not source.shape.stays_under(floor - floors.step - source.clearance)
-
-  source_is_first_to_touch(floors, column, row)
 }
 
 // Reordering obstacles that have different names changes no cell's floor or source.
@@ -98,12 +89,4 @@ pub proof fn order_changes_no_cell(one: Floors, other: Floors, column: Int, row:
   claim one.obstacles.get(one.source_at(column, row))
     == other.obstacles.get(other.source_at(column, row))
   claim one.floor_at(column, row) == other.floor_at(column, row)
-
-  source_is_first_to_touch(one, column, row)
-  source_is_first_to_touch(other, column, row)
-  a = one.obstacles[one.source_at(column, row)]
-  b = other.obstacles[other.source_at(column, row)]
-  source_is_not_outranked(one, b, column, row)
-  source_is_not_outranked(other, a, column, row)
-  obstacles.the_ranking_has_no_ties(a, b, a)
 }

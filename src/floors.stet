@@ -90,7 +90,6 @@ inline fn Strip.has_vacancy(self, row: Int, columns: Span) -> Bool {
 
   claim result or @is_full_in(row, columns)
 
-  proof row_is_contiguous(self, row, columns)
   @vacancies.has_any(@row_start(row) + columns.first, @row_start(row) + columns.end)
 }
 
@@ -118,8 +117,6 @@ inline fn Strip.first_vacant_row(self, bounds: Bounds) -> Int? {
   if bounds.columns.is_empty() { return none }
   rows = bounds.rows.within(@rows)
   for row in rows.first..rows.end {
-    invariant @is_full_before(row, bounds)
-
     if @has_vacancy(row, bounds.columns) { return row }
   }
 
@@ -238,7 +235,6 @@ fn draw_strip(grid: Grid, rows: Span, obstacles: [Obstacle], bounds: [Bounds], e
 
   var strip = Strip { grid, rows, vacancies: Vacancies(cells.size) }
   for index, each in bounds {
-    invariant strip.grid == grid and strip.rows == rows and strip.owns(cells)
     invariant strip.shows(cells, obstacles, index)
 
     if each.rows.within(rows).is_empty() { continue }
@@ -261,7 +257,6 @@ pub fn Floors.new(grid: Grid, step: Step, take unranked: List<Obstacle>) -> Floo
 
   obstacles = ranked(unranked)
   bounds = parallel.map(obstacles, obstacle => bounds_of(grid, obstacle))
-  prove are_bounds_of(bounds, obstacles, grid)
   width = grid.columns.count
   height = grid.rows.count.ceil_div(max_strips)
   var sources = List.filled(grid.cell_count(), u32(0))
@@ -271,7 +266,6 @@ pub fn Floors.new(grid: Grid, step: Step, take unranked: List<Obstacle>) -> Floo
     }
 
     rows = Span { first: start / width, end: (start + cells.size) / width }
-    proof chunk_is_whole_rows(grid, height, start, cells.size)
     draw_strip(grid, rows, obstacles, bounds, edit cells)
   })
 

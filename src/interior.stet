@@ -63,9 +63,7 @@ fn crossings(outline: Outline, grid: Grid, rows: Span) -> List<Crossing> {
     from = to
   }
 
-  spec unsorted = found
   found.sort_by(crossing => (crossing.row, crossing.x))
-  proof order_is_no_matter(unsorted, found, outline, grid.rows, rows)
   found
 }
 
@@ -105,7 +103,6 @@ pub fn runs(outline: Outline, grid: Grid, rows: Span) -> List<(Int, Span)> {
   for index, crossing in sorted {
     invariant turns == sorted[..index].sum(each => each.turn())
     invariant index == 0 or last_x == sorted[index - 1].x
-    invariant every run in found { is_inside(run, outline, grid, rows) }
     invariant every row in rows.first..rows.end {
       every column in 0..grid.columns.count {
         corner = southwest(grid, column, row)

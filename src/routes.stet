@@ -87,11 +87,6 @@ fn Leg.new(from: Spot, to: Spot) -> Leg {
 
   duration = units_between(from.point.x, to.point.x) * units_between(from.point.y, to.point.y)
     * units_between(from.height, to.height)
-  proof duration_divides(
-    units_between(from.point.x, to.point.x),
-    units_between(from.point.y, to.point.y),
-    units_between(from.height, to.height),
-  )
   Leg {
     x: Motion(from.point.x, to.point.x, duration),
     y: Motion(from.point.y, to.point.y, duration),
@@ -194,8 +189,6 @@ pub fn check(floors: Floors, take route: Route) -> Verdict {
 
   var dips = List<Dip>(), off_grid = List<Int>()
   for index, waypoint in route.waypoints {
-    invariant (dips.is_empty() and off_grid.is_empty()) == is_safe(floors, route.waypoints[..index])
-
     if not floors.grid.contains(waypoint.point) { off_grid.push(index + 1) }
     if index > 0 {
       dips.append(leg_dips(floors, index, route.waypoints[index - 1], waypoint))

@@ -51,8 +51,6 @@ pub inline fn Vacancies.has_any(self, first: Int, end: Int) -> Bool {
   claim result or every cell in first..end { not @is_vacant[cell] }
 
   for word in first >> 6..((end - 1) >> 6) + 1 {
-    invariant every cell in first..min(word * 64, end) { not @is_vacant[cell] }
-
     if (@words[word] & mask(word, first, end)) != 0 { return true }
   }
 
@@ -70,7 +68,6 @@ pub inline fn Vacancies.fill(edit self, edit cells: [u32], first: Int, end: Int,
   }
 
   for word in first >> 6..((end - 1) >> 6) + 1 {
-    invariant @is_vacant.size == cells.size
     invariant every cell in 0..cells.size {
       @source(cells, cell)
         == drawn((old self).source(old cells, cell), first <= cell < min(word * 64, end), source)

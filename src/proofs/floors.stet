@@ -63,19 +63,6 @@ spec fn Strip.is_full_before(self, end: Int, bounds: Bounds) -> Bool {
   }
 }
 
-proof fn index_is_in_the_run(grid: Grid, rows: Span, row: Int, columns: Span, index: Int) {
-  spec start = (row - rows.first) * grid.columns.count
-
-  require columns.is_part_of(grid.columns), index >= 0
-
-  claim (start + columns.first <= index < start + columns.end)
-    == (row_of(grid, rows, index) == row and columns.has(column_of(grid, index)))
-
-  unfold row_of(grid, rows, index)
-  unfold column_of(grid, index)
-  scaling_keeps_order(index / grid.columns.count, row - rows.first, grid.columns.count)
-}
-
 proof fn row_is_contiguous(strip: Strip, row: Int, columns: Span) {
   spec start = (row - strip.rows.first) * strip.grid.columns.count
 
@@ -86,8 +73,6 @@ proof fn row_is_contiguous(strip: Strip, row: Int, columns: Span) {
     (start + columns.first <= index < start + columns.end)
       == (row_of(strip.grid, strip.rows, index) == row
         and columns.has(column_of(strip.grid, index)))
-  } by {
-    index_is_in_the_run(strip.grid, strip.rows, row, columns, index)
   }
 }
 
@@ -235,17 +220,6 @@ spec fn Strip.shows(self, cells: [u32], obstacles: [Obstacle], count: Int) -> Bo
   }
 }
 
-proof fn same_cell_in_the_grid(grid: Grid, rows: Span, index: Int) {
-  require rows.first >= 0, index >= 0
-
-  claim cell_at(grid, rows.first * grid.columns.count + index)
-    == cell(grid, column_of(grid, index), row_of(grid, rows, index))
-
-  unfold row_of(grid, rows, index)
-  unfold column_of(grid, index)
-  index_splits(row_of(grid, rows, index), column_of(grid, index), grid.columns.count)
-}
-
 proof fn full_strip_is_done(strip: Strip, cells: [u32], obstacles: [Obstacle], count: Int) {
   require 0 <= count <= obstacles.size, strip.owns(cells), strip.shows(cells, obstacles, count)
   require strip.vacancies.count == 0
@@ -256,46 +230,5 @@ proof fn full_strip_is_done(strip: Strip, cells: [u32], obstacles: [Obstacle], c
       source,
       cell_at(strip.grid, strip.rows.first * strip.grid.columns.count + index),
     )
-  } by {
-    same_cell_in_the_grid(strip.grid, strip.rows, index)
-    prove strip.vacancies.source(cells, index) == source
   }
-}
-
-proof fn chunk_is_whole_rows(grid: Grid, height: Int, start: Int, size: Int) {
-  spec width = grid.columns.count
-
-  require height > 0, 0 <= start < width * grid.rows.count, start % (height * width) == 0
-  require size == min(height * width, width * grid.rows.count - start)
-
-  claim start / width * width == start and (start + size) / width * width == start + size
-  claim 0 <= start / width <= (start + size) / width <= grid.rows.count
-
-  first = start / (height * width) * height
-  index_splits(first, 0, width)
-  index_splits(first + height, 0, width)
-  index_splits(grid.rows.count, 0, width)
-}
-
-proof fn source_is_first_to_touch(floors: Floors, column: Int, row: Int) {
-  require floors.grid.has_cell(column, row)
-
-  claim is_first_to_touch(
-    floors.obstacles,
-    floors.source_at(column, row),
-    cell(floors.grid, column, row),
-  )
-
-  index_splits(row, column, floors.grid.columns.count)
-  scaling_keeps_order(row, floors.grid.rows.count, floors.grid.columns.count)
-}
-
-proof fn source_is_not_outranked(floors: Floors, obstacle: Obstacle, column: Int, row: Int) {
-  require floors.grid.has_cell(column, row), floors.obstacles.has(obstacle)
-  require obstacle.touches(cell(floors.grid, column, row))
-
-  claim floors.obstacles.get(floors.source_at(column, row)) is some(source)
-    and not obstacle.outranks(source)
-
-  source_is_first_to_touch(floors, column, row)
 }

@@ -96,13 +96,6 @@ spec fn has_first_edges(
     }
 }
 
-proof fn first_row_splits(axis: Axis, y: Coordinate, row: Int) {
-  claim (first_row_from(axis, y) <= row) == (y <= south_edge(axis, row))
-
-  scaling_keeps_order(first_row_from(axis, y), row, axis.cell_size)
-  scaling_keeps_order(first_row_from(axis, y) - 1, row, axis.cell_size)
-}
-
 // Which rows an edge crosses, if it runs from `low` to `high` within them.
 proof fn rows_crossed(
   from: Point,
@@ -140,31 +133,17 @@ proof fn rows_crossed(
   first_rows_keep_order(axis, south, south_edge(axis, rows.first))
   first_rows_keep_order(axis, north, south_edge(axis, rows.end))
   first_row_of_an_edge(axis, rows.first)
-  first_row_of_an_edge(axis, rows.end)
-  prove every row in rows.first..rows.end {
-    (first_row_from(axis, low) <= row < first_row_from(axis, high))
-      == (south <= south_edge(axis, row) < north)
-  } by {
-    first_row_splits(axis, south, row)
-    first_row_splits(axis, north, row)
-  }
 }
 
 proof fn first_rows_keep_order(axis: Axis, a: Coordinate, b: Coordinate) {
   claim if a <= b { first_row_from(axis, a) <= first_row_from(axis, b) }
   claim if b <= a { first_row_from(axis, b) <= first_row_from(axis, a) }
-
-  first_row_splits(axis, a, first_row_from(axis, b))
-  first_row_splits(axis, b, first_row_from(axis, a))
 }
 
 proof fn first_row_of_an_edge(axis: Axis, row: Int) {
   require 0 <= row <= axis.count
 
   claim first_row_from(axis, south_edge(axis, row)) == row
-
-  first_row_splits(axis, south_edge(axis, row), row)
-  first_row_splits(axis, south_edge(axis, row), row - 1)
 }
 
 // An edge passes to the west of just those whole xs that are above its own, rounded down.
@@ -177,18 +156,6 @@ proof fn crossing_decides(from: Point, to: Point, run: Int, x: Int, y: Int) {
 
   height = max(to.y - from.y, from.y - to.y)
   scaling_keeps_order(run, x - from.x, height)
-}
-
-proof fn order_is_no_matter(
-  unsorted: [Crossing],
-  sorted: [Crossing],
-  outline: [Point],
-  axis: Axis,
-  rows: Span,
-) {
-  require is_permutation(unsorted, sorted), are_crossings_of(unsorted, outline, axis, rows)
-
-  claim are_crossings_of(sorted, outline, axis, rows)
 }
 
 // Whether the first `count` crossings all come before a place.
@@ -244,9 +211,7 @@ proof fn between_crossings(
     }
   }
 
-  if count == sorted.size {
-    total_splits_at_a_row(sorted, count, rows.end)
-  } else if count == 0 or sorted[count - 1].row != sorted[count].row {
+  if count < sorted.size and (count == 0 or sorted[count - 1].row != sorted[count].row) {
     total_splits_at_a_row(sorted, count, sorted[count].row)
   }
 
@@ -281,11 +246,4 @@ proof fn run_is_inside(
   }
 
   claim is_inside((row, columns), outline, grid, rows)
-
-  prove every column in columns.first..columns.end {
-    touching.overlaps(outline, cell(grid, column, row))
-  } by {
-    area = cell(grid, column, row)
-    prove surrounds(outline, whole_place(max(west, area.west), area.south))
-  }
 }

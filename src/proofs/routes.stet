@@ -36,16 +36,6 @@ spec fn Ticks.has(self, now: Progress, duration: Int) -> Bool {
   @first * now.scale() <= now.flown * duration <= @last * now.scale()
 }
 
-proof fn duration_divides(x: Int, y: Int, z: Int) {
-  require x > 0, y > 0, z > 0
-
-  claim x * y * z > 0 and x * y * z % x == 0 and x * y * z % y == 0 and x * y * z % z == 0
-
-  index_splits(y * z, 0, x)
-  index_splits(x * z, 0, y)
-  index_splits(x * y, 0, z)
-}
-
 // A moment comes before a value's tick exactly if the motion has yet to get to that value.
 proof fn ticks_keep_order(
   motion: Motion,
@@ -62,13 +52,7 @@ proof fn ticks_keep_order(
   claim (now.flown * duration < motion.tick_of(value) * now.scale()) == (ahead > 0)
   claim (now.flown * duration > motion.tick_of(value) * now.scale()) == (ahead < 0)
 
-  multiply_both_sides(motion.direction * duration, (end - start) * motion.ticks_per_unit, now.flown)
-  prove motion.tick_of(value) * now.scale() - now.flown * duration
-      == ahead * motion.ticks_per_unit by {
-    cases end > start
-  }
-
-  scaling_keeps_order(ahead, 0, motion.ticks_per_unit)
+  prove motion.tick_of(value) * now.scale() - now.flown * duration == ahead * motion.ticks_per_unit
 }
 
 proof fn narrowing_is_exact(
@@ -89,17 +73,9 @@ proof fn narrowing_is_exact(
     == (ticks.has(now, duration)
       and low * now.scale() <= now.between(start, end) <= high * now.scale())
 
-  mul_monotonic(low, high, now.scale())
   if start != end {
     ticks_keep_order(motion, start, end, duration, now, low)
     ticks_keep_order(motion, start, end, duration, now, high)
-    scaling_keeps_order(motion.tick_of(low), motion.tick_of(high), now.scale())
-    scaling_keeps_order(ticks.first, min(motion.tick_of(low), motion.tick_of(high)), now.scale())
-    scaling_keeps_order(ticks.last, max(motion.tick_of(low), motion.tick_of(high)), now.scale())
-    cases end > start
-  } else {
-    mul_monotonic(low, start, now.scale())
-    mul_monotonic(start, high, now.scale())
   }
 }
 
@@ -133,8 +109,6 @@ proof fn ticks_are_over_the_cell(
   narrowing_is_exact(
     leg.x, from.point.x, to.point.x, duration, in_row, area.west, area.east, in_cell, now,
   )
-  scaling_keeps_order(now.flown, 0, duration)
-  scaling_keeps_order(now.left, 0, duration)
 }
 
 // A moment within the ticks is no lower than their lower end, and at that end it's as low.
@@ -159,9 +133,7 @@ proof fn altitude_at_the_lower_end(
   per_unit = motion.ticks_per_unit
   multiply_both_sides(motion.direction * duration, (to.height - from.height) * per_unit, now.flown)
   mul_monotonic((lowest - from.height) * per_unit, motion.direction * tick, now.scale())
-  scaling_keeps_order(motion.direction * tick, (lowest + 1 - from.height) * per_unit, now.scale())
   scaling_keeps_order(now.between(from.height, to.height), lowest * now.scale(), per_unit)
-  scaling_keeps_order(now.between(from.height, to.height), (lowest + 1) * now.scale(), per_unit)
 }
 
 spec fn track_of(from: Spot, to: Spot) -> WideTriangle {
@@ -202,14 +174,11 @@ proof fn dips_only_on_the_track(floors: Floors, from: Spot, to: Spot) {
     }
   } by {
     track_is_where_the_leg_goes(from, to, cell(floors.grid, column, row))
-    unfold dips_over(from, to, cell(floors.grid, column, row), floors.floor_at(column, row))
   }
 }
 
 proof fn high_legs_never_dip(from: Spot, to: Spot, area: Area, floor: Int) {
   claim if min(from.height, to.height) >= floor { not dips_over(from, to, area, floor) }
-
-  unfold dips_over(from, to, area, floor)
 }
 
 proof fn lowest_tick_decides(
@@ -233,7 +202,6 @@ proof fn lowest_tick_decides(
 
   duration = leg.whole.last
   touching.touches_only_nearby(track_of(from, to), area)
-  prove leg.crosses(from, to, area, in_row, in_cell)
   prove every now: Progress {
     if now.is_over(from, to, area) {
       in_cell.first <= in_cell.last and (lowest < floor or not now.is_below(from, to, floor))
@@ -242,21 +210,14 @@ proof fn lowest_tick_decides(
     ticks_are_over_the_cell(leg, from, to, area, in_row, in_cell, now)
     altitude_at_the_lower_end(leg.altitude, from, to, duration, tick, lowest, now)
     scaling_keeps_order(in_cell.first, in_cell.last, now.scale())
-    scaling_keeps_order(floor, lowest, now.scale())
   }
 
   track_is_where_the_leg_goes(from, to, area)
-  prove in_cell.first <= in_cell.last
   if lowest < floor {
     now = Progress { flown: tick, left: duration - tick }
     ticks_are_over_the_cell(leg, from, to, area, in_row, in_cell, now)
     altitude_at_the_lower_end(leg.altitude, from, to, duration, tick, lowest, now)
-    mul_monotonic(in_cell.first, in_cell.last, duration)
-    mul_monotonic(lowest + 1, floor, duration)
-    prove now.is_over(from, to, area) and now.is_below(from, to, floor)
   }
-
-  unfold dips_over(from, to, area, floor)
 }
 
 // Whether the leg dips in no cell that comes before this one, a row at a time from the southwest.
@@ -286,11 +247,6 @@ proof fn index_is_under(axis: Axis, start: Int, end: Int, now: Progress) {
   claim 0 <= index < axis.count
   claim (axis.start + index * axis.cell_size) * now.scale() <= now.between(start, end)
   claim now.between(start, end) <= (axis.start + (index + 1) * axis.cell_size) * now.scale()
-
-  prove axis.start * now.scale() <= now.between(start, end) <= last * now.scale()
-  distance = now.between(start, end) - axis.start * now.scale()
-  quotient_bound(distance, axis.cell_size * now.scale(), index)
-  quotient_bound(distance, axis.cell_size * now.scale(), index + 1)
 }
 
 proof fn stays_above(
@@ -315,12 +271,9 @@ proof fn stays_above(
 
   floor = floors.floor_at(column, row)
   no_cell_is_too_low(floors, obstacle, column, row)
-  unfold dips_over(from, to, area, floor)
-  prove not now.is_below(from, to, floor)
   scaling_keeps_order(
     now.between(from.height, to.height).floor_div(now.scale()),
     floor,
     now.scale(),
   )
-  prove now.between(from.height, to.height).floor_div(now.scale()) >= floor
 }

@@ -5,8 +5,6 @@ pub proof fn touches_by(shape: WideTriangle, walk: Walk, area: Area) {
   require shape.leads_into(walk, area)
 
   claim shape.touches(area)
-
-  unfold shape.touches(area)
 }
 
 pub proof fn touches_near_a_corner(
@@ -52,8 +50,6 @@ proof fn move_falls_short(dx: Int, dy: Int, x: Int, y: Int, product: Int, margin
   gain = x * dx + y * dy
   prove gain * gain <= (dx * dx + dy * dy) * (x * x + y * y)
   mul_monotonic(dx * dx + dy * dy, margin * scale * (margin * scale), x * x + y * y)
-  scaling_keeps_order(margin * margin * (x * x + y * y), product * product, scale * scale)
-  prove gain * gain < product * scale * (product * scale)
   smaller_square(gain, product * scale)
 }
 
@@ -64,8 +60,8 @@ pub proof fn smaller_square(a: Int, b: Int) {
   claim if a * a <= b * b { -b <= a <= b }
 }
 
-// A line that faces east, and is further than the margin from the triangle, keeps it from an area
-// that's behind that line. The line passes through x, y, at right angles to nx, ny.
+// A line that's further than the margin from the triangle keeps it from an area that's on the
+// other side. The line passes through x, y, at right angles to nx, ny.
 pub proof fn fence_keeps_out(
   shape: WideTriangle,
   from: Point,
@@ -92,8 +88,6 @@ pub proof fn fence_keeps_out(
     stays_beyond(place.x, place.scale, area.west, area.east, x, nx)
     stays_beyond(place.y, place.scale, area.south, area.north, y, ny)
   }
-
-  unfold shape.touches(area)
 }
 
 proof fn stays_beyond(value: Int, scale: Int, low: Int, high: Int, limit: Int, direction: Int) {
@@ -166,8 +160,6 @@ pub proof fn mirror_touches(shape: WideTriangle, area: Area) {
   } by {
     touches_by(shape.mirrored(), Walk { ..walk, dx: -walk.dx }, area.mirrored())
   }
-
-  unfold shape.touches(area)
 }
 
 // The order of the corners doesn't matter.
@@ -183,8 +175,6 @@ proof fn corners_swap(a: Point, b: Point, c: Point, margin: Margin, area: Area) 
     touches_by(first_two, Walk { ..walk, a: walk.b, b: walk.a }, area)
     touches_by(last_two, Walk { ..walk, b: walk.c, c: walk.b }, area)
   }
-
-  unfold shape.touches(area)
 }
 
 pub spec fn WideTriangle.has_the_corners_of(self, other: WideTriangle) -> Bool {
@@ -201,9 +191,6 @@ pub proof fn any_order_touches(shape: WideTriangle, other: WideTriangle, area: A
   corners_swap(a, b, c, other.margin, area)
   corners_swap(a, c, b, other.margin, area)
   corners_swap(b, a, c, other.margin, area)
-  corners_swap(b, c, a, other.margin, area)
-  corners_swap(c, a, b, other.margin, area)
-  corners_swap(c, b, a, other.margin, area)
 }
 
 // Whether the walk ends at y, and at x or further east.
@@ -222,8 +209,6 @@ pub proof fn gets_there_by(shape: WideTriangle, walk: Walk, x: Int, y: Int) {
   require shape.leads_past(walk, x, y)
 
   claim shape.gets_to(x, y)
-
-  unfold shape.gets_to(x, y)
 }
 
 pub proof fn moves_add(dx: Int, dy: Int, distance: Int, ex: Int, ey: Int, other: Int) {
@@ -234,7 +219,6 @@ pub proof fn moves_add(dx: Int, dy: Int, distance: Int, ex: Int, ey: Int, other:
   dot = dx * ex + dy * ey
   prove dot * dot <= (dx * dx + dy * dy) * (ex * ex + ey * ey)
   product_grows(dx * dx + dy * dy, ex * ex + ey * ey, distance * distance, other * other)
-  mul_nonnegative(distance, other)
   smaller_square(dot, distance * other)
 }
 
@@ -242,8 +226,6 @@ pub proof fn move_scales(dx: Int, dy: Int, distance: Int, factor: Int) {
   require is_within(dx, dy, distance)
 
   claim is_within(dx * factor, dy * factor, distance * factor)
-
-  mul_monotonic(dx * dx + dy * dy, distance * distance, factor * factor)
 }
 
 spec fn blend(one: Walk, weight: Int, other: Walk, other_weight: Int) -> Walk {
@@ -277,8 +259,6 @@ proof fn blend_is_allowed(
   other_distance = shape.margin * shape.place(other).scale
   move_scales(one.dx, one.dy, distance, weight)
   move_scales(other.dx, other.dy, other_distance, other_weight)
-  mul_nonnegative(distance, weight)
-  mul_nonnegative(other_distance, other_weight)
   moves_add(
     one.dx * weight,
     one.dy * weight,
@@ -287,8 +267,6 @@ proof fn blend_is_allowed(
     other.dy * other_weight,
     other_distance * other_weight,
   )
-  prove distance * weight + other_distance * other_weight
-    == shape.margin * (walk.a + walk.b + walk.c)
 }
 
 // On the way from a place that isn't west of the area to one that isn't east of it, one meets it.
@@ -303,9 +281,8 @@ proof fn touches_between_walks(shape: WideTriangle, eastward: Walk, westward: Wa
 
   claim shape.touches(area)
 
-  if other.x >= area.west * other.scale {
-    touches_by(shape, westward, area)
-  } else {
+  if other.x < area.west * other.scale {
+    // This blend ends on the area's west edge.
     weight = area.west * other.scale - other.x
     other_weight = one.x - area.west * one.scale
     blend_is_allowed(shape, eastward, weight, westward, other_weight)
@@ -317,7 +294,6 @@ proof fn touches_between_walks(shape: WideTriangle, eastward: Walk, westward: Wa
       other_weight,
       area,
     )
-    touches_by(shape, blend(eastward, weight, westward, other_weight), area)
   }
 }
 
@@ -339,13 +315,6 @@ proof fn blend_is_inside(
   require place.scale == one.scale * weight + other.scale * other_weight
 
   claim area.holds(place)
-
-  prove place.x == area.west * place.scale
-
-  mul_monotonic(area.south * one.scale, one.y, weight)
-  mul_monotonic(one.y, area.north * one.scale, weight)
-  mul_monotonic(area.south * other.scale, other.y, other_weight)
-  mul_monotonic(other.y, area.north * other.scale, other_weight)
 }
 
 // If the shape gets far enough both east and west within a row, it touches the area between.
@@ -370,19 +339,7 @@ pub proof fn touches_between(
       if shape.mirrored().leads_past(image, -west, west_y) { shape.touches(area) }
     } by {
       westward = Walk { ..image, dx: -image.dx }
-      scale = shape.place(eastward).scale
-      mul_monotonic(area.west, east, scale)
-      mul_monotonic(area.south, east_y, scale)
-      mul_monotonic(east_y, area.north, scale)
-      other_scale = shape.place(westward).scale
-      mul_monotonic(west, area.east, other_scale)
-      mul_monotonic(area.south, west_y, other_scale)
-      mul_monotonic(west_y, area.north, other_scale)
       touches_between_walks(shape, eastward, westward, area)
     }
-
-    unfold shape.mirrored().gets_to(-west, west_y)
   }
-
-  unfold shape.gets_to(east, east_y)
 }

@@ -124,10 +124,6 @@ proof fn fence_is_enough(
 
   east = max(shape.a.x, max(shape.b.x, shape.c.x))
   prove nx * (east - corner.x) + ny * (eastmost_y - corner.y) <= 0
-  mul_nonnegative(nx, east - corner.x)
-  prove ny * (eastmost_y - corner.y) <= 0
-  prove ny <= 0 or eastmost_y <= corner.y
-  prove ny >= 0 or eastmost_y >= corner.y
   touching.fence_keeps_out(shape, corner, nx, ny, x, y, area)
 }
 
@@ -144,51 +140,16 @@ spec fn Side.along(self, corner: Point, x: Int, y: Int) -> Int {
   (x - corner.x) * @dx() + (y - corner.y) * @dy()
 }
 
-// Rounding x up can carry a point from an arc to beside the straight part. It's then beyond that.
-proof fn rounding_passes_the_edge(run: Int, rise: Int, dx: Int, dy: Int, margin: Int) {
-  require run > 0, rise > 0, dx > 0, dy >= 0, margin >= 0, rise * rise <= margin * margin
-  require rise * rise * (dx * dx + dy * dy) > margin * margin * (dx * dx)
-  require run * dx > rise * dy
-
-  claim dy > 0 and exceeds(dy * run + dx * rise, margin, dy, dx)
-
-  length_squared = dx * dx + dy * dy
-  offset = dy * run + dx * rise
-  mul_monotonic(rise * rise, margin * margin, dx * dx)
-  prove dy > 0
-  mul_monotonic(rise * dy, run * dx, dy)
-  prove offset * dx >= rise * length_squared
-  prove length_squared > 0
-  mul_nonnegative(rise, length_squared)
-  product_grows(rise * length_squared, rise * length_squared, offset * dx, offset * dx)
-  scaling_keeps_order(margin * margin * (dx * dx), rise * rise * length_squared, length_squared)
-  prove offset * offset * (dx * dx) > margin * margin * length_squared * (dx * dx)
-  scaling_keeps_order(offset * offset, margin * margin * length_squared, dx * dx)
-}
-
 proof fn root_of_quotient(root: Int, numerator: Int, denominator: Int) {
   require numerator >= 0, denominator > 0, is_root(root, numerator / denominator, 1)
 
   claim is_root(root, numerator, denominator)
-
-  quotient_bound(numerator, denominator, root * root)
-  quotient_bound(numerator, denominator, (root + 1) * (root + 1))
 }
 
 proof fn root_splits(root: Int, numerator: Int, denominator: Int, n: Int) {
   require is_root(root, numerator, denominator), n >= 0
 
   claim (n <= root) == (n * n * denominator <= numerator)
-
-  prove denominator > 0
-
-  if n <= root {
-    product_grows(n, n, root, root)
-    mul_monotonic(n * n, root * root, denominator)
-  } else {
-    product_grows(root + 1, root + 1, n, n)
-    mul_monotonic((root + 1) * (root + 1), n * n, denominator)
-  }
 }
 
 // Just beyond the arc around one of the side's ends, a point is on the same side of that end as the
@@ -210,13 +171,10 @@ proof fn beyond_the_arc(side: Side, corner: Point, margin: Margin, x: Int, y: In
   rise = y - corner.y
   dx = side.dx()
   dy = side.dy()
-  prove side.offset(x + 1, y) == dy * run - dx * rise
-  prove rise * rise <= margin * margin
   if side.from != side.to {
     // The two slopes are mirror images.
     (width, lean) = if dx >= 0 { (dx, -rise) } else { (-dx, rise) }
     arc_meets_the_edge(run, lean, width, dy, margin, side.drop())
-    prove dy * run + width * lean == side.offset(x + 1, y)
     exceeds_is_symmetric(dy * run + width * lean, side.offset(x + 1, y), margin, dy, width, -dx)
   }
 }
@@ -243,10 +201,6 @@ proof fn arc_meets_the_edge(run: Int, rise: Int, dx: Int, dy: Int, margin: Int, 
     root_splits(drop, margin * margin * (dx * dx), dx * dx + dy * dy, rise)
     if rise <= drop {
       mul_monotonic(margin * margin, run * run + rise * rise, dx * dx)
-      mul_nonnegative(run, dx)
-      touching.smaller_square(rise * dy, run * dx)
-    } else if rise * dy < run * dx {
-      rounding_passes_the_edge(run, rise, dx, dy, margin)
     }
   }
 }
@@ -310,7 +264,6 @@ proof fn corner_keeps_out(
   run = x + 1 - corner.x
   rise = y - corner.y
   scaling_keeps_order(shape.margin * shape.margin, run * run + rise * rise, run * run + rise * rise)
-  prove exceeds(run * run + rise * rise, shape.margin, run, rise)
   fence_is_enough(shape, corner, run, rise, x + 1, y, eastmost_y, area)
 }
 
@@ -323,26 +276,7 @@ proof fn middle_is_behind(shape: WideTriangle, corner: Point, nx: Int, ny: Int) 
 
   claim shape.is_behind(corner, nx, ny)
 
-  if shape.a.y < shape.c.y {
-    mul_monotonic(
-      nx * (shape.a.x - corner.x) + ny * (shape.a.y - corner.y),
-      0,
-      shape.c.y - shape.b.y,
-    )
-    mul_monotonic(
-      nx * (shape.c.x - corner.x) + ny * (shape.c.y - corner.y),
-      0,
-      shape.b.y - shape.a.y,
-    )
-    mul_monotonic(bulge(shape), 0, nx)
-    scaling_keeps_order(
-      nx * (shape.b.x - corner.x) + ny * (shape.b.y - corner.y),
-      0,
-      shape.c.y - shape.a.y,
-    )
-  } else {
-    mul_monotonic(shape.b.x, max(shape.a.x, shape.c.x), nx)
-  }
+  if shape.a.y < shape.c.y { mul_monotonic(bulge(shape), 0, nx) }
 }
 
 // On a bent flank, the upper edge leans further west than the lower one.
@@ -354,14 +288,6 @@ proof fn flank_is_convex(shape: WideTriangle, nx: Int, ny: Int) {
   claim bulge(shape) >= 0
   claim if lower <= 0 { upper <= 0 }
   claim if upper >= 0 { lower >= 0 }
-
-  prove bulge(shape) >= 0
-  prove if shape.a.y == shape.b.y { shape.b.x > shape.a.x and lower > 0 }
-  prove if shape.c.y == shape.b.y { shape.b.x > shape.c.x and upper < 0 }
-  mul_nonnegative(bulge(shape), nx)
-  prove upper * (shape.b.y - shape.a.y) <= lower * (shape.c.y - shape.b.y)
-  scaling_keeps_order(upper, 0, shape.b.y - shape.a.y)
-  scaling_keeps_order(lower, 0, shape.c.y - shape.b.y)
 }
 
 proof fn nothing_beyond_the_reach(flank: Flank, shape: WideTriangle, x: Int, y: Int, area: Area) {

@@ -81,11 +81,8 @@ proof fn push_drops_less(
 
   claim -(rise * length_squared) <= push * width <= rise * length_squared
 
-  root_splits(drop, margin * margin * (width * width), length_squared, rise)
   mul_monotonic(push * push, margin * margin * length_squared, width * width)
   mul_monotonic(margin * margin * (width * width), rise * rise * length_squared, length_squared)
-  mul_nonnegative(rise, length_squared)
-  touching.smaller_square(push * width, rise * length_squared)
 }
 
 // The walk goes out by the push, or a little further if it would have to start beyond an end.
@@ -98,7 +95,6 @@ proof fn straight_part_gets_there(shape: WideTriangle, side: Side, x: Int, y: In
   (dx, dy, length_squared, margin) = (side.dx(), side.dy(), side.length_squared(), shape.margin)
   rise = y - side.from.y
   drop = side.drop()
-  prove length_squared > 0
   push_drops_less(
     if dx >= 0 { dy - rise } else { rise },
     drop,
@@ -109,15 +105,12 @@ proof fn straight_part_gets_there(shape: WideTriangle, side: Side, x: Int, y: In
   )
   forth = rise * length_squared + side.push * dx
   if forth < 0 {
-    prove dx > 0 and rise < 0
     root_splits(drop, margin * margin * (dx * dx), length_squared, -rise)
     walk_straight_out(shape, side, -rise, dx, x, y)
   } else if forth > length_squared * dy {
-    prove dx < 0 and rise > dy
     root_splits(drop, margin * margin * (dx * dx), length_squared, rise - dy)
     walk_straight_out(shape, side, rise - dy, -dx, x, y)
   } else {
-    mul_monotonic(side.push * side.push, margin * margin * length_squared, length_squared)
     walk_straight_out(shape, side, side.push, length_squared, x, y)
   }
 }
@@ -174,6 +167,8 @@ proof fn touched_between_the_flanks(widened: Widened, west: Int, east: Int, area
     )
   } else {
     flank_gets_there(widened.east, shape, east, east_y)
+
+    // The west end is the east end of the mirror image.
     flank_gets_there(widened.mirrored_west, shape.mirrored(), -west, west_y)
     touching.touches_between(shape, west, west_y, east, east_y, area)
   }

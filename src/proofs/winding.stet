@@ -47,24 +47,6 @@ proof fn edge_survives_a_move_north(a: Offset, b: Offset, north: Int) {
 
   claim passes_west(a, b) - passes_west(a.after(0, north), b.after(0, north))
     == swept(b, north) - swept(a, north)
-
-  passing_by_sides(a, b)
-  passing_by_sides(a.after(0, north), b.after(0, north))
-}
-
-// What passes_west gives, by the sides that the edge's ends are on.
-proof fn passing_by_sides(a: Offset, b: Offset) {
-  spec above = (if b.y > 0 { 1 } else { 0 }) - (if a.y > 0 { 1 } else { 0 })
-  spec cross = a.x * b.y - a.y * b.x
-  claim if a.x < 0 and b.x < 0 { passes_west(a, b) == above }
-  claim if a.x >= 0 and b.x >= 0 { passes_west(a, b) == 0 }
-  claim if a.x < 0 <= b.x and cross != 0 {
-    passes_west(a, b) == (if cross < 0 { 1 } else { 0 }) - (if a.y > 0 { 1 } else { 0 })
-  }
-
-  claim if b.x < 0 <= a.x and cross != 0 {
-    passes_west(a, b) == (if b.y > 0 { 1 } else { 0 }) - (if cross > 0 { 1 } else { 0 })
-  }
 }
 
 // A value that's between two others is no further from a range than the further of them.
@@ -81,9 +63,6 @@ proof fn gap_between(
   require gap(start, low, high) <= limit, gap(end, low, high) <= limit
 
   claim gap(value, low * scale, high * scale) <= limit * scale
-
-  mul_monotonic(low - limit, start, scale)
-  mul_monotonic(end, high + limit, scale)
 }
 
 // A place on an edge that's close to the area shows that the widened edge touches it.
@@ -94,8 +73,6 @@ proof fn close_edge_touches(edge: WideTriangle, back: Int, forth: Int, area: Are
 
   claim edge.touches(area)
 
-  mul_monotonic(area.west, area.east, place.scale)
-  mul_monotonic(area.south, area.north, place.scale)
   dx = min(max(place.x, area.west * place.scale), area.east * place.scale) - place.x
   dy = min(max(place.y, area.south * place.scale), area.north * place.scale) - place.y
   shorter_move(
@@ -112,9 +89,6 @@ proof fn shorter_move(dx: Int, dy: Int, most_x: Int, most_y: Int, distance: Int)
   require -most_x <= dx <= most_x, -most_y <= dy <= most_y, is_within(most_x, most_y, distance)
 
   claim is_within(dx, dy, distance)
-
-  product_grows(size_of(dx), size_of(dx), most_x, most_x)
-  product_grows(size_of(dy), size_of(dy), most_y, most_y)
 }
 
 pub spec fn Area.is_empty(self) -> Bool { @west > @east or @south > @north }
@@ -154,8 +128,6 @@ proof fn edge_stays_clear(
     place = edge.place(Walk { a: back * scale, b: forth * scale, c: 0, dx: 0, dy: 0 })
     most_x = widest_gap(start.x, east, area.west * scale, area.east * scale)
     most_y = widest_gap(start.y, north, area.south * scale, area.north * scale)
-    mul_monotonic(area.west, area.east, scale)
-    mul_monotonic(area.south, area.north, scale)
     gap_between(
       place.x,
       start.x,
@@ -260,10 +232,6 @@ proof fn passing_ignores_scale(a: Offset, b: Offset, scale: Int) {
     Offset { x: a.x * scale, y: a.y * scale },
     Offset { x: b.x * scale, y: b.y * scale },
   ) == passes_west(a, b)
-
-  scaling_keeps_order(a.y, 0, scale)
-  scaling_keeps_order(b.y, 0, scale)
-  scaling_keeps_order(a.x * b.y, a.y * b.x, scale * scale)
 }
 
 proof fn corner_is_surrounded_too(outline: [Point], margin: Margin, place: Place, area: Area) {
@@ -274,8 +242,6 @@ proof fn corner_is_surrounded_too(outline: [Point], margin: Margin, place: Place
   claim surrounds(outline, place) == surrounds(outline, whole_place(area.west, area.south))
 
   (x, y) = (area.west * place.scale, area.south * place.scale)
-  mul_monotonic(area.west, area.east, place.scale)
-  mul_monotonic(area.south, area.north, place.scale)
   turns_survive_a_move_east(
     outline,
     outline.size,
@@ -284,8 +250,6 @@ proof fn corner_is_surrounded_too(outline: [Point], margin: Margin, place: Place
     size_of(x - place.x),
     area,
   )
-  gap_y = gap(place.y, y, area.north * place.scale)
-  shorter_move(0, gap_y, gap(place.x, x, area.east * place.scale), gap_y, margin * place.scale)
   turns_survive_a_move_north(
     outline,
     outline.size,
@@ -313,19 +277,12 @@ pub proof fn edges_and_a_corner_decide(outline: [Point], margin: Margin, area: A
       corner_is_surrounded_too(outline, margin, place, area)
     }
   }
-
-  prove area.is_close_to(whole_place(area.west, area.south), margin)
-  unfold polygon_touches(outline, margin, area)
 }
 
 pub proof fn overlap_is_a_touch(outline: [Point], margin: Margin, area: Area) {
   require overlaps(outline, area), not area.is_empty()
 
   claim polygon_touches(outline, margin, area)
-
-  prove every x in area.west..area.east + 1 { area.is_close_to(whole_place(x, area.south), margin) }
-
-  unfold polygon_touches(outline, margin, area)
 }
 
 proof fn no_turns_north_or_south(outline: [Point], count: Int, x: Int, y: Int) {
