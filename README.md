@@ -50,15 +50,23 @@ picture.svg shows the floors in up to 12 bands, with the routes, and their dips 
 The geometry is exact, in integers. Obstacles are drawn highest first on all cores, and each cell is written once. On four cores, a million triangles with a margin of 55 cells, on 4000 by 4000 cells and with 1,000 routes, take about 2 s and 400 MB. The largest grid has a billion cells. At 40000 by 25000, it took 26 s and 4 GB, and made a file of 11 GB.
 
 ## What's proved, and what's tested
+The proofs start from the obstacles and routes that were read, and end at the floors and verdicts in memory. They cover all sizes, and places with fractional positions too.
+
 Proved:
-- An obstacle's floor is the lowest whole step that's above all of the obstacle by at least its clearance.
-- Obstacles with different names can be ranked in only one way, sorting puts them in that order and loses none, and an obstacle's floor also clears every obstacle that ranks below it.
-- A range of X or Y is turned into exactly the columns or rows that it touches, and the square roots behind the margins are rounded down exactly.
+- No cell is lower than any obstacle touching it plus that obstacle's clearance. That covers triangles, masts and zones with their margins, down to a graze at a single point.
+- Each cell's source touches it, and its floor is the lowest whole step that clears that source. So no cell is higher than it has to be.
+- Reordering obstacles that have different names changes no cell's floor or source.
+- A route is called clear exactly if all of it is on the grid and it's nowhere below the floor, between waypoints too. So it's also above every obstacle that touches a cell on its way, by that obstacle's clearance.
+- Nothing is saved unless the scene was accepted, and the files are only written by calls that replace them whole.
+
+The rules are stated in src/floor_rules.stet, src/route_rules.stet and `check` in src/routes.stet. They rest on what "touches" means, which is defined in src/touching.stet and src/obstacles.stet. The tests check the same code against a separate version of that, which measures from every shape to every cell. src/proofs/ has the steps, which you needn't read.
 
 Only tested:
-- Which cells a widened shape touches, and that each gets the highest-ranking obstacle that touches it. So the rule that no cell is too low is tested, not proved. The tests compare random scenes with a plain version that measures from every shape to every cell, and try exact grazes at the largest sizes.
-- Where routes dip, against a plain version that flies each leg in tiny hops.
+- Reading the scene: that each shape gets the numbers, margin and clearance that were written, and that mistakes and repeated names are refused.
+- Writing grid.txt, the report and the exit code. Random scenes go through the whole command, and its grid is compared with the plain version's.
 - That reordering the lines changes no byte of the output.
-- Reading the scene, and writing the grid, the picture and the report.
+- Which obstacle a cell is named for, if several that touch it need the same floor.
+- For a route that isn't clear, the details: where each dip starts and ends, how deep it is, and which waypoints are off the grid. Dips are compared with a plain version that flies each leg in tiny hops.
+- The picture: that the legend gives each cell's floor for its color, that a pixel shows its highest cell, and where the marks go.
 
-Overflow and indexes are checked as the program runs, wherever the compiler couldn't rule them out.
+Checked as the program runs: overflow and indexes, wherever the compiler couldn't rule them out, and that every cell got a source. A failed check stops the run. It isn't proved that none ever fails, but the tests try the largest numbers that a scene allows.
