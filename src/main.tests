@@ -186,6 +186,17 @@ test "a bad scene leaves earlier output as it was" with scenarios {
   })
 }
 
+test "a route isn't called clear because a comment swallowed a mast" with scenarios {
+  with_tool(() => {
+    write_file(
+      "pasted",
+      sample + "\nroute High 0,0,3000 5000,3000,3000\n# New\u{2028}mast Tall 2500,1500,9000",
+    )
+    expect run_command("pasted out")
+      == refused(2, "pasted: line 12: the comment has a line break other than a newline in it")
+  })
+}
+
 test "a command with no folder is refused" with scenarios {
   with_tool(() => { expect run_command("scene").exit_code == 2 })
 }
