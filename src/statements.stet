@@ -116,6 +116,11 @@ fn entry(of_kind: Kind, words: [Str]) -> Entry {
   Entry { name: name(words[0]), kind: of_kind, shape: outline, margin, clearance }
 }
 
+// Whether an editor may start a new line at this character, as it does at LF and CR.
+fn is_other_line_break(c: Char) -> Bool {
+  c is '\u{b}' | '\u{c}' | '\u{1c}'..='\u{1e}' | '\u{85}' | '\u{2028}' | '\u{2029}'
+}
+
 // Returns none for a line that's blank or only a comment.
 pub fn parse(line: [u8]) -> Statement? {
   text = line.utf8() else fail BadLine { reason: "the line isn't UTF-8" }
@@ -125,7 +130,12 @@ pub fn parse(line: [u8]) -> Statement? {
     fail BadLine { reason: "the line has a carriage return in it" }
   }
 
-  words = text.cut('#').0.words().list()
+  (content, comment) = text.trim_end().cut('#')
+  if comment is some(remark) and remark.chars.any(c => is_other_line_break(c)) {
+    fail BadLine { reason: "the comment has a line break other than a newline in it" }
+  }
+
+  words = content.words().list()
   keyword = try words.first()
   rest = words[1..]
   if Kind.from_name(keyword) is some(of_kind) { return :shape(entry(of_kind, rest)) }
