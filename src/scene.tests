@@ -76,3 +76,9 @@ test refusal_after_settings {
   "route r 0,0,0 1,1,1\nroute r 0,0,0 1,1,1" => "line 5: the route \"r\" was already given on line 4"
   "mast a"                                   => "line 4: expected mast NAME X,Y,HEIGHT"
 }
+
+test "a shape can't have a blank name, or pass for the ground, by an invisible character" {
+  name = each("\u{200b}", "ground\u{200b}")
+  expect refusal_after_settings("mast {name} 0,0,0 margin=0 clearance=0")
+    == "line 4: the name has an invisible character in it, U+200B"
+}
