@@ -1,3 +1,5 @@
+import unicode
+
 fn refusal(line: Str) -> Text {
   _ = parse(line) catch e { return e.reason }
   "accepted"
@@ -89,4 +91,20 @@ test "a comment may hold anything that can't be shown as the end of a line" {
       expect parse(line) == parse(statement)
     }
   }
+}
+
+test "no invisible character makes a name, or a second spelling of a plain one" {
+  for code in 0..=0x10ffff {
+    c = Char.of(u32(code)) else continue
+    if not unicode.is_default_ignorable(c) { continue }
+    for word in ["{c}", "{c}{c}", "{c}Hill", "Hi{c}ll", "Hill{c}"] {
+      expect parse("mast {word} 1,2,3") fails BadLine { .. }
+      expect parse("route {word} 1,2,3 4,5,6") fails BadLine { .. }
+    }
+  }
+}
+
+test "a name may use the joiners and selectors that its script needs" {
+  word = each("کوه\u{200c}ها", "ශ්\u{200d}රී", "葛\u{e0100}城山", "O\u{308}lberg")
+  expect parse("mast {word} 1,2,3") is some(:shape(mast)) and mast.name == word
 }
