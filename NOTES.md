@@ -18,7 +18,7 @@
 - Margins are round: a shape is widened by the same distance in every direction. A shape off the grid counts if its margin reaches in.
 - A cell's source is the obstacle with the greatest height plus clearance, before rounding. A tie goes to the name that's first in byte order.
 - A zone may be concave or cross itself. A place is inside if the boundary winds around it at all. A shape with no area is still drawn.
-- A name is one printable word with no `,`, `=` or `#`. No shape may be named `ground`.
+- A name is one printable word with no `,`, `=` or `#`. No shape may be named `ground`. An invisible character, such as a joiner, may only follow a character that isn't ASCII. Names are compared byte for byte, so two that look alike may still differ.
 - Lines end with LF or CR LF. A comment with any other line break in it, such as U+2028, is refused, since it could hide a shape.
 - A setting or a name that's given twice is refused, even with the same value. So is a number with a fraction, since rounding it could move a shape off a cell.
 - The grid has at most a billion cells. The whole of it has to lie within a billion of 0, like every other position.

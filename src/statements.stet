@@ -1,4 +1,5 @@
 // Reads one line of a scene. README.md gives the format.
+import unicode
 import ./grid { Axis, Grid, max_cells }
 import ./obstacles { Shape }
 import ./routes { Route }
@@ -48,10 +49,20 @@ fn spot(word: Str) -> Spot {
 
 // A comma or an equals sign most likely means that the name was left out.
 fn name(word: Str) -> Text {
+  var is_after_non_ascii = false
   for c in word.chars {
     if c is ',' | '=' | '\u{fffe}' | '\u{ffff}' or c.is_space() or c.is_unsafe_to_print() {
       fail misfit(word, "a printable name with no comma or equals sign")
     }
+
+    // Some scripts need a joiner or a selector after a letter, but ASCII never does.
+    is_non_ascii = c.utf8_size() > 1
+    if is_non_ascii and not is_after_non_ascii and unicode.is_default_ignorable(c) {
+      code = Int(c).hex(4).upper_ascii()
+      fail BadLine { reason: "the name has an invisible character in it, U+{code}" }
+    }
+
+    is_after_non_ascii = is_non_ascii
   }
 
   word
