@@ -33,5 +33,11 @@ if [ -w /dev/full ]; then
   expect_text err 'the report is incomplete'
 fi
 
+# The same goes for a reader that leaves early. This report is too long for a pipe to hold.
+awk '{ print } END { for (i = 0; i < 20000; i++) print "route r" i, "1,1,0 19,1,0" }' scene > long
+{ "$PROGRAM" long floors/new 2> err && echo 'exit 0' > code || echo "exit $?" > code; } | true
+expect_text code 'exit 3'
+expect_text err 'the report is incomplete'
+
 expect_exit 0 "$PROGRAM" --help
 expect_text out usage
