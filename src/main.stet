@@ -58,7 +58,7 @@ fn run(options: Options) -> Bool {
     fail Failure.write_failed("{e}")
   }
 
-  io.with_stdout(add => add(report.text(floors, verdicts))) catch e {
+  io.write_stdout(report.text(floors, verdicts)) catch e {
     fail Failure.write_failed("the report is incomplete: {e}")
   }
 
