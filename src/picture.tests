@@ -206,3 +206,48 @@ test "a dip is drawn over its route, and not under it" {
   after_the_dip = between(picture, "points='500.0,400.0 900.0,400.0'", "</svg>")
   expect not after_the_dip.contains("<polyline")
 }
+
+// A name or a dip's number, and the room that it takes, in pixels from the map's top left corner.
+type Caption { words: Text, left: F64, right: F64, top: F64, bottom: F64 }
+
+fn read_caption(line: Str) -> Caption? {
+  if not line.contains("text-anchor") { return none }
+  place = between(line, "translate(", ")").split(',').filter_map(part => part.to_float())
+  [x, y] = place else panic("a place has two numbers")
+  words = between(between(line, "text-anchor", "/text>"), ">", "<")
+  if line.contains("<circle") {
+    return Caption { words, left: x - 11.0, right: x + 11.0, top: y - 11.0, bottom: y + 11.0 }
+  }
+
+  // No letter is wider than the font is tall.
+  width = F64(13 * words.char_count())
+  left = if line.contains("text-anchor='end'") { x - width } else { x }
+  Caption { words, left, right: left + width, top: y - 13.0, bottom: y + 4.0 }
+}
+
+// The captions that can be read whole. The inner svg cuts off what it holds at the map's edges, and
+// anything else has to be on the page and to the left of the legend.
+fn legible_captions(picture: Str) -> Text {
+  page = between(picture, "<svg xmlns", ">")
+  map = between(picture, "<svg x=", ">")
+  var found = List<Text>(), is_in_map = false
+  for line in picture.lines() {
+    if line.contains("<svg x=") { is_in_map = true }
+    if line.contains("</svg>") { is_in_map = false }
+    caption = read_caption(line) else continue
+    (tag, inset, beside) = if is_in_map { (map, 0, 0) } else { (page, 24, 224) }
+    if min(caption.left, caption.top) >= F64(-inset)
+        and caption.right <= F64(number(between(tag, `width="`, `"`)) - inset - beside)
+        and caption.bottom <= F64(number(between(tag, `height="`, `"`)) - inset) {
+      found.push(caption.words)
+    }
+  }
+
+  found.sorted().join(" ")
+}
+
+test "names and dip numbers can be read on the map of a narrow corridor" {
+  picture =
+    picture_of("grid 0,0 400x4 10\nmast Beacon 905,15,250\nroute Final 0,15,100 4000,15,100")
+  expect legible_captions(picture) == "1 Beacon Final"
+}
