@@ -251,3 +251,18 @@ test "names and dip numbers can be read on the map of a narrow corridor" {
     picture_of("grid 0,0 400x4 10\nmast Beacon 905,15,250\nroute Final 0,15,100 4000,15,100")
   expect legible_captions(picture) == "1 Beacon Final"
 }
+
+test "each name and dip number is shown whole, anywhere on a map of any shape" (seed: u64) {
+  var rng = random.new(seed)
+  sizes = [1, 2, 30, 400]
+  (columns, rows) = (sizes[rng.below(4)], sizes[rng.below(4)])
+  places = List.filled_by(2, _ => "{rng.below(5) * columns},{rng.below(5) * rows}")
+  (mast, route) = ("M".repeat(rng.between(1, 60)), "W".repeat(rng.between(1, 60)))
+  picture = picture_of("""
+    grid 0,0 {columns}x{rows} 4
+    mast {mast} {places[0]},250
+    route {route} {places[1]},-1 {places[1]},-1 {places[0]},-1
+    """)
+
+  expect legible_captions(picture) == "1 2 {mast} {route}"
+}
