@@ -26,5 +26,5 @@
 - Routes are reported in order of name. A dip is an unbroken part of one leg, so one that carries on past a waypoint is reported for each leg. Its ends are rounded down, and its depth up.
 - If a route leaves the grid, the part that's on it is still checked.
 - The picture's bands share out the floors that occur, so they needn't be equally tall. Past 1,000 cells a side, a pixel stands for a square of cells, and shows the highest.
-- The picture names the 30 highest masts and zones that set a floor in it.
+- The picture names the 30 highest masts and zones that set a floor in it. Names and dip numbers are never cut off at the map's edge, but those at the same place cover each other.
 - A refused scene leaves earlier output as it was. Each file is replaced whole, the grid first, so a run that fails or is killed may leave a new grid beside an old picture.

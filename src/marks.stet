@@ -7,11 +7,25 @@ import ./space { Point }
 // More than this would hide the map.
 const max_landmarks = 30
 
+// In pixels. No letter is taken to be wider than this.
+pub const font_size = 13
+
 const ink = "#16202b"
 const dip_color = "#e0102f"
 
 // Places a point on a map whose southwest corner is `origin`.
 pub data Projection { origin: Point, pixels_per_unit: F64, width: Int, height: Int }
+
+pub data Marks {
+  // These may reach far past the map, and have to be cut off at its edges.
+  shapes: List<Html> = [],
+  // These mustn't be cut off, however small the map is.
+  labels: List<Label> = [],
+  dips: List<Html> = [],
+  badges: List<Html> = [],
+}
+
+pub data Label { point: Point, name: Text }
 
 fn Projection.pixel(self, point: Point) -> (F64, F64) {
   x = F64(point.x - @origin.x) * @pixels_per_unit
@@ -24,12 +38,12 @@ fn Projection.points(self, points: [Point]) -> Text {
   points.map(point => @pixel(point)).map(((x, y)) => pair(x, y)).join(" ")
 }
 
-// A name above a point. It's moved onto the map if need be, and runs toward the middle.
-fn Projection.label(self, point: Point, name: Str) -> Html {
-  (x, y) = @pixel(point)
+// A name above a point. It's moved to the map if need be, and runs toward the middle of the room.
+fn Projection.label(self, label: Label, room: Int) -> Html {
+  (x, y) = @pixel(label.point)
   place = pair(max(min(x, F64(@width - 6)), 6.0), max(min(y - 12.0, F64(@height - 6)), 16.0))
-  anchor = if x > F64(@width) / 2.0 { "end" } else { "start" }
-  "<text transform='translate({place})' text-anchor='{anchor}' fill='{ink}' stroke='#fff' stroke-width='3' paint-order='stroke'>{name}</text>\n"
+  anchor = if min(x, F64(@width)) > F64(room) / 2.0 { "end" } else { "start" }
+  "<text transform='translate({place})' text-anchor='{anchor}' fill='{ink}' stroke='#fff' stroke-width='3' paint-order='stroke'>{label.name}</text>\n"
 }
 
 pub fn mast_symbol(place: Str) -> Html {
@@ -54,41 +68,57 @@ fn dip_badge(place: Str, number: Int) -> Html {
 }
 
 // Marks and names the masts and zones among the sources, as far as `max_landmarks` allows.
-pub fn landmarks(map: Projection, obstacles: [Obstacle], sources: [u32]) -> List<Html> {
-  var symbols = List<Html>(), labels = List<Html>()
+fn Marks.add_landmarks(edit self, map: Projection, obstacles: [Obstacle], sources: [u32]) {
   for source in sources {
-    if labels.size == max_landmarks { break }
+    if @labels.size == max_landmarks { break }
     obstacle = obstacles[source]
     match obstacle.shape {
       :ground(_) | :terrain(_) => {}
       :mast(tip) => {
-        symbols.push(mast_symbol(map.points([tip.point])))
-        labels.push(map.label(tip.point, obstacle.name))
+        @shapes.push(mast_symbol(map.points([tip.point])))
+        @labels.push(Label { point: tip.point, name: obstacle.name })
       }
       :zone(outline, _) => {
         northmost = outline.max_by(point => (point.y, point.x)) else panic("an outline has corners")
-        symbols.push(zone_line(map.points(outline)))
-        labels.push(map.label(northmost, obstacle.name))
+        @shapes.push(zone_line(map.points(outline)))
+        @labels.push(Label { point: northmost, name: obstacle.name })
       }
     }
   }
-
-  symbols + labels
 }
 
-// Draws each route, with its name at its start. Dips have the same numbers as in the report.
-pub fn flights(map: Projection, verdicts: [Verdict]) -> List<Html> {
-  var lines = List<Html>(), labels = List<Html>(), dips = List<Html>(), badges = List<Html>()
-  for verdict in verdicts {
-    points = verdict.route.waypoints.map(waypoint => waypoint.point)
-    lines.push(route_line(map.points(points)))
-    labels.push(map.label(points[0], verdict.route.name))
-    for dip in verdict.dips {
-      middle = Point { x: (dip.from.x + dip.to.x) / 2, y: (dip.from.y + dip.to.y) / 2 }
-      dips.push(dip_line(map.points([dip.from, dip.to])))
-      badges.push(dip_badge(map.points([middle]), dips.size))
-    }
+// Draws a route, with its name at its start. Dips have the same numbers as in the report.
+fn Marks.add_flight(edit self, map: Projection, verdict: Verdict) {
+  points = verdict.route.waypoints.map(waypoint => waypoint.point)
+  @shapes.push(route_line(map.points(points)))
+  @labels.push(Label { point: points[0], name: verdict.route.name })
+  for dip in verdict.dips {
+    middle = Point { x: (dip.from.x + dip.to.x) / 2, y: (dip.from.y + dip.to.y) / 2 }
+    @dips.push(dip_line(map.points([dip.from, dip.to])))
+    @badges.push(dip_badge(map.points([middle]), @dips.size))
   }
+}
 
-  lines + labels + dips + badges
+pub fn Marks.new(
+  map: Projection,
+  obstacles: [Obstacle],
+  sources: [u32],
+  verdicts: [Verdict],
+) -> Marks {
+  var marks = Marks {}
+  marks.add_landmarks(map, obstacles, sources)
+  for verdict in verdicts { marks.add_flight(map, verdict) }
+  marks
+}
+
+// The width that the map and its names need. Any name fits in half of it.
+pub fn Marks.room(self, map: Projection) -> Int {
+  longest = @labels.map(label => label.name.char_count()).max() else 0
+  max(map.width, 2 * longest * font_size)
+}
+
+// The names, and over them the dips and their numbers.
+pub fn Marks.captions(self, map: Projection) -> List<Html> {
+  room = @room(map)
+  @labels.map(label => map.label(label, room)) + @dips + @badges
 }

@@ -1,7 +1,7 @@
 // Draws the floors as an SVG map, with north at the top and a legend on the right.
 import markup
 import ./floors { Floors }
-import ./marks { Projection }
+import ./marks { Marks, Projection }
 import ./routes { Verdict }
 import ./space { Point }
 import ./tiles { Band, Tiles }
@@ -91,17 +91,21 @@ pub fn svg(floors: Floors, verdicts: [Verdict]) -> Text {
   sources = tiled.sources()
   bands = tiles.bands(sources.map(source => floors.floor_of(source)), colors.size)
   entries = legend(bands)
-  width = frame.width + legend_width + 3 * border
+  marked = Marks(map, floors.obstacles, sources, verdicts)
+  room = marked.room(map)
+  width = room + legend_width + 3 * border
   height = max(frame.height, entries.size * legend_line) + 2 * border
   page: Html = """
-    <svg xmlns="http://www.w3.org/2000/svg" width="{width}" height="{height}" viewBox="0 0 {width} {height}" font-family="sans-serif" font-size="13">
+    <svg xmlns="http://www.w3.org/2000/svg" width="{width}" height="{height}" viewBox="0 0 {width} {height}" font-family="sans-serif" font-size="{marks.font_size}">
     <rect width="{width}" height="{height}" fill="#fff"/>
     <svg x="{border}" y="{border}" width="{frame.width}" height="{frame.height}">
     <g shape-rendering="crispEdges">
     {terrain(floors, tiled, bands, frame)}</g>
-    {marks.landmarks(map, floors.obstacles, sources)}{marks.flights(map, verdicts)}</svg>
-    <g transform="translate({frame.width + 2 * border} {border})">
+    {marked.shapes}</svg>
+    <g transform="translate({room + 2 * border} {border})">
     {entries}</g>
+    <g transform="translate({border} {border})">
+    {marked.captions(map)}</g>
     </svg>
 
     """
