@@ -1,4 +1,5 @@
 import random
+import tasks
 import ./grid { Axis }
 import ./model
 import ./obstacles { Shape }
@@ -121,4 +122,29 @@ test "a zone can hold the whole grid, or have no area" {
   far = 1_000_000_000
   expect not zone_picture([(-far, -far), (far, -far), (0, far)], 0).contains(".")
   expect zone_picture([(5, 5), (25, 5), (15, 5)], 0) == "....../....../....../....../....../###..."
+}
+
+// Draws a zone on one strip of cells of size 10, and fails if that takes over 16 MB.
+fn cells_drawn_in_little_memory(outline: Outline, columns: Int, rows: Int) -> List<u32> {
+  grid = Grid {
+    columns: Axis { start: 0, count: columns, cell_size: 10 },
+    rows: Axis { start: 0, count: rows, cell_size: 10 },
+  }
+
+  obstacles = [
+    Obstacle { name: "zone", shape: :zone(outline, 1), margin: 0, clearance: 0 },
+    Obstacle { name: "ground", shape: :ground(0), margin: 0, clearance: 0 },
+  ]
+
+  tasks.isolated(limits: tasks.Limits { memory: 16 << 20 }, () => {
+    var cells = List.filled(columns * rows, u32(0))
+    bounds = obstacles.map(obstacle => bounds_of(grid, obstacle))
+    draw_strip(grid, grid.rows.all(), obstacles, bounds, edit cells)
+    cells
+  })
+}
+
+test "a zone with many long edges doesn't use up the memory" {
+  zigzag = List.filled_by(1000, i => Point { x: i / 100, y: i % 2 * 30_000 })
+  expect cells_drawn_in_little_memory(zigzag, 1, 3000).all(source => source == 0)
 }
