@@ -124,20 +124,22 @@ test "a zone can hold the whole grid, or have no area" {
   expect zone_picture([(5, 5), (25, 5), (15, 5)], 0) == "....../....../....../....../....../###..."
 }
 
-// Draws a zone on one strip of cells of size 10, and fails if that takes over 16 MB.
-fn cells_drawn_in_little_memory(outline: Outline, columns: Int, rows: Int) -> List<u32> {
-  grid = Grid {
+fn grid_of_tens(columns: Int, rows: Int) -> Grid {
+  Grid {
     columns: Axis { start: 0, count: columns, cell_size: 10 },
     rows: Axis { start: 0, count: rows, cell_size: 10 },
   }
+}
 
+// Draws a zone on the grid as one strip, and fails if that takes over 16 MB.
+fn cells_drawn_in_little_memory(outline: Outline, grid: Grid) -> List<u32> {
   obstacles = [
     Obstacle { name: "zone", shape: :zone(outline, 1), margin: 0, clearance: 0 },
     Obstacle { name: "ground", shape: :ground(0), margin: 0, clearance: 0 },
   ]
 
   tasks.isolated(limits: tasks.Limits { memory: 16 << 20 }, () => {
-    var cells = List.filled(columns * rows, u32(0))
+    var cells = List.filled(grid.cell_count(), u32(0))
     bounds = obstacles.map(obstacle => bounds_of(grid, obstacle))
     draw_strip(grid, grid.rows.all(), obstacles, bounds, edit cells)
     cells
@@ -146,5 +148,16 @@ fn cells_drawn_in_little_memory(outline: Outline, columns: Int, rows: Int) -> Li
 
 test "a zone with many long edges doesn't use up the memory" {
   zigzag = List.filled_by(1000, i => Point { x: i / 100, y: i % 2 * 30_000 })
-  expect cells_drawn_in_little_memory(zigzag, 1, 3000).all(source => source == 0)
+  expect cells_drawn_in_little_memory(zigzag, grid_of_tens(1, 3000)).all(source => source == 0)
+}
+
+// Going around a zone many times gives it many edges, and leaves its shape as it was.
+test "any zone matches the model in little memory, however many edges cross its rows" (seed: u64) {
+  var rng = random.new(seed)
+  grid = grid_of_tens(5, rng.between(1, 1500))
+  corners = List.filled_by(rng.between(3, 6), _ => samples.random_spot(edit rng, grid).point)
+  outline = List.filled_by(corners.size * rng.between(1, 300), i => corners[i % corners.size])
+  for index, source in cells_drawn_in_little_memory(outline, grid) {
+    expect (source == 0) == model.touches(corners, 0, grid, index % 5, index / 5)
+  }
 }
