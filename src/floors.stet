@@ -160,6 +160,33 @@ fn Strip.draw_triangle(
   }
 }
 
+fn Strip.fill_runs(edit self, edit cells: [u32], runs: [(Int, Span)], source: u32) {
+  proved require @owns(cells)
+  proved require every run in runs {
+    @rows.has(run.0) and run.1.first >= 0 and run.1.end <= @grid.columns.count
+  }
+
+  claim @has_drawn(
+    cells,
+    old self,
+    old cells,
+    source,
+    (x, y) => is_in_first_runs(runs, runs.size, x, y),
+  )
+
+  for index, (row, columns) in runs {
+    invariant @has_drawn(
+      cells,
+      old self,
+      old cells,
+      source,
+      (x, y) => is_in_first_runs(runs, index, x, y),
+    )
+
+    @fill(edit cells, row, columns, source)
+  }
+}
+
 // A widened polygon is its inside and its widened edges.
 fn Strip.draw_polygon(edit self, edit cells: [u32], outline: Outline, margin: Margin, source: u32) {
   proved require @owns(cells)
@@ -172,19 +199,6 @@ fn Strip.draw_polygon(edit self, edit cells: [u32], outline: Outline, margin: Ma
     (x, y) => polygon_touches(outline, margin, cell(@grid, x, y)),
   )
 
-  runs = interior.runs(outline, @grid, @rows)
-  for index, (row, columns) in runs {
-    invariant @has_drawn(
-      cells,
-      old self,
-      old cells,
-      source,
-      (x, y) => is_in_first_runs(runs, index, x, y),
-    )
-
-    @fill(edit cells, row, columns, source)
-  }
-
   var from = outline[outline.size - 1]
   for index, to in outline {
     invariant from == outline[if index == 0 { outline.size - 1 } else { index - 1 }]
@@ -193,15 +207,30 @@ fn Strip.draw_polygon(edit self, edit cells: [u32], outline: Outline, margin: Ma
       old self,
       old cells,
       source,
-      (x, y) => is_in_first_runs(runs, runs.size, x, y)
-        or first_edges_touch(outline, index, margin, cell(@grid, x, y)),
+      (x, y) => first_edges_touch(outline, index, margin, cell(@grid, x, y)),
     )
 
     @draw_triangle(edit cells, [from, to, to], margin, source)
     from = to
   }
 
-  proof runs_and_edges_make_the_polygon(runs, outline, margin, @grid, @rows)
+  var next_row = @rows.first
+  while next_row < @rows.end {
+    invariant @rows.first <= next_row
+    invariant @has_drawn(
+      cells,
+      old self,
+      old cells,
+      source,
+      (x, y) => is_drawn_before(next_row, outline, margin, @grid, x, y),
+    )
+
+    batch = interior.first_batch(outline, @grid.rows, Span { first: next_row, end: @rows.end })
+    runs = interior.runs(outline, @grid, batch)
+    @fill_runs(edit cells, runs, source)
+    proof runs_and_edges_make_the_polygon(runs, outline, margin, @grid, batch)
+    next_row = batch.end
+  }
 }
 
 fn Strip.draw(edit self, edit cells: [u32], obstacle: Obstacle, source: u32) {

@@ -8,6 +8,9 @@ import ./grid { Axis, Grid, Span }
 import ./space { Coordinate, Outline, Point }
 import ./touching { cell, southwest, surrounds, turn, whole_place }
 
+// Rows that have this many crossings aren't worth splitting into batches.
+const few_crossings = 1 << 15
+
 // Where the boundary crosses a row's southern edge. `x` is rounded down.
 type Crossing { row: Int, x: Int, is_northward: Bool }
 
@@ -65,6 +68,34 @@ fn crossings(outline: Outline, grid: Grid, rows: Span) -> List<Crossing> {
 
   found.sort_by(crossing => (crossing.row, crossing.x))
   found
+}
+
+// How often the boundary crosses the rows, give or take one for each edge.
+fn rough_crossing_count(outline: Outline, axis: Axis, rows: Span) -> Int {
+  (south, north) = (axis.edge(rows.first), axis.edge(rows.end))
+  var climbed = 0, from_y = outline[outline.size - 1].y.clamp(south, north)
+  for to in outline {
+    to_y = to.y.clamp(south, north)
+    climbed += (to_y - from_y).abs()
+    from_y = to_y
+  }
+
+  climbed / axis.cell_size
+}
+
+// The first of the rows: few enough that `runs` needs memory only in proportion to the outline.
+pub fn first_batch(outline: Outline, axis: Axis, rows: Span) -> Span {
+  require not rows.is_empty()
+
+  claim result.first == rows.first and rows.first < result.end <= rows.end
+
+  limit = max(few_crossings, 4 * outline.size)
+  var batch = rows
+  while batch.end - batch.first > 1 and rough_crossing_count(outline, axis, batch) > limit {
+    batch.end = batch.first + (batch.end - batch.first) / 2
+  }
+
+  batch
 }
 
 pub spec fn is_in_a_run(runs: [(Int, Span)], column: Int, row: Int) -> Bool {

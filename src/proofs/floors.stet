@@ -173,6 +173,20 @@ proof fn any_of_the_first_edges(outline: [Point], count: Int, margin: Margin, ar
   if count > 0 { any_of_the_first_edges(outline, count - 1, margin, area) }
 }
 
+// Whether a polygon has reached a cell, once all its edges are drawn, and its inside up to a row.
+spec fn is_drawn_before(
+  end: Int,
+  outline: [Point],
+  margin: Margin,
+  grid: Grid,
+  column: Int,
+  row: Int,
+) -> Bool {
+  area = cell(grid, column, row)
+  if row < end { return polygon_touches(outline, margin, area) }
+  first_edges_touch(outline, outline.size, margin, area)
+}
+
 proof fn runs_and_edges_make_the_polygon(
   runs: [(Int, Span)],
   outline: [Point],
@@ -180,6 +194,7 @@ proof fn runs_and_edges_make_the_polygon(
   grid: Grid,
   rows: Span,
 ) {
+  require not rows.is_empty()
   require every run in runs { interior.is_inside(run, outline, grid, rows) }
   require every row in rows.first..rows.end {
     every column in 0..grid.columns.count {
@@ -189,11 +204,11 @@ proof fn runs_and_edges_make_the_polygon(
     }
   }
 
-  claim every row in rows.first..rows.end {
+  claim every row in 0..grid.rows.count {
     every column in 0..grid.columns.count {
-      polygon_touches(outline, margin, cell(grid, column, row))
+      is_drawn_before(rows.end, outline, margin, grid, column, row)
         == (is_in_first_runs(runs, runs.size, column, row)
-          or first_edges_touch(outline, outline.size, margin, cell(grid, column, row)))
+          or is_drawn_before(rows.first, outline, margin, grid, column, row))
     }
   } by {
     area = cell(grid, column, row)
