@@ -55,6 +55,7 @@ The proofs start from the obstacles and routes that were read, and end at the fl
 Proved:
 - No cell is lower than any obstacle touching it plus that obstacle's clearance. That covers triangles, masts and zones with their margins, down to a graze at a single point.
 - Each cell's source touches it, and its floor is the lowest whole step that clears that source. So no cell is higher than it has to be.
+- A cell is named for the obstacle with the greatest height plus clearance of those that touch it. A tie goes to the first name in byte order.
 - Reordering obstacles that have different names changes no cell's floor or source.
 - A route is called clear exactly if all of it is on the grid and it's nowhere below the floor, between waypoints too. So it's also above every obstacle that touches a cell on its way, by that obstacle's clearance.
 - Nothing is saved unless the scene was accepted, and the files are only written by calls that replace them whole.
@@ -65,7 +66,6 @@ Only tested:
 - Reading the scene: that each shape gets the numbers, margin and clearance that were written, and that mistakes and repeated names are refused.
 - Writing grid.txt, the report and the exit code. Random scenes go through the whole command, and its grid is compared with the plain version's.
 - That reordering the lines changes no byte of the output.
-- Which obstacle a cell is named for, if several that touch it need the same floor.
 - For a route that isn't clear, the details: where each dip starts and ends, how deep it is, and which waypoints are off the grid. Dips are compared with a plain version that flies each leg in tiny hops.
 - The picture: that the legend gives each cell's floor for its color, that a pixel shows its highest cell, and where the marks go.
 

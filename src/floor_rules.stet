@@ -78,6 +78,17 @@ pub proof fn each_cell_names_what_set_it(floors: Floors, column: Int, row: Int) 
     and not source.shape.stays_under(floor - floors.step - source.clearance)
 }
 
+// Of the obstacles that touch a cell, its source needs the greatest altitude before rounding. Of
+// several that need the same, it has the first name.
+pub proof fn the_highest_is_named(floors: Floors, other: Obstacle, column: Int, row: Int) {
+  require floors.grid.has_cell(column, row), floors.obstacles.has(other)
+  require other.touches(cell(floors.grid, column, row))
+
+  claim floors.obstacles.get(floors.source_at(column, row)) is some(source)
+    and source.required_altitude() >= other.required_altitude()
+    and (source.required_altitude() > other.required_altitude() or source.name <= other.name)
+}
+
 // Reordering obstacles that have different names changes no cell's floor or source.
 pub proof fn order_changes_no_cell(one: Floors, other: Floors, column: Int, row: Int) {
   require one.grid == other.grid, one.step == other.step, one.grid.has_cell(column, row)
