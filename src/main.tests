@@ -78,6 +78,40 @@ test "exits with 1 unless every route is clear" with scenarios {
   })
 }
 
+test "one bad route gives exit code 1, wherever it comes in the report" with scenarios {
+  bad_name = each("a", "c", "e")
+  bad_end = each("9,9,0", "-1,9,9000")
+  clear = "\nroute b 0,0,9000 9,9,9000\nroute d 0,0,9000 9,9,9000"
+  with_tool(() => {
+    write_file("mixed", "{sample}{clear}\nroute {bad_name} 0,0,9000 {bad_end}")
+    expect run_command("mixed out").exit_code == 1
+  })
+}
+
+test "the largest floors and long names reach the grid and the report whole" with scenarios {
+  name = "Öl:berg-".repeat(40)
+  heading = "grid -1000000000,0 2x1 1000000000\nstep 999999999\n"
+  with_tool(() => {
+    write_file(
+      "extreme",
+      heading + """
+        ground -1000000000
+        clearance terrain 0
+        mast {name} 1,0,1000000000 margin=0 clearance=1000000000
+        route {name} 1000000000,0,-1000000000 1,0,0
+        """,
+    )
+
+    dip = "dip 1 on leg 1, from 1000000000,0 to 1,0, at worst 3999999997"
+    expect run_command("extreme out") == CommandResult {
+      exit_code: 1,
+      stdout: "{name}: {dip} below the floor of 2999999997 set by {name}\n",
+    }
+
+    expect read_file("out/grid.txt") == "{heading}-999999999:ground 2999999997:{name}\n"
+  })
+}
+
 test "a route that starts or ends just past any side of the grid isn't clear" with scenarios {
   outside = each("-1,1500", "5001,1500", "2500,-1", "2500,3001")
   (route, number) = each(("{outside},9000 9,9,9000", 1), ("9,9,9000 {outside},9000", 2))
