@@ -4,7 +4,7 @@ import ./grid { Axis }
 import ./model
 import ./obstacles { Shape }
 import ./routes { Route }
-import ./samples { random_grid, random_obstacles }
+import ./samples { far_number, far_spot, random_grid, random_obstacles, random_spot }
 
 fn Floors.cell(self, column: Int, row: Int) -> (Int, Text) {
   source = @row(row)[column]
@@ -29,18 +29,6 @@ test "a small grid matches the model" (seed: u64) { expect_as_modeled(seed, 12, 
 test "rows that take several words match the model" (seed: u64) { expect_as_modeled(seed, 200, 3) }
 
 test "strips of several rows match the model" (seed: u64) { expect_as_modeled(seed, 4, 300) }
-
-// Often the very end of the range.
-fn far_number(edit rng: random.Rng) -> Int {
-  rng.between(-1_300_000_000, 1_300_000_000).clamp(-1_000_000_000, 1_000_000_000)
-}
-
-fn far_spot(edit rng: random.Rng) -> Spot {
-  Spot {
-    point: Point { x: far_number(edit rng), y: far_number(edit rng) },
-    height: far_number(edit rng),
-  }
-}
 
 // The proofs are about calls that return, so this looks for an overflow.
 test "shapes and routes as large as a scene allows match the model, without a panic" (seed: u64) {
@@ -155,7 +143,7 @@ test "a zone with many long edges doesn't use up the memory" {
 test "any zone matches the model in little memory, however many edges cross its rows" (seed: u64) {
   var rng = random.new(seed)
   grid = grid_of_tens(5, rng.between(1, 1500))
-  corners = List.filled_by(rng.between(3, 6), _ => samples.random_spot(edit rng, grid).point)
+  corners = List.filled_by(rng.between(3, 6), _ => random_spot(edit rng, grid).point)
   outline = List.filled_by(corners.size * rng.between(1, 300), i => corners[i % corners.size])
   for index, source in cells_drawn_in_little_memory(outline, grid) {
     expect (source == 0) == model.touches(corners, 0, grid, index % 5, index / 5)

@@ -4,7 +4,7 @@ import ./grid { Axis, Grid }
 import ./obstacles { Obstacle, Shape }
 import ./space { Point, Spot }
 
-const ground_clearance = 2
+pub const ground_clearance = 2
 
 pub fn random_grid(edit rng: random.Rng, max_columns: Int, max_rows: Int) -> Grid {
   cell_size = rng.between(1, 5)
@@ -19,6 +19,18 @@ pub fn random_spot(edit rng: random.Rng, grid: Grid) -> Spot {
   x = rng.between(grid.columns.start - 6, grid.columns.end() + 6)
   y = rng.between(grid.rows.start - 6, grid.rows.end() + 6)
   Spot { point: Point { x, y }, height: rng.between(-10, 20) }
+}
+
+// Often the very end of the range.
+pub fn far_number(edit rng: random.Rng) -> Int {
+  rng.between(-1_300_000_000, 1_300_000_000).clamp(-1_000_000_000, 1_000_000_000)
+}
+
+pub fn far_spot(edit rng: random.Rng) -> Spot {
+  Spot {
+    point: Point { x: far_number(edit rng), y: far_number(edit rng) },
+    height: far_number(edit rng),
+  }
 }
 
 fn random_shape(edit rng: random.Rng, grid: Grid) -> Shape {

@@ -1,3 +1,7 @@
+import random
+import ./obstacles { Shape }
+import ./samples { far_number, far_spot, ground_clearance, obstacle_lines, route_line }
+
 const settings = "grid 0,0 2x2 10\nstep 100\nclearance terrain 1000\n"
 
 fn refusal(input: Str) -> Text {
@@ -81,4 +85,51 @@ test "a shape can't have a blank name, or pass for the ground, by an invisible c
   name = each("\u{200b}", "ground\u{200b}")
   expect refusal_after_settings("mast {name} 0,0,0 margin=0 clearance=0")
     == "line 4: the name has an invisible character in it, U+200B"
+}
+
+// The proofs take for granted that nothing was lost or changed on the way in.
+test "long outlines, many routes and numbers of any size are read as written" (seed: u64) {
+  var rng = random.new(seed)
+  var obstacles: List<Obstacle> = [
+    Obstacle {
+      name: "ground",
+      shape: :ground(far_number(edit rng)),
+      margin: 0,
+      clearance: ground_clearance,
+    },
+  ]
+  var routes = List<Route>()
+  for index in 0..rng.below(40) {
+    spots = List.filled_by(rng.between(3, 300), _ => far_spot(edit rng))
+    shape: Shape = match rng.below(3) {
+      0 => :terrain([spots[0], spots[1], spots[2]])
+      1 => :zone(spots.map(spot => spot.point), spots[0].height)
+      else => :mast(spots[0])
+    }
+
+    name = index.zero_pad(2) + "Öl".repeat(rng.below(100))
+    (margin, clearance) = (far_number(edit rng).abs(), far_number(edit rng).abs())
+    obstacles.push(Obstacle { name, shape, margin, clearance })
+    routes.push(Route { name, waypoints: spots })
+  }
+
+  lines = obstacle_lines(edit rng, obstacles)
+    + routes.map(route => route_line(route.name, route.waypoints))
+  scene = read("grid 0,0 2x2 10\nstep 100\n" + lines.join("\n"))
+  expect scene.obstacles == obstacles
+  expect scene.routes == routes
+}
+
+test "settings of any size are read as written" (step: Step, margin: Margin, clearance: Clearance) {
+  scene = read("""
+    grid 0,0 2x2 10
+    step {step}
+    margin terrain {margin}
+    clearance terrain {clearance}
+    terrain t 0,0,0 1,0,0 0,1,0
+    """)
+
+  expect scene.step == step
+  expect scene.obstacles.map(each => (each.margin, each.clearance))
+    == [(0, clearance), (margin, clearance)]
 }
