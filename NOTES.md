@@ -2,8 +2,10 @@
 
 ## Open questions
 - **How high is a sloping triangle?** The spec says that no cell is lower than "any obstacle touching it". A triangle is taken to be as high as its highest corner, everywhere. That is safe under either reading, but a large, steep triangle raises its low end too. Smaller triangles follow a slope more closely.
-- **What is the floor where no shape reaches?** The spec doesn't say. Flat ground lies under the whole grid, at height 0 unless the scene gives another, and it gets the terrain's clearance. So every cell has a floor and a source.
+- **What is the floor where no shape reaches?** The spec doesn't say. Flat ground lies under the whole grid, at height 0 unless the scene gives another, and it gets the terrain's clearance. So every cell has a floor and a source. But a hole in the terrain gets that low floor too, with no warning. The alternative is to refuse a scene that leaves a cell bare and has no `ground` line.
 - **Is a restricted polygon closed at every height?** It's taken to reach from the ground up to a top that the author gives, so a route may pass over it.
+- **Should a scene say where it ends?** It doesn't, so a file that was cut short is accepted if what's left is valid, even in the middle of a height. Requiring a last newline would catch most of those, and a line that counts the shapes and routes would catch more.
+- **Should the grid and the picture change together?** Each is replaced whole, the grid first, so a run that fails or is killed may leave a new grid beside an old picture. The alternative is to remove the old picture first, which could leave none.
 
 ## Rules that must always hold
 1. No cell is lower than any obstacle touching it plus the required clearance. An obstacle touches a cell if it comes within its margin of the cell, even at a single point.
@@ -27,4 +29,4 @@
 - If a route leaves the grid, the part that's on it is still checked.
 - The picture's bands share out the floors that occur, so they needn't be equally tall. Past 1,000 cells a side, a pixel stands for a square of cells, and shows the highest.
 - The picture names the 30 highest masts and zones that set a floor in it. Names and dip numbers are never cut off at the map's edge, but those at the same place cover each other.
-- A refused scene leaves earlier output as it was. Each file is replaced whole, the grid first, so a run that fails or is killed may leave a new grid beside an old picture.
+- A refused scene leaves earlier output as it was.

@@ -68,5 +68,6 @@ Only tested:
 - That reordering the lines changes no byte of the output.
 - For a route that isn't clear, the details: where each dip starts and ends, how deep it is, and which waypoints are off the grid. Dips are compared with a plain version that flies each leg in tiny hops.
 - The picture: that the legend gives each cell's floor for its color, that a pixel shows its highest cell, and where the marks go.
+- That a zone's memory doesn't grow with the number of rows that its edges cross.
 
-Checked as the program runs: overflow and indexes, wherever the compiler couldn't rule them out, and that every cell got a source. A failed check stops the run. It isn't proved that none ever fails, but the tests try the largest numbers that a scene allows.
+Checked as the program runs: overflow and indexes, wherever the compiler couldn't rule them out, and that every cell got a source. A failed check stops the run with exit code 101. It isn't proved that none ever fails, but the tests try the largest numbers that a scene allows.
