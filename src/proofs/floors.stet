@@ -215,6 +215,8 @@ proof fn runs_and_edges_make_the_polygon(
     any_of_the_first_runs(runs, runs.size, column, row)
     any_of_the_first_edges(outline, outline.size, margin, area)
     touching.edges_and_a_corner_decide(outline, margin, area)
+
+    // A run may have cells whose southwest corner is outside, but they touch the polygon too.
     if interior.is_in_a_run(runs, column, row) {
       touching.overlap_is_a_touch(outline, margin, area)
     }

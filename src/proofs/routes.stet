@@ -209,7 +209,6 @@ proof fn lowest_tick_decides(
   } by {
     ticks_are_over_the_cell(leg, from, to, area, in_row, in_cell, now)
     altitude_at_the_lower_end(leg.altitude, from, to, duration, tick, lowest, now)
-    scaling_keeps_order(in_cell.first, in_cell.last, now.scale())
   }
 
   track_is_where_the_leg_goes(from, to, area)
