@@ -34,6 +34,7 @@ Lines may come in any order, and `#` starts a comment. Numbers are whole, and at
 - Any shape may end with its own `margin=` and `clearance=`. Otherwise its kind must have them. The ground always needs `clearance terrain`.
 - Each shape needs a name of its own, and so does each route.
 - A triangle counts as its highest corner. A route climbs or descends steadily between waypoints.
+- The last line must end with LF or CR LF like the others, or the scene is refused, since it may be cut short. A cut just after a newline can't be noticed.
 
 ## What it saves
 grid.txt repeats the `grid` and `step` lines. Then it has a line for each row from north to south, with `FLOOR:SOURCE` for each cell from west to east. The scene above gives:
@@ -45,6 +46,8 @@ grid.txt repeats the `grid` and `step` lines. Then it has a line for each row fr
     2300:Hill 2300:Hill 1000:ground 1000:ground 3000:Range
 
 picture.svg shows the floors in up to 12 bands, with the routes, and their dips in red, numbered as in the report.
+
+Each file is replaced whole, the grid first. So a failed or killed run may leave a new grid beside an old picture.
 
 ## Speed
 The geometry is exact, in integers. Obstacles are drawn highest first on all cores, and each cell is written once. On four cores, a million triangles with a margin of 55 cells, on 4000 by 4000 cells and with 1,000 routes, take about 2 s and 400 MB. The largest grid has a billion cells. At 40000 by 25000, it took 26 s and 4 GB, and made a file of 11 GB.

@@ -19,13 +19,14 @@ const sample = """
   mast Twin 3500,2500,1410 margin=0
   mast Beacon 2500,2500,1410
   zone Range 3000 4200,200 4800,200 4500,900 margin=100 clearance=0
+
   """
 
 const sample_routes = """
-
   route Low 500,1500,1500 2500,1500,1900 4500,1500,2900 5500,1500,4000
   route High 0,0,3000 5000,3000,3000
   route Climb 500,500,2000 2500,500,2600
+
   """
 
 const sample_report = """
@@ -70,10 +71,10 @@ test "exits with 1 unless every route is clear" with scenarios {
     expect run_command("all out") == CommandResult { exit_code: 1, stdout: sample_report }
     expect read_file("out/grid.txt") == sample_grid
 
-    write_file("clear", sample + "\nroute High 0,0,3000 5000,3000,3000")
+    write_file("clear", sample + "route High 0,0,3000 5000,3000,3000\n")
     expect run_command("clear out") == CommandResult { stdout: "High: clear\n" }
 
-    write_file("leaves", sample + "\nroute High 0,0,3000 5001,3000,3000")
+    write_file("leaves", sample + "route High 0,0,3000 5001,3000,3000\n")
     expect run_command("leaves out").exit_code == 1
   })
 }
@@ -81,9 +82,9 @@ test "exits with 1 unless every route is clear" with scenarios {
 test "one bad route gives exit code 1, wherever it comes in the report" with scenarios {
   bad_name = each("a", "c", "e")
   bad_end = each("9,9,0", "-1,9,9000")
-  clear = "\nroute b 0,0,9000 9,9,9000\nroute d 0,0,9000 9,9,9000"
+  clear = "route b 0,0,9000 9,9,9000\nroute d 0,0,9000 9,9,9000"
   with_tool(() => {
-    write_file("mixed", "{sample}{clear}\nroute {bad_name} 0,0,9000 {bad_end}")
+    write_file("mixed", "{sample}{clear}\nroute {bad_name} 0,0,9000 {bad_end}\n")
     expect run_command("mixed out").exit_code == 1
   })
 }
@@ -99,6 +100,7 @@ test "the largest floors and long names reach the grid and the report whole" wit
         clearance terrain 0
         mast {name} 1,0,1000000000 margin=0 clearance=1000000000
         route {name} 1000000000,0,-1000000000 1,0,0
+
         """,
     )
 
@@ -116,7 +118,7 @@ test "a route that starts or ends just past any side of the grid isn't clear" wi
   outside = each("-1,1500", "5001,1500", "2500,-1", "2500,3001")
   (route, number) = each(("{outside},9000 9,9,9000", 1), ("9,9,9000 {outside},9000", 2))
   with_tool(() => {
-    write_file("leaves", sample + "\nroute r {route}")
+    write_file("leaves", sample + "route r {route}\n")
     expect run_command("leaves out") == CommandResult {
       exit_code: 1,
       stdout: "r: waypoint {number} is off the grid, where no floor is known\n",
@@ -129,7 +131,7 @@ test "reordering the lines changes nothing" (seed: u64) with scenarios {
   var lines = text.lines(), rng = random.new(seed)
   rng.shuffle(edit lines)
   with_tool(() => {
-    write_file("shuffled", lines.join("\n"))
+    write_file("shuffled", lines.join("\n") + "\n")
     expect run_command("shuffled a") == CommandResult { exit_code: 1, stdout: sample_report }
     expect read_file("a/grid.txt") == sample_grid
 
@@ -184,11 +186,11 @@ test "a random scene gives the right output, in any order of its lines" (seed: u
     expected.add("{cells.map(((floor, source)) => "{floor}:{source}").join(" ")}\n")
   }
 
-  in_order = lines.join("\n")
+  in_order = lines.join("\n") + "\n"
   rng.shuffle(edit lines)
   with_tool(() => {
     write_file("in-order", in_order)
-    write_file("shuffled", lines.join("\n"))
+    write_file("shuffled", lines.join("\n") + "\n")
     outcome = run_command("in-order a")
     expect outcome == run_command("shuffled b")
     expect outcome.stdout == plain_report(floors, verdicts)
@@ -201,7 +203,7 @@ test "a random scene gives the right output, in any order of its lines" (seed: u
 
 test "a bad scene saves nothing" with scenarios {
   with_tool(() => {
-    write_file("bad", sample + "\nmast Late 1,2")
+    write_file("bad", sample + "mast Late 1,2\n")
     expect run_command("bad out")
       == refused(2, "bad: line 11: expected X,Y,HEIGHT, but found \"1,2\"")
     expect run_command("absent out") == refused(2, "\"absent\": no such file or folder")
@@ -213,10 +215,38 @@ test "a bad scene leaves earlier output as it was" with scenarios {
   with_tool(() => {
     _ = run_command("scene out")
     picture_before = read_file("out/picture.svg")
-    write_file("bad", sample + "\nground 5000\nmast Late 1,2")
+    write_file("bad", sample + "ground 5000\nmast Late 1,2\n")
     expect run_command("bad out").exit_code == 2
     expect read_file("out/grid.txt") == sample_grid
     expect read_file("out/picture.svg") == picture_before
+  })
+}
+
+test "a route isn't called clear because a mast's height was cut short" with scenarios {
+  whole = """
+    grid 0,0 3x1 1000
+    step 100
+    ground 0
+    clearance terrain 1000
+    margin mast 0
+    clearance mast 500
+    route R 100,500,1500 2900,500,1500
+    mast M 1500,500,1410
+
+    """
+  (cut, line) =
+    each((whole.replace("1410\n", "14"), 8), (whole.replace("\n", "\r\n") + "# the hills\r", 9))
+
+  advice = "if it isn't, end this line with a newline"
+  with_tool(() => {
+    write_file("whole", whole)
+    expect run_command("whole out").exit_code == 1
+    before = (read_file("out/grid.txt"), read_file("out/picture.svg"))
+
+    write_file("cut", cut)
+    expect run_command("cut out")
+      == refused(2, "cut: line {line}: the scene may be cut short; {advice}")
+    expect (read_file("out/grid.txt"), read_file("out/picture.svg")) == before
   })
 }
 
@@ -224,7 +254,7 @@ test "a route isn't called clear because a comment swallowed a mast" with scenar
   with_tool(() => {
     write_file(
       "pasted",
-      sample + "\nroute High 0,0,3000 5000,3000,3000\n# New\u{2028}mast Tall 2500,1500,9000",
+      sample + "route High 0,0,3000 5000,3000,3000\n# New\u{2028}mast Tall 2500,1500,9000\n",
     )
     expect run_command("pasted out")
       == refused(2, "pasted: line 12: the comment has a line break other than a newline in it")
@@ -248,7 +278,7 @@ test "a full disk is reported, and leaves earlier output as it was" with scenari
   with_tool(() => {
     _ = run_command("scene out")
     picture_before = read_file("out/picture.svg")
-    write_file("other", sample + "\nground 700")
+    write_file("other", sample + "ground 700\n")
     set_disk_fault(:full)
     expect run_command("other out").exit_code == 3
     expect read_file("out/grid.txt") == sample_grid
@@ -265,16 +295,17 @@ test "a folder that can't be made is reported" with scenarios {
 
 test "two runs into one folder leave a grid and a picture that belong together" with scenarios {
   with_tool(() => {
-    write_file("other", sample + "\nground 700")
+    write_file("other", sample + "ground 700\n")
     check_concurrent("scene out", "other out")
   })
 }
 
-// Changes one byte of the sample, or cuts it off there.
+// Changes one byte of the sample, or cuts it off there and ends the line, so that it's still
+// parsed.
 test "a damaged scene is read or refused, without a panic" (position: u16, new_byte: u8?) {
   var input = (sample + sample_routes).into_bytes()
   index = Int(position) % input.size
-  if new_byte is some(byte) { input[index] = byte } else { input.truncate(index) }
+  if new_byte is some(byte) { input[index] = byte } else { input = input[..index] + ['\n'] }
   damaged = scene.read(input) catch _ { return }
   floors = Floors(damaged.grid, damaged.step, damaged.obstacles)
   for route in damaged.routes { _ = routes.check(floors, route) }

@@ -6,7 +6,7 @@ import ./scene
 const settings = "step 100\nclearance terrain 0\nmargin mast 0\nclearance mast 0\n"
 
 fn picture_of(lines: Str) -> Text {
-  input = scene.read(settings + lines)
+  input = scene.read("{settings}{lines}\n")
   floors = Floors(input.grid, input.step, input.obstacles)
   svg(floors, input.routes.map(route => routes.check(floors, route)))
 }

@@ -90,6 +90,17 @@ fn Draft.finish(take self) -> Scene {
 }
 
 pub fn read(input: [u8]) -> Scene {
+  // A scene that stops partway through a line is never accepted.
+  claim if succeeds { input.last() == '\n' }
+
+  // This comes first, because what's left of the last line may look like some other mistake.
+  if input.last() != '\n' {
+    fail on_line(
+      input.count(byte => byte == '\n') + 1,
+      "the scene may be cut short; if it isn't, end this line with a newline",
+    )
+  }
+
   var draft = Draft {}, line_number = 0
   for line in (input.strip_prefix("\u{feff}") else input).split('\n') {
     line_number += 1

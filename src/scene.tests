@@ -9,7 +9,7 @@ fn refusal(input: Str) -> Text {
   "accepted"
 }
 
-fn refusal_after_settings(lines: Str) -> Text { refusal(settings + lines) }
+fn refusal_after_settings(lines: Str) -> Text { refusal("{settings}{lines}\n") }
 
 test "a shape takes its kind's margin and clearance, unless it has its own" {
   scene = read(
@@ -18,6 +18,7 @@ test "a shape takes its kind's margin and clearance, unless it has its own" {
       mast b 1,1,50 margin=0 clearance=7
       margin mast 3
       clearance mast 500
+
       """
   )
 
@@ -36,6 +37,7 @@ test "each kind has a margin and a clearance of its own" {
       terrain t 0,0,0 1,0,0 0,1,0
       mast m 1,1,50
       zone z 5 0,0 1,0 0,1
+
       """
   )
 
@@ -58,13 +60,13 @@ test "no shape borrows another kind's margin or clearance" {
 }
 
 expect read(settings).obstacles[0].shape == :ground(0)
-expect read(settings + "ground 40").obstacles[0].shape == :ground(40)
+expect read(settings + "ground 40\n").obstacles[0].shape == :ground(40)
 expect read("\u{feff}" + settings.replace("\n", "\r\n")) == read(settings)
 
 test refusal {
-  ""                       => "the scene needs a line \"grid WEST,SOUTH COLUMNSxROWS CELL_SIZE\""
-  "grid 0,0 1x1 1"         => "the scene needs a line \"step HEIGHT\""
-  "grid 0,0 1x1 1\nstep 1" => "the scene needs a line \"clearance terrain HEIGHT\""
+  "\n"                       => "the scene needs a line \"grid WEST,SOUTH COLUMNSxROWS CELL_SIZE\""
+  "grid 0,0 1x1 1\n"         => "the scene needs a line \"step HEIGHT\""
+  "grid 0,0 1x1 1\nstep 1\n" => "the scene needs a line \"clearance terrain HEIGHT\""
 }
 
 test refusal_after_settings {
@@ -79,6 +81,35 @@ test refusal_after_settings {
   "mast a 0,0,0 margin=1"                    => "the scene needs a line \"clearance mast HEIGHT\" for \"a\""
   "route r 0,0,0 1,1,1\nroute r 0,0,0 1,1,1" => "line 5: the route \"r\" was already given on line 4"
   "mast a"                                   => "line 4: expected mast NAME X,Y,HEIGHT"
+}
+
+fn cut_short_on(line: Int) -> Text {
+  "line {line}: the scene may be cut short; if it isn't, end this line with a newline"
+}
+
+test "the last line has to end, whatever is on it" {
+  last = each("mast a 0,0,14 margin=0 clearance=0", "# the hills", "# the hills\r", "  ", "\r")
+  expect refusal(settings + last) == cut_short_on(4)
+  expect refusal("{settings}{last}\n") == "accepted"
+}
+
+expect refusal("") == cut_short_on(1)
+expect refusal("\u{feff}") == cut_short_on(1)
+expect refusal("nonsense\n\nstep 1") == cut_short_on(3)
+
+test "a cut at any byte of a line is reported as a cut, even inside a character" {
+  ending = each("\n", "\r\n")
+  var input = List<u8>()
+  for index, line in (settings + "\nmast Öl 1,1,1410 margin=0 clearance=500 # new").lines() {
+    for byte in "{line}{ending}".bytes {
+      input.push(byte)
+      if byte != '\n' {
+        expect read(input) fails BadScene { reason: cut_short_on(index + 1) }
+      }
+    }
+  }
+
+  expect read(input) succeeds
 }
 
 test "a shape can't have a blank name, or pass for the ground, by an invisible character" {
@@ -115,7 +146,7 @@ test "long outlines, many routes and numbers of any size are read as written" (s
 
   lines = obstacle_lines(edit rng, obstacles)
     + routes.map(route => route_line(route.name, route.waypoints))
-  scene = read("grid 0,0 2x2 10\nstep 100\n" + lines.join("\n"))
+  scene = read("grid 0,0 2x2 10\nstep 100\n" + lines.join("\n") + "\n")
   expect scene.obstacles == obstacles
   expect scene.routes == routes
 }
@@ -127,6 +158,7 @@ test "settings of any size are read as written" (step: Step, margin: Margin, cle
     margin terrain {margin}
     clearance terrain {clearance}
     terrain t 0,0,0 1,0,0 0,1,0
+
     """)
 
   expect scene.step == step
