@@ -1,6 +1,7 @@
 # The invented island of Skerrow. Distances are in meters, and heights in feet.
 grid 0,0 240x176 250
 step 100
+ground 0
 
 margin terrain 1000
 clearance terrain 1000

@@ -11,6 +11,7 @@ import ./samples { obstacle_lines, random_grid, random_obstacles, random_spot, r
 const sample = """
   grid 0,0 5x3 1000
   step 100
+  ground 0
   margin terrain 100
   clearance terrain 1000
   margin mast 500
@@ -205,7 +206,7 @@ test "a bad scene saves nothing" with scenarios {
   with_tool(() => {
     write_file("bad", sample + "mast Late 1,2\n")
     expect run_command("bad out")
-      == refused(2, "bad: line 11: expected X,Y,HEIGHT, but found \"1,2\"")
+      == refused(2, "bad: line 12: expected X,Y,HEIGHT, but found \"1,2\"")
     expect run_command("absent out") == refused(2, "\"absent\": no such file or folder")
     expect read_file("out/grid.txt") == none
   })
@@ -215,7 +216,7 @@ test "a bad scene leaves earlier output as it was" with scenarios {
   with_tool(() => {
     _ = run_command("scene out")
     picture_before = read_file("out/picture.svg")
-    write_file("bad", sample + "ground 5000\nmast Late 1,2\n")
+    write_file("bad", sample.replace("ground 0", "ground 5000") + "mast Late 1,2\n")
     expect run_command("bad out").exit_code == 2
     expect read_file("out/grid.txt") == sample_grid
     expect read_file("out/picture.svg") == picture_before
@@ -257,7 +258,7 @@ test "a route isn't called clear because a comment swallowed a mast" with scenar
       sample + "route High 0,0,3000 5000,3000,3000\n# New\u{2028}mast Tall 2500,1500,9000\n",
     )
     expect run_command("pasted out")
-      == refused(2, "pasted: line 12: the comment has a line break other than a newline in it")
+      == refused(2, "pasted: line 13: the comment has a line break other than a newline in it")
   })
 }
 
@@ -278,7 +279,7 @@ test "a full disk is reported, and leaves earlier output as it was" with scenari
   with_tool(() => {
     _ = run_command("scene out")
     picture_before = read_file("out/picture.svg")
-    write_file("other", sample + "ground 700\n")
+    write_file("other", sample.replace("ground 0", "ground 700"))
     set_disk_fault(:full)
     expect run_command("other out").exit_code == 3
     expect read_file("out/grid.txt") == sample_grid
@@ -295,7 +296,7 @@ test "a folder that can't be made is reported" with scenarios {
 
 test "two runs into one folder leave a grid and a picture that belong together" with scenarios {
   with_tool(() => {
-    write_file("other", sample + "ground 700\n")
+    write_file("other", sample.replace("ground 0", "ground 700"))
     check_concurrent("scene out", "other out")
   })
 }

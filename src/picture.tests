@@ -3,7 +3,7 @@ import ./routes
 import ./samples { random_grid, random_obstacles }
 import ./scene
 
-const settings = "step 100\nclearance terrain 0\nmargin mast 0\nclearance mast 0\n"
+const settings = "step 100\nground 0\nclearance terrain 0\nmargin mast 0\nclearance mast 0\n"
 
 fn picture_of(lines: Str) -> Text {
   input = scene.read("{settings}{lines}\n")

@@ -18,7 +18,7 @@ expect_text() {
   grep -qF -- "$2" "$1" || { echo "expected '$2' in $1, but got: $(cat "$1")"; exit 1; }
 }
 
-printf 'grid 0,0 2x1 10\nstep 100\nclearance terrain 1000\nmast M 1,1,1001 margin=0 clearance=0\n' > scene
+printf 'grid 0,0 2x1 10\nstep 100\nground 0\nclearance terrain 1000\nmast M 1,1,1001 margin=0 clearance=0\n' > scene
 printf 'grid 0,0 2x1 10\nstep 100\n1100:M 1000:ground\n' > expected
 expect_exit 0 "$PROGRAM" scene floors/new
 diff expected floors/new/grid.txt
