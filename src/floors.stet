@@ -3,7 +3,7 @@
 // The obstacles are drawn from the highest rank down, and a cell keeps the first that touches it.
 // So each cell is written once, and an obstacle that's hidden by others costs only a few tests of
 // bits. Strips of rows are drawn on all cores.
-part floor_rules, proofs/floors
+part floor_rules, land, proofs/floors
 
 import parallel
 import ./grid { Grid, Span }
@@ -275,14 +275,15 @@ fn draw_strip(grid: Grid, rows: Span, obstacles: [Obstacle], bounds: [Bounds], e
     }
   }
 
-  panic("the ground fills whatever is left")
+  panic("land touches every cell")
 }
 
+// Fails with BareCells unless there's ground, or terrain touches every cell.
 pub fn Floors.new(grid: Grid, step: Step, take unranked: List<Obstacle>) -> Floors {
-  require unranked.any(obstacle => obstacle.shape is :ground(_))
+  claim if succeeds { result.grid == grid and result.step == step }
+  claim if succeeds { is_permutation(result.obstacles, old unranked) }
 
-  claim result.grid == grid and result.step == step
-  claim is_permutation(result.obstacles, old unranked)
+  if survey(grid, unranked) is some(bare) { fail bare }
 
   obstacles = ranked(unranked)
   bounds = parallel.map(obstacles, obstacle => bounds_of(grid, obstacle))

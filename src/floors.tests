@@ -4,7 +4,9 @@ import ./grid { Axis }
 import ./model
 import ./obstacles { Shape }
 import ./routes { Route }
-import ./samples { far_number, far_spot, random_grid, random_obstacles, random_spot }
+import ./samples {
+  far_number, far_spot, random_grid, random_groundless_obstacles, random_obstacles, random_spot,
+}
 
 fn Floors.cell(self, column: Int, row: Int) -> (Int, Text) {
   source = @row(row)[column]
@@ -29,6 +31,41 @@ test "a small grid matches the model" (seed: u64) { expect_as_modeled(seed, 12, 
 test "rows that take several words match the model" (seed: u64) { expect_as_modeled(seed, 200, 3) }
 
 test "strips of several rows match the model" (seed: u64) { expect_as_modeled(seed, 4, 300) }
+
+test "with no ground, the floors or the bare cells match the model" (seed: u64) {
+  (max_columns, max_rows) = each((12, 12), (200, 3), (4, 300))
+  var rng = random.new(seed)
+  grid = random_grid(edit rng, max_columns, max_rows)
+  obstacles = random_groundless_obstacles(edit rng, grid)
+  bare = model.bare_cells(obstacles, grid)
+  if bare.first() is some((column, row)) {
+    expect Floors(grid, 3, obstacles) fails BareCells { count: bare.size, column, row }
+    return
+  }
+
+  floors = Floors(grid, 3, obstacles)
+  for row in 0..grid.rows.count {
+    for column in 0..grid.columns.count {
+      expect floors.cell(column, row) == model.cell(obstacles, 3, grid, column, row)
+    }
+  }
+}
+
+test "with no obstacles, every cell is bare" {
+  expect Floors(grid_of_tens(70, 131), 1, []) fails BareCells { count: 9170, column: 0, row: 130 }
+}
+
+test "a single point of a triangle's margin is enough land for a cell" {
+  // This is exactly 5 from the corner that the four cells share.
+  spot = Spot { point: Point { x: 7, y: 14 }, height: 0 }
+  land = Obstacle { name: "t", shape: :terrain([spot; 3]), margin: 5, clearance: 0 }
+  expect Floors(grid_of_tens(2, 2), 1, [land]) succeeds
+  expect Floors(grid_of_tens(2, 2), 1, [Obstacle { ..land, margin: 4 }]) fails BareCells {
+    count: 1,
+    column: 1,
+    row: 0,
+  }
+}
 
 // The proofs are about calls that return, so this looks for an overflow.
 test "shapes and routes as large as a scene allows match the model, without a panic" (seed: u64) {

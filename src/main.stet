@@ -6,7 +6,8 @@ import cli
 import io
 import parallel
 import system
-import ./floors { Floors }
+import ./floors { BareCells, Floors }
+import ./grid { Grid }
 import ./grid_file
 import ./picture
 import ./report
@@ -25,6 +26,7 @@ type Failure = bad_input(Text) | write_failed(Text)
 
 // A scene that's refused changes no file, and each file is only ever replaced whole.
 claim before save(_, _, _, _) { scene.read returned _ }
+claim before save(_, _, _, _) { Floors.new returned _ }
 claim never uses files except [files.read, save]
 
 fn save(floors: Floors, verdicts: [Verdict], scene_path: Path, folder: Path) {
@@ -43,6 +45,12 @@ fn save(floors: Floors, verdicts: [Verdict], scene_path: Path, folder: Path) {
   io.save(picture_path, picture.svg(floors, verdicts))
 }
 
+fn describe_bare_cells(bare: BareCells, grid: Grid) -> Text {
+  corner = "{grid.columns.edge(bare.column)},{grid.rows.edge(bare.row)}"
+  "no terrain reaches {bare.count} of {grid.cell_count()} cells, "
+    + "the first with its southwest corner at {corner}; add terrain or a \"ground\" line"
+}
+
 // Returns true if every route is clear.
 fn run(options: Options) -> Bool {
   input = scene.read(io.read(options.scene.path())) catch e {
@@ -52,7 +60,10 @@ fn run(options: Options) -> Bool {
     }
   }
 
-  floors = Floors(input.grid, input.step, take input.obstacles)
+  floors = Floors(input.grid, input.step, take input.obstacles) catch bare {
+    fail Failure.bad_input("{options.scene.text()}: {describe_bare_cells(bare, input.grid)}")
+  }
+
   verdicts = parallel.map(input.routes, route => routes.check(floors, route))
   save(floors, verdicts, options.scene.path(), options.folder.path()) catch io.Error(e) {
     fail Failure.write_failed("{e}")

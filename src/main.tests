@@ -308,7 +308,7 @@ test "a damaged scene is read or refused, without a panic" (position: u16, new_b
   index = Int(position) % input.size
   if new_byte is some(byte) { input[index] = byte } else { input = input[..index] + ['\n'] }
   damaged = scene.read(input) catch _ { return }
-  floors = Floors(damaged.grid, damaged.step, damaged.obstacles)
+  floors = Floors(damaged.grid, damaged.step, damaged.obstacles) catch _ { return }
   for route in damaged.routes { _ = routes.check(floors, route) }
   expect floors.row(0).size == damaged.grid.columns.count
 }

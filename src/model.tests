@@ -77,6 +77,21 @@ fn needed(obstacle: Obstacle) -> Int {
   top + obstacle.clearance
 }
 
+// The column and row of each cell that has neither ground nor terrain, in the order of grid.txt.
+pub fn bare_cells(obstacles: [Obstacle], grid: Grid) -> List<(Int, Int)> {
+  land = obstacles.filter(obstacle => obstacle.shape is :ground(_) | :terrain(_))
+  var bare = List<(Int, Int)>()
+  for row in reverse 0..grid.rows.count {
+    for column in 0..grid.columns.count {
+      if not land.any(each => obstacle_touches(each, grid, column, row)) {
+        bare.push((column, row))
+      }
+    }
+  }
+
+  bare
+}
+
 // A cell's floor, and the name of its source.
 pub fn cell(obstacles: [Obstacle], step: Int, grid: Grid, column: Int, row: Int) -> (Int, Text) {
   touching = obstacles.filter(obstacle => obstacle_touches(obstacle, grid, column, row))

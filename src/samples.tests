@@ -1,4 +1,5 @@
 // Random scenes for tests. They're small and crowded, so that grazes and ties are common.
+import arrays
 import random
 import ./grid { Axis, Grid }
 import ./obstacles { Obstacle, Shape }
@@ -64,6 +65,33 @@ pub fn random_obstacles(edit rng: random.Rng, grid: Grid) -> List<Obstacle> {
       name: "o{index}",
       shape,
       margin: rng.below(7),
+      clearance: rng.below(4),
+    })
+  }
+
+  rng.shuffle(edit obstacles)
+  obstacles
+}
+
+// These have no ground, but a mesh of low triangles over the grid, often with some missing.
+pub fn random_groundless_obstacles(edit rng: random.Rng, grid: Grid) -> List<Obstacle> {
+  var obstacles = random_obstacles(edit rng, grid).filter(each => each.shape is not :ground(_))
+  (across, up) = (grid.columns, grid.rows)
+  xs = [across.start, rng.between(across.start, across.end()), across.end()]
+  ys = [up.start, rng.between(up.start, up.end()), up.end()]
+  missing_in_eight = rng.below(5)
+  for index in 0..8 {
+    if rng.below(8) < missing_in_eight { continue }
+    (i, j, half) = (index % 2, index / 2 % 2, index / 4)
+    corners = arrays.map([(i + half, j + half), (i + 1, j), (i, j + 1)], ((x, y)) => Spot {
+      point: Point { x: xs[x], y: ys[y] },
+      height: rng.between(-20, 0),
+    })
+
+    obstacles.push(Obstacle {
+      name: "t{index}",
+      shape: :terrain(corners),
+      margin: rng.below(2),
       clearance: rng.below(4),
     })
   }

@@ -44,6 +44,14 @@ inline fn mask(word: Int, first: Int, end: Int) -> u64 {
   from_first & before_end
 }
 
+pub inline fn Vacancies.has(self, cell: Int) -> Bool {
+  proved require 0 <= cell < @is_vacant.size
+
+  claim result == @is_vacant[cell]
+
+  ((@words[cell >> 6] >> (cell & 63)) & 1) != 0
+}
+
 pub inline fn Vacancies.has_any(self, first: Int, end: Int) -> Bool {
   require 0 <= first < end
   proved require end <= @is_vacant.size
@@ -124,6 +132,7 @@ test "a cell keeps the first source that it's given" (runs: List<(u8, u8)>) {
   for index, (a, b) in runs {
     first = Int(min(a, b))
     end = Int(max(a, b)) + 1
+    expect vacancies.has(first) == (expected[first] == 0)
     expect vacancies.has_any(first, end) == expected[first..end].has(0)
 
     vacancies.fill(edit cells, first, end, u32(index + 1))
