@@ -19,7 +19,7 @@ Lines may come in any order, and `#` starts a comment. Numbers are whole, and at
 
     grid 0,0 5x3 1000        # southwest corner, columns x rows, size of a cell
     step 100                 # floors are multiples of this
-    ground 0                 # optional: flat land or sea under the whole grid
+    ground 0                 # flat land or sea under the whole grid, if there is any
     margin terrain 100       # how far to widen each terrain, mast or zone
     clearance terrain 1000   # how far above it to stay
     margin mast 500
@@ -31,7 +31,8 @@ Lines may come in any order, and `#` starts a comment. Numbers are whole, and at
     route Climb 500,500,2000 2500,500,2600               # 2 or more X,Y,HEIGHT
 
 - All heights are from the same zero, such as sea level. A mast's is not its height above the ground.
-- Any shape may end with its own `margin=` and `clearance=`. Otherwise its kind must have them. The ground always needs `clearance terrain`.
+- Any shape may end with its own `margin=` and `clearance=`. Otherwise its kind must have them. A `ground` line always needs `clearance terrain`.
+- Ground is never guessed. With no `ground` line, a terrain triangle or its margin must touch every cell, or the scene is refused. Masts and zones don't count. A hole isn't noticed where other triangles touch all of its cells.
 - Each shape needs a name of its own, and so does each route.
 - A triangle counts as its highest corner. A route climbs or descends steadily between waypoints.
 - The last line must end with LF or CR LF like the others, or the scene is refused, since it may be cut short. A cut just after a newline can't be noticed.

@@ -5,7 +5,10 @@ import server/scenarios {
 }
 import ./model
 import ./routes { Dip, Route }
-import ./samples { obstacle_lines, random_grid, random_obstacles, random_spot, route_line }
+import ./samples {
+  obstacle_lines, random_grid, random_groundless_obstacles, random_obstacles, random_spot,
+  route_line,
+}
 
 // Twin and Beacon need the same altitude, and both touch one cell.
 const sample = """
@@ -142,6 +145,93 @@ test "reordering the lines changes nothing" (seed: u64) with scenarios {
   })
 }
 
+// Expects the scene to be refused for its bare cells, and earlier output to be left as it was.
+fn expect_bare(text: Str, share: Str, corner: Str) {
+  problem = "no terrain reaches {share} cells, the first with its southwest corner at {corner}"
+  with_tool(() => {
+    _ = run_command("scene out")
+    picture_before = read_file("out/picture.svg")
+    write_file("holed", text)
+    expect run_command("holed out")
+      == refused(2, "holed: {problem}; add terrain or a \"ground\" line")
+    expect read_file("out/grid.txt") == sample_grid
+    expect read_file("out/picture.svg") == picture_before
+  })
+}
+
+fn expect_dip(text: Str, report: Str, cells: Str) {
+  with_tool(() => {
+    write_file("land", text)
+    expect run_command("land out") == CommandResult { exit_code: 1, stdout: "{report}\n" }
+    expect read_file("out/grid.txt") is some(saved) and saved.lines()[2..] == [cells]
+  })
+}
+
+// Each triangle stops 100 short of the two cells in the middle.
+const plateau = """
+  grid 0,0 4x1 1000
+  step 100
+  clearance terrain 1000
+  terrain West 0,0,5000 900,0,5000 0,1000,5000
+  terrain East 3100,0,5000 4000,0,5000 4000,1000,5000
+  route R 1200,500,1500 2800,500,1500
+
+  """
+
+test "a hole in a plateau isn't taken for sea level" with scenarios {
+  expect_bare(plateau + "margin terrain 99\n", "2 of 4", "1000,0")
+}
+
+test "land counts where only its margin reaches, even under a zone" with scenarios {
+  expect_dip(
+    plateau
+      + "margin terrain 100\nzone Range 7000 1100,100 1900,100 1500,900 margin=0 clearance=0\n",
+    "R: dip 1 on leg 1, from 1200,500 to 2800,500, at worst 5500 below the floor of 7000 set by Range",
+    "6000:West 7000:Range 6000:East 6000:East",
+  )
+}
+
+test "a ground line fills a hole" with scenarios {
+  expect_dip(
+    plateau + "margin terrain 0\nground 4000\n",
+    "R: dip 1 on leg 1, from 1200,500 to 2800,500, at worst 3500 below the floor of 5000 set by ground",
+    "6000:West 5000:ground 5000:ground 6000:East",
+  )
+}
+
+test "masts and zones aren't land, and the first bare cell is in the north" with scenarios {
+  text = """
+    grid -1000,-1000 2x2 1000
+    step 100
+    margin terrain 0
+    clearance terrain 1000
+    terrain Hill -900,100,300 -100,100,400 -500,900,500
+    mast Tower 500,500,9000 margin=0 clearance=0
+    zone Range 9000 -900,-900 900,-900 0,-100 margin=0 clearance=0
+
+    """
+  expect_bare(text, "3 of 4", "0,0")
+}
+
+test "bare cells are counted and placed with no thousands separators" with scenarios {
+  expect_bare("grid -20000,30000 100x50 1000\nstep 1\n", "5000 of 5000", "-20000,79000")
+}
+
+test "with no ground, land below 0 gets its own floor" with scenarios {
+  expect_dip(
+    """
+      grid 0,0 2x1 1000
+      step 100
+      terrain Basin -100,-100,-300 5000,-100,-350 -100,5000,-400 margin=0 clearance=1000
+      route Level 100,500,700 1900,500,700
+      route Low 100,500,699 1900,500,699
+
+      """,
+    "Level: clear\nLow: dip 1 on leg 1, from 100,500 to 1900,500, at worst 1 below the floor of 700 set by Basin",
+    "700:Basin 700:Basin",
+  )
+}
+
 // The report's lines, written out afresh from the verdicts.
 fn plain_report(floors: Floors, verdicts: [Verdict]) -> Text {
   var lines = List<Text>(), number = 0
@@ -168,11 +258,24 @@ fn plain_report(floors: Floors, verdicts: [Verdict]) -> Text {
 test "a random scene gives the right output, in any order of its lines" (seed: u64) with scenarios {
   var rng = random.new(seed)
   grid = random_grid(edit rng, 12, 12)
-  obstacles = random_obstacles(edit rng, grid)
+  obstacles = if each(true, false) {
+    random_obstacles(edit rng, grid)
+  } else {
+    random_groundless_obstacles(edit rng, grid)
+  }
+
   step = rng.between(1, 7)
   (across, up) = (grid.columns, grid.rows)
   heading = "grid {across.start},{up.start} {across.count}x{up.count} {up.cell_size}\nstep {step}"
   var lines = obstacle_lines(edit rng, obstacles) + heading.lines().map(line => "{line}")
+  bare = model.bare_cells(obstacles, grid)
+  if bare.first() is some((column, row)) {
+    corner = "{across.start + column * up.cell_size},{up.start + row * up.cell_size}"
+    rng.shuffle(edit lines)
+    expect_bare(lines.join("\n") + "\n", "{bare.size} of {across.count * up.count}", corner)
+    return
+  }
+
   floors = Floors(grid, step, obstacles)
   var verdicts = List<Verdict>()
   for name in ["p", "q", "r"] {

@@ -68,15 +68,11 @@ fn missing(form: Str, name: Str? = none) -> BadScene {
 fn Draft.finish(take self) -> Scene {
   grid = @grid else fail missing("grid WEST,SOUTH COLUMNSxROWS CELL_SIZE")
   step = @step else fail missing("step HEIGHT")
-  over_ground = @clearances.get(:terrain) else fail missing("clearance terrain HEIGHT")
-  var obstacles: List<Obstacle> = [
-    Obstacle {
-      name: ground_name,
-      shape: :ground(@ground else 0),
-      margin: 0,
-      clearance: over_ground,
-    },
-  ]
+  var obstacles = List<Obstacle>()
+  if @ground is some(height) {
+    clearance = @clearances.get(:terrain) else fail missing("clearance terrain HEIGHT")
+    obstacles.push(Obstacle { name: ground_name, shape: :ground(height), margin: 0, clearance })
+  }
 
   for entry in take @entries {
     margin = (entry.margin else @margins.get(entry.kind))

@@ -14,6 +14,7 @@ fn refusal_after_settings(lines: Str) -> Text { refusal("{settings}{lines}\n") }
 test "a shape takes its kind's margin and clearance, unless it has its own" {
   scene = read(
     settings + """
+      ground 0
       mast a 1,1,50
       mast b 1,1,50 margin=0 clearance=7
       margin mast 3
@@ -29,6 +30,7 @@ test "a shape takes its kind's margin and clearance, unless it has its own" {
 test "each kind has a margin and a clearance of its own" {
   scene = read(
     settings + """
+      ground 0
       margin terrain 1
       margin mast 2
       margin zone 3
@@ -59,14 +61,20 @@ test "no shape borrows another kind's margin or clearance" {
   }
 }
 
-expect read(settings).obstacles[0].shape == :ground(0)
+test "with no ground, only a triangle that has no clearance of its own needs the terrain's" {
+  start = "grid 0,0 2x2 10\nstep 100\nterrain t 0,0,0 1,0,0 0,1,0 margin=0"
+  expect read("{start} clearance=7\n").obstacles.map(each => each.clearance) == [7]
+  expect refusal("{start}\n") == "the scene needs a line \"clearance terrain HEIGHT\" for \"t\""
+}
+
+expect read(settings).obstacles.is_empty()
 expect read(settings + "ground 40\n").obstacles[0].shape == :ground(40)
 expect read("\u{feff}" + settings.replace("\n", "\r\n")) == read(settings)
 
 test refusal {
-  "\n"                       => "the scene needs a line \"grid WEST,SOUTH COLUMNSxROWS CELL_SIZE\""
-  "grid 0,0 1x1 1\n"         => "the scene needs a line \"step HEIGHT\""
-  "grid 0,0 1x1 1\nstep 1\n" => "the scene needs a line \"clearance terrain HEIGHT\""
+  "\n"                                 => "the scene needs a line \"grid WEST,SOUTH COLUMNSxROWS CELL_SIZE\""
+  "grid 0,0 1x1 1\n"                   => "the scene needs a line \"step HEIGHT\""
+  "grid 0,0 1x1 1\nstep 1\nground 0\n" => "the scene needs a line \"clearance terrain HEIGHT\""
 }
 
 test refusal_after_settings {
@@ -155,6 +163,7 @@ test "settings of any size are read as written" (step: Step, margin: Margin, cle
   scene = read("""
     grid 0,0 2x2 10
     step {step}
+    ground 0
     margin terrain {margin}
     clearance terrain {clearance}
     terrain t 0,0,0 1,0,0 0,1,0
