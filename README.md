@@ -51,10 +51,10 @@ picture.svg shows the floors in up to 12 bands, with the routes, and their dips 
 Each file is replaced whole, the grid first. So a failed or killed run may leave a new grid beside an old picture.
 
 ## Speed
-The geometry is exact, in integers. Obstacles are drawn highest first on all cores, and each cell is written once. On four cores, a million triangles with a margin of 55 cells, on 4000 by 4000 cells and with 1,000 routes, take about 2 s and 400 MB. The largest grid has a billion cells. At 40000 by 25000, it took 26 s and 4 GB, and made a file of 11 GB.
+The geometry is exact, in integers. Obstacles are drawn highest first on all cores, and each cell is written once. On four cores, a million triangles with a margin of 55 cells, on 4000 by 4000 cells and with 1,000 routes, take about 2 s and 400 MB. With no `ground` line, the terrain is first drawn by itself to look for holes, which adds about 0.2 s. The largest grid has a billion cells. At 40000 by 25000, it took 26 s and 4 GB, and made a file of 11 GB.
 
 ## What's proved, and what's tested
-The proofs start from the obstacles and routes that were read, and end at the floors and verdicts in memory. They cover all sizes, and places with fractional positions too.
+The proofs about cells and routes start from the obstacles and routes that were read, and end at the floors and verdicts in memory. They cover all sizes, with or without ground, and places with fractional positions too.
 
 Proved:
 - No cell is lower than any obstacle touching it plus that obstacle's clearance. That covers triangles, masts and zones with their margins, down to a graze at a single point.
@@ -62,16 +62,18 @@ Proved:
 - A cell is named for the obstacle with the greatest height plus clearance of those that touch it. A tie goes to the first name in byte order.
 - Reordering obstacles that have different names changes no cell's floor or source.
 - A route is called clear exactly if all of it is on the grid and it's nowhere below the floor, between waypoints too. So it's also above every obstacle that touches a cell on its way, by that obstacle's clearance.
+- Floors are made only if a ground was read, or a terrain triangle touches every cell. Otherwise they're refused, with the right count of bare cells and the right one as the first.
+- A scene that doesn't end with a newline is never accepted.
 - Nothing is saved unless the scene was accepted, and the files are only written by calls that replace them whole.
 
-The rules are stated in src/floor_rules.stet, src/route_rules.stet and `check` in src/routes.stet. They rest on what "touches" means, which is defined in src/touching.stet and src/obstacles.stet. The tests check the same code against a separate version of that, which measures from every shape to every cell. src/proofs/ has the steps, which you needn't read.
+The rules are stated in src/floor_rules.stet, src/land.stet, src/route_rules.stet, `Floors.new` in src/floors.stet, `check` in src/routes.stet and `read` in src/scene.stet. They rest on what "touches" means, which is defined in src/touching.stet and src/obstacles.stet. The tests check the same code against a separate version of that, which measures from every shape to every cell. src/proofs/ has the steps, which you needn't read.
 
 Only tested:
-- Reading the scene: that each shape gets the numbers, margin and clearance that were written, and that mistakes and repeated names are refused.
-- Writing grid.txt, the report and the exit code. Random scenes go through the whole command, and its grid is compared with the plain version's.
+- Reading the scene: that each shape gets the numbers, margin and clearance that were written, that there's a ground only if a line gave it, and that mistakes and repeated names are refused.
+- Writing grid.txt, the report, the messages and the exit code. Random scenes go through the whole command, and its grid is compared with the plain version's.
 - That reordering the lines changes no byte of the output.
 - For a route that isn't clear, the details: where each dip starts and ends, how deep it is, and which waypoints are off the grid. Dips are compared with a plain version that flies each leg in tiny hops.
 - The picture: that the legend gives each cell's floor for its color, that a pixel shows its highest cell, and where the marks go.
 - That a zone's memory doesn't grow with the number of rows that its edges cross.
 
-Checked as the program runs: overflow and indexes, wherever the compiler couldn't rule them out, and that every cell got a source. A failed check stops the run with exit code 101. It isn't proved that none ever fails, but the tests try the largest numbers that a scene allows.
+Checked as the program runs: overflow and indexes, wherever the compiler couldn't rule them out, and that every cell got a source once land was found under it. A failed check stops the run with exit code 101. It isn't proved that none ever fails, but the tests try the largest numbers that a scene allows.

@@ -89,6 +89,18 @@ pub proof fn the_highest_is_named(floors: Floors, other: Obstacle, column: Int, 
     and (source.required_altitude() > other.required_altitude() or source.name <= other.name)
 }
 
+// No floor rests on ground that wasn't given. Under every cell there's a ground or a triangle from
+// among the obstacles, and the floor clears it.
+pub proof fn each_floor_rests_on_land(floors: Floors, column: Int, row: Int) {
+  require floors.grid.has_cell(column, row)
+
+  claim any land in floors.obstacles {
+    land.shape is :ground(_) | :terrain(_)
+      and land.touches(cell(floors.grid, column, row))
+      and land.shape.stays_under(floors.floor_at(column, row) - land.clearance)
+  }
+}
+
 // Reordering obstacles that have different names changes no cell's floor or source.
 pub proof fn order_changes_no_cell(one: Floors, other: Floors, column: Int, row: Int) {
   require one.grid == other.grid, one.step == other.step, one.grid.has_cell(column, row)

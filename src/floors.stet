@@ -3,7 +3,7 @@
 // The obstacles are drawn from the highest rank down, and a cell keeps the first that touches it.
 // So each cell is written once, and an obstacle that's hidden by others costs only a few tests of
 // bits. Strips of rows are drawn on all cores.
-part floor_rules, land, proofs/floors
+part floor_rules, land, proofs/floors, proofs/land
 
 import parallel
 import ./grid { Grid, Span }
@@ -29,6 +29,7 @@ pub type Floors {
   claim every index, source in @sources {
     is_first_to_touch(@obstacles, source, cell_at(@grid, index))
   }
+  claim has_land_in(@obstacles, @grid, @grid.rows.all())
 
 // Whether an obstacle touches the area, and none before it does.
 spec fn is_first_to_touch(obstacles: [Obstacle], source: Int, area: Area) -> Bool {
@@ -282,6 +283,8 @@ fn draw_strip(grid: Grid, rows: Span, obstacles: [Obstacle], bounds: [Bounds], e
 pub fn Floors.new(grid: Grid, step: Step, take unranked: List<Obstacle>) -> Floors {
   claim if succeeds { result.grid == grid and result.step == step }
   claim if succeeds { is_permutation(result.obstacles, old unranked) }
+  claim succeeds == has_land_in(old unranked, grid, grid.rows.all())
+  claim if fails BareCells(bare) { bare.describes(old unranked, grid, grid.rows.all()) }
 
   if survey(grid, unranked) is some(bare) { fail bare }
 
