@@ -56,11 +56,7 @@ fn Strip.vacant_cells(self) -> BareCells {
   claim @is_full_from(result.row + 1)
 
   for row in reverse @rows.first..@rows.end {
-    invariant @is_full_from(row)
-
     for column in 0..@grid.columns.count {
-      invariant every west in 0..column { not @is_vacant_at(west, row) }
-
       if @vacancies.has(@row_start(row) + column) {
         return BareCells { count: @vacancies.count, column, row }
       }

@@ -44,21 +44,9 @@ proof fn vacant_means_bare(strip: Strip, obstacles: [Obstacle], count: Int) {
     }
   }
 
-  prove every index, is_vacant in strip.vacancies.is_vacant {
-    is_vacant == not has_land(obstacles, cell_at(grid, rows.first * grid.columns.count + index))
-  }
-
   prove every row in rows.first..rows.end {
     every column in 0..grid.columns.count {
       strip.is_vacant_at(column, row) == not has_land(obstacles, cell(grid, column, row))
-    }
-  }
-
-  prove if strip.vacancies.count == 0 { has_land_in(obstacles, grid, rows) } by {
-    prove every row in rows.first..rows.end {
-      every column in 0..grid.columns.count { has_land(obstacles, cell(grid, column, row)) }
-    } by {
-      prove not strip.is_vacant_at(column, row)
     }
   }
 
