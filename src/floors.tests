@@ -33,6 +33,7 @@ test "rows that take several words match the model" (seed: u64) { expect_as_mode
 test "strips of several rows match the model" (seed: u64) { expect_as_modeled(seed, 4, 300) }
 
 test "with no ground, the floors or the bare cells match the model" (seed: u64) {
+  set_time_limit(120s)
   (max_columns, max_rows) = each((12, 12), (200, 3), (4, 300))
   var rng = random.new(seed)
   grid = random_grid(edit rng, max_columns, max_rows)

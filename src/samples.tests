@@ -1,5 +1,4 @@
 // Random scenes for tests. They're small and crowded, so that grazes and ties are common.
-import arrays
 import random
 import ./grid { Axis, Grid }
 import ./obstacles { Obstacle, Shape }
@@ -83,14 +82,14 @@ pub fn random_groundless_obstacles(edit rng: random.Rng, grid: Grid) -> List<Obs
   for index in 0..8 {
     if rng.below(8) < missing_in_eight { continue }
     (i, j, half) = (index % 2, index / 2 % 2, index / 4)
-    corners = arrays.map([(i + half, j + half), (i + 1, j), (i, j + 1)], ((x, y)) => Spot {
+    corners = [(i + half, j + half), (i + 1, j), (i, j + 1)].map(((x, y)) => Spot {
       point: Point { x: xs[x], y: ys[y] },
       height: rng.between(-20, 0),
     })
 
     obstacles.push(Obstacle {
       name: "t{index}",
-      shape: :terrain(corners),
+      shape: :terrain([corners[0], corners[1], corners[2]]),
       margin: rng.below(2),
       clearance: rng.below(4),
     })
