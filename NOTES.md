@@ -4,9 +4,9 @@
 None.
 
 ## Rules that must always hold
-1. No cell is lower than any obstacle touching it plus the required clearance. An obstacle touches a cell if it comes within its margin of the cell, even at a single point.
+1. No cell is lower than any obstacle touching it plus the required clearance. An obstacle touches a cell if it comes within its margin of the cell, even at a single point. A slope never flatters: every point of a sloped triangle that's within its margin of a cell is under that cell's floor by at least its clearance.
 2. Heights always round upward to whole altitude steps, and by less than one step.
-3. Each cell names the obstacle that set it, and is no higher than that obstacle needs.
+3. Each cell names the obstacle that set it, and isn't a whole step higher than that obstacle needs there. So making a triangle sloped never raises a floor, and cutting it into smaller ones on the same face changes none.
 4. Reordering the input changes nothing in the grid, the picture or the report.
 5. A route is called clear only if all of it is on the grid and none of it is below the floor.
 6. A scene with a mistake in it is refused. No shape is skipped, and no margin or clearance is guessed.
@@ -16,8 +16,11 @@ None.
 ## Other rules that a user would notice
 - A cell includes its edges and corners, so a shape or a route on a boundary touches the cells on both sides.
 - Margins are round: a shape is widened by the same distance in every direction. A shape off the grid counts if its margin reaches in.
-- A cell's source is the obstacle with the greatest height plus clearance, before rounding. A tie goes to the name that's first in byte order.
-- A triangle counts as its highest corner, everywhere. So a large, steep one raises its low end too.
+- A cell's source is the obstacle with the greatest height plus clearance for that cell, before rounding to a step. A tie goes to the name that's first in byte order.
+- A level triangle counts as its highest corner, everywhere. So a large, steep one raises its low end too.
+- A sloped triangle touches the same cells as a level one. Its height for a cell is that of its highest point within its margin of the cell, rounded up to a whole number. So two slopes that differ there by a fraction may tie.
+- A slope stops at its edges. One with no area on the map is a wall, and its upper edge counts.
+- A triangle's own `top=` wins over `top terrain`, and with neither it's level. A `top` for a mast or a zone is refused, even `level`.
 - A zone reaches from the ground to its top, and a route may pass over it.
 - With a `ground` line, flat ground lies under the whole grid, and needs `clearance terrain`. Without one there's no ground: no cell is named for it, land below 0 gets its own floor, and only a triangle with no clearance of its own needs `clearance terrain`.
 - With no `ground` line, a cell is bare unless a triangle touches it, margin included. Masts and zones don't count, but land that's hidden under them does. A scene with a bare cell is refused. The message counts them, gives the southwest corner of the first in the order of grid.txt, and says to add terrain or a `ground` line.
@@ -29,8 +32,9 @@ None.
 - The grid has at most a billion cells. The whole of it has to lie within a billion of 0, like every other position.
 - Flying exactly at the floor is allowed.
 - Routes are reported in order of name. A dip is an unbroken part of one leg, so one that carries on past a waypoint is reported for each leg. Its ends are rounded down, and its depth up.
+- A dip quotes the floor and source of the cell where it's deepest. Among cells with the same rounded depth, that's the one with the greatest height plus clearance, and then the first name.
 - If a route leaves the grid, the part that's on it is still checked.
-- The picture's bands share out the floors that occur, so they needn't be equally tall. Past 1,000 cells a side, a pixel stands for a square of cells, and shows the highest.
+- The picture's bands share out the floors that occur, so they needn't be equally tall. Past 1,000 cells a side, a pixel stands for a square of cells, and shows the highest: the one with the greatest height plus clearance, and then the first name.
 - The picture names the 30 highest masts and zones that set a floor in it. Names and dip numbers are never cut off at the map's edge, but those at the same place cover each other.
 - The grid and the picture are each replaced whole, the grid first.
 - A refused scene prints nothing on standard output, and leaves earlier output as it was.
