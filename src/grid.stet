@@ -13,6 +13,10 @@ pub data Axis { start: Coordinate, count: CellCount, cell_size: CellSize }
 
 pub data Grid { columns: Axis, rows: Axis } where columns.count * rows.count <= max_cells
 
+// Where one cell's edges are.
+pub data Square { west: Coordinate, east: Coordinate, south: Coordinate, north: Coordinate }
+  where west <= east and south <= north
+
 // The cells from `first` up to, but not including, `end`.
 pub data Span { first: Int, end: Int }
 
@@ -57,6 +61,15 @@ pub fn Grid.cell_count(self) -> Size { @columns.count * @rows.count }
 
 pub spec fn Grid.has_cell(self, column: Int, row: Int) -> Bool {
   0 <= column < @columns.count and 0 <= row < @rows.count
+}
+
+pub inline fn Grid.square(self, column: Int, row: Int) -> Square {
+  Square {
+    west: @columns.edge(column),
+    east: @columns.edge(column + 1),
+    south: @rows.edge(row),
+    north: @rows.edge(row + 1),
+  }
 }
 
 pub fn Grid.contains(self, point: Point) -> Bool {

@@ -1,8 +1,9 @@
 // A slow, plain version of the rules. It measures the distance from each shape to each cell, and
 // calls none of the code that it checks.
+import big { Integer }
 import ./grid { Grid }
 import ./obstacles { Obstacle }
-import ./space { Point }
+import ./space { Point, Spot }
 
 // Positive if c is to the left of the line from a to b.
 fn cross(a: Point, b: Point, c: Point) -> i128 {
@@ -43,16 +44,79 @@ fn surrounds(polygon: [Point], point: Point) -> Bool {
   turns != 0
 }
 
-pub fn touches(polygon: [Point], margin: Int, grid: Grid, column: Int, row: Int) -> Bool {
-  square = [(0, 0), (1, 0), (1, 1), (0, 1)].map(((east, north)) => Point {
+// Counterclockwise from the southwest.
+fn corners_of(grid: Grid, column: Int, row: Int) -> List<Point> {
+  [(0, 0), (1, 0), (1, 1), (0, 1)].map(((east, north)) => Point {
     x: grid.columns.start + (column + east) * grid.columns.cell_size,
     y: grid.rows.start + (row + north) * grid.rows.cell_size,
   })
+}
 
+pub fn touches(polygon: [Point], margin: Int, grid: Grid, column: Int, row: Int) -> Bool {
+  square = corners_of(grid, column, row)
   surrounds(polygon, square[0])
     or surrounds(square, polygon[0])
     or edges(polygon)
       .any(((a, b)) => edges(square).any(((c, d)) => edges_are_near(a, b, c, d, margin)))
+}
+
+fn divided_up(numerator: i128, denominator: i128) -> Int {
+  Int(-(-numerator).floor_div(denominator))
+}
+
+// The factor times the square root of n, rounded up.
+fn root_times(factor: i128, n: i128) -> i128 {
+  square = Integer.from_i128(factor).pow(2).mul(Integer.from_i128(n)).magnitude
+  root = square.sqrt()
+  whole = root.to_integer().to_i128() else panic("the root fits")
+  if factor < 0 { -whole } else if root.pow(2) == square { whole } else { whole + 1 }
+}
+
+// The height where the way from a to b leaves a circle, rounded up.
+fn height_at_circle(a: Spot, b: Spot, center: Point, radius: Int) -> Int? {
+  length = dot(a.point, b.point, b.point)
+  aside = cross(a.point, b.point, center)
+  room = length * radius * radius - aside * aside
+  if length == 0 or room < 0 { return none }
+
+  // That's at (along + the root of room) / length of the way.
+  along = dot(a.point, b.point, center)
+  if along < root_times(-1, room) or along + root_times(1, room) > length { return none }
+  rise = b.height - a.height
+  a.height + divided_up(along * rise + root_times(rise, room), length)
+}
+
+// The height where the way from a to b passes x going east, if its y is from low to high there.
+fn height_at_line(a: Spot, b: Spot, x: Int, low: Int, high: Int) -> Int? {
+  (run, part) = (i128(b.point.x - a.point.x), i128(x - a.point.x))
+  y = run * a.point.y + part * (b.point.y - a.point.y)
+  if run == 0 or not (0 <= part <= run and run * low <= y <= run * high) { return none }
+  a.height + divided_up(part * (b.height - a.height), run)
+}
+
+fn transposed(spot: Spot) -> Spot {
+  Spot { ..spot, point: Point { x: spot.point.y, y: spot.point.x } }
+}
+
+// The rounded height of each end of an edge that's within the margin of a cell, and of each place
+// where it meets one of the circles and lines that bound the margin.
+pub fn edge_heights(ends: [Spot], margin: Int, grid: Grid, column: Int, row: Int) -> List<Int> {
+  square = corners_of(grid, column, row)
+  (low, high) = (square[0], square[2])
+  var found = List<Int?>()
+  for (a, b) in [(ends[0], ends[1]), (ends[1], ends[0])] {
+    if touches([a.point], margin, grid, column, row) { found.push(a.height) }
+    for center in square { found.push(height_at_circle(a, b, center, margin)) }
+    for x in [low.x - margin, high.x + margin] {
+      found.push(height_at_line(a, b, x, low.y, high.y))
+    }
+
+    for y in [low.y - margin, high.y + margin] {
+      found.push(height_at_line(transposed(a), transposed(b), y, low.x, high.x))
+    }
+  }
+
+  found.filter_map(height => height)
 }
 
 fn obstacle_touches(obstacle: Obstacle, grid: Grid, column: Int, row: Int) -> Bool {

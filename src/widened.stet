@@ -8,7 +8,7 @@
 // west end is the east end of the mirror image.
 part proofs/widened, proofs/widened_reach
 
-import ./grid { Axis, Grid, Span }
+import ./grid { Axis, Grid, Span, Square }
 import ./space { Coordinate, Margin, Point }
 import ./touching { Area, Walk, WideTriangle, cell, exceeds, wide_triangle }
 
@@ -179,4 +179,11 @@ pub inline fn Widened.columns(self, grid: Grid, row: Int) -> Span {
   }
 
   grid.columns.touching(west, east)
+}
+
+pub fn Widened.touches(self, square: Square) -> Bool {
+  square.north >= @east.lower.from.y - @margin
+    and square.south <= @east.upper.to.y + @margin
+    and square.west <= @east.reach(@margin, square.south, square.north)
+    and square.east >= -@mirrored_west.reach(@margin, square.south, square.north)
 }

@@ -35,6 +35,9 @@ fn touched(corners: [Point; 3], margin: Margin, grid: Grid) -> Text {
 fn expect_as_modeled(corners: [Point; 3], margin: Margin, grid: Grid) {
   modeled = draw(grid, (column, row) => model.touches(corners, margin, grid, column, row))
   expect (corners, margin, touched(corners, margin, grid)) == (corners, margin, modeled)
+
+  shape = Widened(corners, margin)
+  expect draw(grid, (column, row) => shape.touches(grid.square(column, row))) == modeled
 }
 
 fn around_point(x: Int, y: Int, margin: Margin) -> Text {
