@@ -119,6 +119,46 @@ pub fn edge_heights(ends: [Spot], margin: Int, grid: Grid, column: Int, row: Int
   found.filter_map(height => height)
 }
 
+// The rounded height of the face one margin uphill from a place, if it reaches that far.
+fn height_uphill(corners: [Spot; 3], from: Point, margin: Int) -> Int? {
+  turn = cross(corners[0].point, corners[1].point, corners[2].point).sign()
+  if turn == 0 { return none }
+
+  // Each corner's share of a place is the area between that place and the opposite edge.
+  shares = [0, 1, 2].map(i => {
+    (a, b) = (corners[(i + 1) % 3].point, corners[(i + 2) % 3].point)
+    (turn * cross(a, b, from), turn * (a.y - b.y), turn * (b.x - a.x))
+  })
+
+  var area = i128(0), here = i128(0), east = i128(0), north = i128(0)
+  for i, (share, eastward, northward) in shares {
+    area += share
+    here += share * corners[i].height
+    east += eastward * corners[i].height
+    north += northward * corners[i].height
+  }
+
+  steepness = east * east + north * north
+  for (share, eastward, northward) in shares {
+    if steepness == 0 and share < 0 { return none }
+    if root_times(-share, steepness) > margin * (eastward * east + northward * north) {
+      return none
+    }
+  }
+
+  divided_up(here + root_times(margin, steepness), area)
+}
+
+// The height of a sloped triangle's highest point within its margin of a cell, rounded up.
+pub fn slope_height(corners: [Spot; 3], margin: Int, grid: Grid, column: Int, row: Int) -> Int? {
+  var found = corners_of(grid, column, row).filter_map(from => height_uphill(corners, from, margin))
+  for i in 0..3 {
+    found += edge_heights([corners[i], corners[(i + 1) % 3]], margin, grid, column, row)
+  }
+
+  found.max()
+}
+
 fn obstacle_touches(obstacle: Obstacle, grid: Grid, column: Int, row: Int) -> Bool {
   polygon: List<Point> = match obstacle.shape {
     :ground(_) => return true
