@@ -17,6 +17,9 @@ import ./widened { Widened }
 // Each strip looks through all the obstacles, so there shouldn't be more than the cores need.
 const max_strips = 64
 
+// What sets a cell's floor. `source` is an index into the ranked obstacles.
+pub data Peak { source: u32 }
+
 pub type Floors {
   pub readonly grid: Grid,
   pub readonly step: Step,
@@ -314,17 +317,34 @@ pub spec fn Floors.floor_at(self, column: Int, row: Int) -> Int {
   source.floor(@step)
 }
 
-// The index in `obstacles` of each source in a row, from west to east.
-pub fn Floors.row(self, row: Int) -> [u32] {
-  claim result.size == @grid.columns.count
-  claim every column, source in result { source == @source_at(column, row) }
+pub inline fn Floors.peak(self, column: Int, row: Int) -> Peak {
+  claim result.source == @source_at(column, row)
 
-  @sources[row * @grid.columns.count..(row + 1) * @grid.columns.count]
+  Peak { source: @sources[row * @grid.columns.count + column] }
 }
 
 // A cell has no floor of its own, so its floor and its source can't disagree.
-pub fn Floors.floor_of(self, source: u32) -> Int {
-  claim @obstacles.get(source) is some(obstacle) and result == obstacle.floor(@step)
+pub fn Floors.floor_of(self, peak: Peak) -> Int {
+  claim @obstacles.get(peak.source) is some(obstacle) and result == obstacle.floor(@step)
 
-  @obstacles[source].floor(@step)
+  @obstacles[peak.source].floor(@step)
+}
+
+// The peak with the greater height plus clearance, or else the first name.
+pub fn Floors.higher(self, one: Peak, other: Peak) -> Peak {
+  if @obstacles[other.source].outranks(@obstacles[one.source]) { other } else { one }
+}
+
+// The highest peak in a rectangle of cells.
+pub fn Floors.highest(self, columns: Span, rows: Span) -> Peak {
+  // The source with the lowest index ranks highest.
+  var first = u32.max_value()
+  for row in rows.first..rows.end {
+    start = row * @grid.columns.count
+    for source in @sources[start + columns.first..start + columns.end] {
+      first = min(first, source)
+    }
+  }
+
+  Peak { source: first }
 }

@@ -9,8 +9,8 @@ import ./samples {
 }
 
 fn Floors.cell(self, column: Int, row: Int) -> (Int, Text) {
-  source = @row(row)[column]
-  (@floor_of(source), @obstacles[source].name)
+  peak = @peak(column, row)
+  (@floor_of(peak), @obstacles[peak.source].name)
 }
 
 fn expect_as_modeled(seed: u64, max_columns: Int, max_rows: Int) {

@@ -1,6 +1,6 @@
 // Writes the grid as text: the scene's `grid` and `step` lines, and then a line for each row from
 // north to south, with FLOOR:SOURCE for each cell from west to east.
-import ./floors { Floors }
+import ./floors { Floors, Peak }
 
 const piece_bytes = 1 << 18
 
@@ -10,14 +10,15 @@ pub fn write<E>(floors: Floors, add: fn([u8]) fails E) {
   add("grid {columns.start},{rows.start} {columns.count}x{rows.count} {columns.cell_size}\n")
   add("step {floors.step}")
 
-  // Neighbors mostly share a source, so a cell's text is kept until the source changes.
-  var piece = "", cell = "", cell_source: u32? = none
+  // Neighbors mostly share a peak, so a cell's text is kept until the peak changes.
+  var piece = "", cell = "", cell_peak: Peak? = none
   for row in reverse 0..rows.count {
-    for column, source in floors.row(row) {
-      if cell_source != source {
+    for column in 0..columns.count {
+      peak = floors.peak(column, row)
+      if cell_peak != peak {
         cell.clear()
-        cell.add("{floors.floor_of(source)}:{floors.obstacles[source].name}")
-        cell_source = source
+        cell.add("{floors.floor_of(peak)}:{floors.obstacles[peak.source].name}")
+        cell_peak = peak
       }
 
       piece.push(if column == 0 { '\n' } else { ' ' })

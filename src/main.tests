@@ -239,7 +239,7 @@ fn plain_report(floors: Floors, verdicts: [Verdict]) -> Text {
     if dips.size + off_grid.size == 0 { lines.push("{route.name}: clear\n") }
     for Dip { leg, from, to, worst } in dips {
       number += 1
-      source = floors.obstacles[worst.source]
+      source = floors.obstacles[worst.peak.source]
       lines.push(
         "{route.name}: dip {number} on leg {leg}, from {from.x},{from.y} to {to.x},{to.y}, "
       )
@@ -413,5 +413,6 @@ test "a damaged scene is read or refused, without a panic" (position: u16, new_b
   damaged = scene.read(input) catch _ { return }
   floors = Floors(damaged.grid, damaged.step, damaged.obstacles) catch _ { return }
   for route in damaged.routes { _ = routes.check(floors, route) }
-  expect floors.row(0).size == damaged.grid.columns.count
+  expect floors.peak(damaged.grid.columns.count - 1, damaged.grid.rows.count - 1).source
+    < floors.obstacles.size
 }

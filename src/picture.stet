@@ -36,9 +36,8 @@ fn color(band: Int, band_count: Int) -> Str {
 fn terrain(floors: Floors, tiled: Tiles, bands: [Band], frame: Frame) -> List<Html> {
   size = frame.tile_pixels
   var paths: List<Text> = List.filled(bands.size, "")
-  for row, sources in tiled.rows {
-    in_bands =
-      sources.map(source => bands.partition_point(band => band.high < floors.floor_of(source)))
+  for row, peaks in tiled.rows {
+    in_bands = peaks.map(peak => bands.partition_point(band => band.high < floors.floor_of(peak)))
     var x = 0
     for run in in_bands.chunks_by(band => band) {
       width = run.size * size
@@ -88,10 +87,10 @@ pub fn svg(floors: Floors, verdicts: [Verdict]) -> Text {
   tiled = Tiles(floors, max_map_side)
   frame = Frame(tiled)
   map = projection(floors, tiled, frame)
-  sources = tiled.sources()
-  bands = tiles.bands(sources.map(source => floors.floor_of(source)), colors.size)
+  peaks = tiled.peaks()
+  bands = tiles.bands(peaks.map(peak => floors.floor_of(peak)), colors.size)
   entries = legend(bands)
-  marked = Marks(map, floors.obstacles, sources, verdicts)
+  marked = Marks(map, floors.obstacles, peaks.map(peak => peak.source), verdicts)
   room = marked.room(map)
   width = room + legend_width + 3 * border
   height = max(frame.height, entries.size * legend_line) + 2 * border

@@ -163,7 +163,7 @@ fn expect_true_colors(floors: Floors) {
   squares = read_squares(picture, 1000 / max(columns, rows))
   expect squares.size == columns * rows
   for (column, from_top), fill in squares {
-    floor = floors.floor_of(floors.row(rows - 1 - from_top)[column])
+    floor = floors.floor_of(floors.peak(column, rows - 1 - from_top))
     expect legend.get(fill) is some(band) and band.low <= floor <= band.high
   }
 }

@@ -4,8 +4,8 @@ import ./routes { Dip, Verdict }
 
 fn describe(floors: Floors, dip: Dip) -> Text {
   place = "from {dip.from.x},{dip.from.y} to {dip.to.x},{dip.to.y}"
-  floor = floors.floor_of(dip.worst.source)
-  source = floors.obstacles[dip.worst.source].name
+  floor = floors.floor_of(dip.worst.peak)
+  source = floors.obstacles[dip.worst.peak.source].name
   "on leg {dip.leg}, {place}, at worst {dip.worst.depth} below the floor of {floor} set by {source}"
 }
 

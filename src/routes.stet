@@ -5,7 +5,7 @@
 // needed, and no rounding.
 part route_rules, proofs/routes
 
-import ./floors { Floors, no_cell_is_too_low }
+import ./floors { Floors, Peak, no_cell_is_too_low }
 import ./grid { Axis, Grid }
 import ./obstacles { Obstacle }
 import ./space { Point, Spot }
@@ -20,8 +20,8 @@ pub data Route { name: Text, waypoints: Waypoints }
 // rounded down.
 pub data Dip { leg: Int, from: Point, to: Point, worst: Shortfall }
 
-// How far the route is below a source's floor, rounded up.
-pub data Shortfall { depth: Int, source: u32 }
+// How far the route is below a cell's floor, rounded up.
+pub data Shortfall { depth: Int, peak: Peak }
 
 // `off_grid` numbers the waypoints from 1. A leg between two that are on the grid can't leave it.
 pub data Verdict { route: Route, dips: List<Dip>, off_grid: List<Int> }
@@ -107,8 +107,8 @@ fn Leg.stretch_below(self, floors: Floors, column: Int, row: Int) -> Stretch? {
 
   claim (result is not none) == dips_in_cell(floors, @from, @to, column, row)
 
-  source = floors.row(row)[column]
-  floor = floors.floor_of(source)
+  peak = floors.peak(column, row)
+  floor = floors.floor_of(peak)
 
   // Most cells are settled here, without any wide arithmetic.
   proof high_legs_never_dip(@from, @to, area, floor)
@@ -123,17 +123,21 @@ fn Leg.stretch_below(self, floors: Floors, column: Int, row: Int) -> Stretch? {
 
   Stretch {
     ticks: @altitude.narrow(in_cell, lowest, floor),
-    worst: Shortfall { depth: floor - lowest, source },
+    worst: Shortfall { depth: floor - lowest, peak },
   }
 }
 
-// The deeper one, or else the one whose source ranks higher.
-fn worse(a: Shortfall, b: Shortfall) -> Shortfall {
-  if a.depth > b.depth or (a.depth == b.depth and a.source < b.source) { a } else { b }
+// The deeper one, or else the one with the higher peak.
+fn worse(floors: Floors, a: Shortfall, b: Shortfall) -> Shortfall {
+  if a.depth == b.depth {
+    return Shortfall { ..a, peak: floors.higher(a.peak, b.peak) }
+  }
+
+  if a.depth > b.depth { a } else { b }
 }
 
 // Joins the stretch to the last one if they meet.
-fn add_stretch(edit stretches: List<Stretch>, next: Stretch) {
+fn add_stretch(floors: Floors, edit stretches: List<Stretch>, next: Stretch) {
   claim not stretches.is_empty()
 
   if edit stretches.last() is some(last)
@@ -141,7 +145,7 @@ fn add_stretch(edit stretches: List<Stretch>, next: Stretch) {
       and last.ticks.first <= next.ticks.last {
     last.ticks.first = min(last.ticks.first, next.ticks.first)
     last.ticks.last = max(last.ticks.last, next.ticks.last)
-    last.worst = worse(last.worst, next.worst)
+    last.worst = worse(floors, last.worst, next.worst)
     return
   }
 
@@ -163,7 +167,9 @@ fn leg_dips(floors: Floors, number: Int, from: Spot, to: Spot) -> List<Dip> {
     for column in columns.first..columns.end {
       invariant pieces.is_empty() == no_dip_before(floors, from, to, column, row)
 
-      if leg.stretch_below(floors, column, row) is some(piece) { add_stretch(edit pieces, piece) }
+      if leg.stretch_below(floors, column, row) is some(piece) {
+        add_stretch(floors, edit pieces, piece)
+      }
     }
   }
 
@@ -172,7 +178,7 @@ fn leg_dips(floors: Floors, number: Int, from: Spot, to: Spot) -> List<Dip> {
   for index, piece in pieces.sorted_by(each => each.ticks.first) {
     invariant stretches.is_empty() == (index == 0)
 
-    add_stretch(edit stretches, piece)
+    add_stretch(floors, edit stretches, piece)
   }
 
   stretches.map(stretch => Dip {

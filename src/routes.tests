@@ -63,7 +63,7 @@ test "of two cells that a dip is equally far below, it names the higher-ranking 
   ])
 
   dips = check(floors, Route { name: "r", waypoints: [spot(1, 5, 500), spot(19, 5, 500)] }).dips
-  expect dips.map(dip => floors.obstacles[dip.worst.source].name).join(" ") == "1000"
+  expect dips.map(dip => floors.obstacles[dip.worst.peak.source].name).join(" ") == "1000"
 }
 
 test "a route that leaves the grid isn't clear" {
@@ -89,12 +89,11 @@ fn dips_by_hopping(floors: Floors, from: Spot, to: Spot) -> List<Dip> {
     z = from.height * hops + dz * hop
     var found = List<Shortfall>()
     for row in 0..floors.grid.rows.count {
-      for column, source in floors.row(row) {
+      for column in 0..floors.grid.columns.count {
         if column * size <= x <= (column + 1) * size and row * size <= y <= (row + 1) * size {
-          below = floors.floor_of(source) * hops - z
-          if below > 0 {
-            found.push(Shortfall { depth: below.ceil_div(hops), source })
-          }
+          peak = floors.peak(column, row)
+          below = floors.floor_of(peak) * hops - z
+          if below > 0 { found.push(Shortfall { depth: below.ceil_div(hops), peak }) }
         }
       }
     }
@@ -113,7 +112,7 @@ fn dips_by_hopping(floors: Floors, from: Spot, to: Spot) -> List<Dip> {
       edit dip = dips[dips.size - 1]
       dip.to = after
       found.push(dip.worst)
-      dip.worst = found.sorted_by(each => (-each.depth, each.source))[0]
+      dip.worst = found.sorted_by(each => (-each.depth, each.peak.source))[0]
     }
 
     was_below = is_below

@@ -11,13 +11,13 @@ test "a tile shows the highest floor of its cells" (seed: u64) {
 
   var highest = tiles.rows.map(row => List.filled(row.size, Int.min_value()))
   for row in 0..grid.rows.count {
-    for column, source in floors.row(row) {
+    for column in 0..grid.columns.count {
       edit tile = highest[row / tiles.cells_per_side][column / tiles.cells_per_side]
-      tile = max(tile, floors.floor_of(source))
+      tile = max(tile, floors.floor_of(floors.peak(column, row)))
     }
   }
 
-  expect tiles.rows.map(row => row.map(source => floors.floor_of(source))) == highest
+  expect tiles.rows.map(row => row.map(peak => floors.floor_of(peak))) == highest
 }
 
 test "every floor is in exactly one band" (floors: List<Int>) {
