@@ -1,15 +1,16 @@
 // Works out each cell's source, and so its floor.
 //
-// The obstacles are drawn from the highest rank down, and a cell keeps the first that touches it.
+// Level obstacles are drawn from the highest rank down, and a cell keeps the first that touches it.
 // So each cell is written once, and an obstacle that's hidden by others costs only a few tests of
-// bits. Strips of rows are drawn on all cores.
-part floor_rules, land, proofs/floors, proofs/land
+// bits. Strips of rows are drawn on all cores. raising.stet adds the slopes.
+part floor_rules, land, raising, proofs/floors, proofs/land
 
 import parallel
 import ./grid { Grid, Span }
 import ./interior
 import ./obstacles { Obstacle, is_ranked, ranked }
-import ./space { Margin, Outline, Point, Spot, Step }
+import ./slopes { Slope }
+import ./space { Margin, Outline, Point, Spot, Step, max_number }
 import ./touching { Area, cell, polygon_touches, wide_edge, wide_triangle }
 import ./vacancies { Vacancies, drawn }
 import ./widened { Widened }
@@ -17,20 +18,23 @@ import ./widened { Widened }
 // Each strip looks through all the obstacles, so there shouldn't be more than the cores need.
 const max_strips = 64
 
-// What sets a cell's floor. `source` is an index into the ranked obstacles.
-pub data Peak { source: u32 }
+// What sets a cell's floor. `source` is an index into the ranked obstacles, and `drop` is how far
+// its height for this cell is below its highest point. That's 0 unless it's sloped.
+pub data Peak { source: u32, drop: u32 = 0 }
+
+// The cells go a row at a time from the southwest. With no slopes, each needs only its source.
+type Cells = level(List<u32>) | sloped(List<Peak>)
 
 pub type Floors {
   pub readonly grid: Grid,
   pub readonly step: Step,
   // From the highest rank to the lowest.
   pub readonly obstacles: List<Obstacle>,
-  // An index into `obstacles` for each cell, a row at a time from the southwest.
-  sources: List<u32>,
+  cells: Cells,
 }
-  claim is_ranked(@obstacles) and @sources.size == @grid.columns.count * @grid.rows.count
-  claim every index, source in @sources {
-    is_first_to_touch(@obstacles, source, cell_at(@grid, index))
+  claim is_ranked(@obstacles) and @cells.size() == @grid.columns.count * @grid.rows.count
+  claim if @cells is :level(sources) {
+    every index, source in sources { is_first_to_touch(@obstacles, source, cell_at(@grid, index)) }
   }
   claim has_land_in(@obstacles, @grid, @grid.rows.all())
 
@@ -257,6 +261,31 @@ fn Strip.draw(edit self, edit cells: [u32], obstacle: Obstacle, source: u32) {
   }
 }
 
+// Draws the level obstacles. The cells that none of them touches are left vacant.
+fn draw_levels(
+  grid: Grid,
+  rows: Span,
+  obstacles: [Obstacle],
+  bounds: [Bounds],
+  edit cells: [u32],
+) -> Strip {
+  proved require rows.is_part_of(grid.rows)
+    and cells.size == (rows.end - rows.first) * grid.columns.count
+  proved require are_bounds_of(bounds, obstacles, grid)
+
+  var strip = Strip { grid, rows, vacancies: Vacancies(cells.size) }
+  for index, each in bounds {
+    invariant strip.shows(cells, obstacles, index)
+
+    if each.rows.within(rows).is_empty() or obstacles[index].top is :sloped { continue }
+    strip.draw(edit cells, obstacles[index], u32(index))
+    prove strip.shows(cells, obstacles, index + 1)
+    if strip.vacancies.count == 0 { break }
+  }
+
+  strip
+}
+
 fn draw_strip(grid: Grid, rows: Span, obstacles: [Obstacle], bounds: [Bounds], edit cells: [u32]) {
   proved require rows.is_part_of(grid.rows)
     and cells.size == (rows.end - rows.first) * grid.columns.count
@@ -266,20 +295,25 @@ fn draw_strip(grid: Grid, rows: Span, obstacles: [Obstacle], bounds: [Bounds], e
     is_first_to_touch(obstacles, source, cell_at(grid, rows.first * grid.columns.count + index))
   }
 
-  var strip = Strip { grid, rows, vacancies: Vacancies(cells.size) }
-  for index, each in bounds {
-    invariant strip.shows(cells, obstacles, index)
+  strip = draw_levels(grid, rows, obstacles, bounds, edit cells)
+  if strip.vacancies.count > 0 { panic("land touches every cell") }
+  proof full_strip_is_done(strip, cells, obstacles, obstacles.size)
+}
 
-    if each.rows.within(rows).is_empty() { continue }
-    strip.draw(edit cells, obstacles[index], u32(index))
-    prove strip.shows(cells, obstacles, index + 1)
-    if strip.vacancies.count == 0 {
-      proof full_strip_is_done(strip, cells, obstacles, index + 1)
-      return
+fn draw_sources(grid: Grid, obstacles: [Obstacle], bounds: [Bounds]) -> List<u32> {
+  width = grid.columns.count
+  height = grid.rows.count.ceil_div(max_strips)
+  var sources = List.filled(grid.cell_count(), u32(0))
+  sources.parallel_chunks(height * width, (start, edit cells) => {
+    invariant every index in 0..min(start, sources.size) {
+      is_first_to_touch(obstacles, sources[index], cell_at(grid, index))
     }
-  }
 
-  panic("land touches every cell")
+    rows = Span { first: start / width, end: (start + cells.size) / width }
+    draw_strip(grid, rows, obstacles, bounds, edit cells)
+  })
+
+  sources
 }
 
 // Fails with BareCells unless there's ground, or terrain touches every cell.
@@ -293,58 +327,85 @@ pub fn Floors.new(grid: Grid, step: Step, take unranked: List<Obstacle>) -> Floo
 
   obstacles = ranked(unranked)
   bounds = parallel.map(obstacles, obstacle => bounds_of(grid, obstacle))
-  width = grid.columns.count
-  height = grid.rows.count.ceil_div(max_strips)
-  var sources = List.filled(grid.cell_count(), u32(0))
-  sources.parallel_chunks(height * width, (start, edit cells) => {
-    invariant every index in 0..min(start, sources.size) {
-      is_first_to_touch(obstacles, sources[index], cell_at(grid, index))
-    }
+  cells: Cells = if obstacles.all(obstacle => obstacle.top is :level) {
+    :level(draw_sources(grid, obstacles, bounds))
+  } else {
+    :sloped(draw_peaks(grid, obstacles, bounds))
+  }
 
-    rows = Span { first: start / width, end: (start + cells.size) / width }
-    draw_strip(grid, rows, obstacles, bounds, edit cells)
-  })
-
-  Floors { grid, step, obstacles, sources }
+  Floors { grid, step, obstacles, cells }
 }
 
-pub spec fn Floors.source_at(self, column: Int, row: Int) -> u32 {
-  @sources.get(row * @grid.columns.count + column) else 0
+spec fn Cells.size(self) -> Int {
+  match self {
+    :level(sources) => sources.size
+    :sloped(peaks) => peaks.size
+  }
 }
+
+spec fn Cells.peak(self, index: Int) -> Peak {
+  match self {
+    :level(sources) => Peak { source: sources.get(index) else 0 }
+    :sloped(peaks) => peaks.get(index) else Peak { source: 0 }
+  }
+}
+
+pub spec fn Floors.peak_at(self, column: Int, row: Int) -> Peak {
+  @cells.peak(row * @grid.columns.count + column)
+}
+
+pub spec fn Floors.source_at(self, column: Int, row: Int) -> u32 { @peak_at(column, row).source }
 
 pub spec fn Floors.floor_at(self, column: Int, row: Int) -> Int {
   source = @obstacles.get(@source_at(column, row)) else return 0
-  source.floor(@step)
+  source.floor(@step, @peak_at(column, row).drop)
 }
 
 pub inline fn Floors.peak(self, column: Int, row: Int) -> Peak {
-  claim result.source == @source_at(column, row)
+  claim result == @peak_at(column, row)
 
-  Peak { source: @sources[row * @grid.columns.count + column] }
+  index = row * @grid.columns.count + column
+  match @cells {
+    :level(sources) => Peak { source: sources[index] }
+    :sloped(peaks) => peaks[index]
+  }
 }
 
-// A cell has no floor of its own, so its floor and its source can't disagree.
+// A cell keeps no floor apart from its peak, so its floor and its source can't disagree.
 pub fn Floors.floor_of(self, peak: Peak) -> Int {
-  claim @obstacles.get(peak.source) is some(obstacle) and result == obstacle.floor(@step)
+  claim @obstacles.get(peak.source) is some(obstacle) and result == obstacle.floor(@step, peak.drop)
 
-  @obstacles[peak.source].floor(@step)
+  @obstacles[peak.source].floor(@step, peak.drop)
 }
 
 // The peak with the greater height plus clearance, or else the first name.
 pub fn Floors.higher(self, one: Peak, other: Peak) -> Peak {
-  if @obstacles[other.source].outranks(@obstacles[one.source]) { other } else { one }
+  if one.source == other.source {
+    return if other.drop < one.drop { other } else { one }
+  }
+
+  rival = @obstacles[other.source]
+  if rival.shape.highest() - other.drop > height_to_beat(@obstacles, rival, one) {
+    other
+  } else {
+    one
+  }
 }
 
 // The highest peak in a rectangle of cells.
 pub fn Floors.highest(self, columns: Span, rows: Span) -> Peak {
-  // The source with the lowest index ranks highest.
-  var first = u32.max_value()
+  var found = @peak(columns.first, rows.first)
   for row in rows.first..rows.end {
-    start = row * @grid.columns.count
-    for source in @sources[start + columns.first..start + columns.end] {
-      first = min(first, source)
+    (first, end) =
+      (row * @grid.columns.count + columns.first, row * @grid.columns.count + columns.end)
+    match @cells {
+      // With no slopes, the source with the lowest index is the highest.
+      :level(sources) => for source in sources[first..end] {
+        found.source = min(found.source, source)
+      }
+      :sloped(peaks) => for peak in peaks[first..end] { found = @higher(found, peak) }
     }
   }
 
-  Peak { source: first }
+  found
 }

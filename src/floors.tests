@@ -2,10 +2,11 @@ import random
 import tasks
 import ./grid { Axis }
 import ./model
-import ./obstacles { Shape }
+import ./obstacles { Shape, Top }
 import ./routes { Route }
 import ./samples {
-  far_number, far_spot, random_grid, random_groundless_obstacles, random_obstacles, random_spot,
+  far_number, far_spot, random_grid, random_groundless_obstacles, random_obstacles,
+  random_sloped_obstacles, random_spot, with_slopes,
 }
 
 fn Floors.cell(self, column: Int, row: Int) -> (Int, Text) {
@@ -32,12 +33,30 @@ test "rows that take several words match the model" (seed: u64) { expect_as_mode
 
 test "strips of several rows match the model" (seed: u64) { expect_as_modeled(seed, 4, 300) }
 
+test "slopes that cross match the model" (seed: u64) {
+  set_time_limit(120s)
+  (max_columns, max_rows) = each((12, 12), (200, 2), (2, 200))
+  var rng = random.new(seed)
+  grid = random_grid(edit rng, max_columns, max_rows)
+  obstacles = random_sloped_obstacles(edit rng, grid)
+  step = rng.between(1, 7)
+  floors = Floors(grid, step, obstacles)
+  level = Floors(grid, step, obstacles.map(obstacle => Obstacle { ..obstacle, top: :level }))
+  for row in 0..grid.rows.count {
+    for column in 0..grid.columns.count {
+      expect floors.cell(column, row) == model.cell(obstacles, step, grid, column, row)
+      expect floors.cell(column, row).0 <= level.cell(column, row).0
+    }
+  }
+}
+
 test "with no ground, the floors or the bare cells match the model" (seed: u64) {
   set_time_limit(120s)
   (max_columns, max_rows) = each((12, 12), (200, 3), (4, 300))
   var rng = random.new(seed)
   grid = random_grid(edit rng, max_columns, max_rows)
-  obstacles = random_groundless_obstacles(edit rng, grid)
+  level = random_groundless_obstacles(edit rng, grid)
+  obstacles = if each(false, true) { with_slopes(edit rng, level) } else { level }
   bare = model.bare_cells(obstacles, grid)
   if bare.first() is some((column, row)) {
     expect Floors(grid, 3, obstacles) fails BareCells { count: bare.size, column, row }
@@ -81,11 +100,11 @@ test "shapes and routes as large as a scene allows match the model, without a pa
     :zone(spots[4..].map(spot => spot.point), spots[4].height),
   ]
 
-  for shape in shapes {
+  for (shape, top) in shapes.map(shape => (shape, Top.level)) + [(shapes[1], Top.sloped)] {
     margin = max(far_number(edit rng), 0)
     obstacles: List<Obstacle> = [
       ground,
-      Obstacle { name: "o", shape, margin, clearance: 1_000_000_000 },
+      Obstacle { name: "o", shape, margin, clearance: 1_000_000_000, top },
     ]
     floors = Floors(grid, 7, obstacles)
     for at in 0..64 {

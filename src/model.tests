@@ -170,9 +170,12 @@ fn obstacle_touches(obstacle: Obstacle, grid: Grid, column: Int, row: Int) -> Bo
   touches(polygon, obstacle.margin, grid, column, row)
 }
 
-fn needed(obstacle: Obstacle) -> Int {
+// The height plus clearance of an obstacle that touches the cell.
+pub fn needed(obstacle: Obstacle, grid: Grid, column: Int, row: Int) -> Int {
   top: Int = match obstacle.shape {
     :ground(height) => height
+    :terrain(corners) if obstacle.top is :sloped =>
+      slope_height(corners, obstacle.margin, grid, column, row) else panic("it touches the cell")
     :terrain(corners) => corners.map(corner => corner.height).sorted()[2]
     :mast(tip) => tip.height
     :zone(_, height) => height
@@ -199,8 +202,9 @@ pub fn bare_cells(obstacles: [Obstacle], grid: Grid) -> List<(Int, Int)> {
 // A cell's floor, and the name of its source.
 pub fn cell(obstacles: [Obstacle], step: Int, grid: Grid, column: Int, row: Int) -> (Int, Text) {
   touching = obstacles.filter(obstacle => obstacle_touches(obstacle, grid, column, row))
-  source = touching.sorted_by(obstacle => (-needed(obstacle), obstacle.name[..]))[0]
-  var floor = needed(source)
+  ranks = touching.map(obstacle => (-needed(obstacle, grid, column, row), obstacle.name))
+  (rank, name) = ranks.sorted()[0]
+  var floor = -rank
   while floor % step != 0 { floor += 1 }
-  (floor, source.name)
+  (floor, name)
 }

@@ -8,7 +8,17 @@ pub type Shape =
   | mast(Spot)
   | zone(outline: Outline, top: Height)  // A restricted polygon.
 
-pub data Obstacle { name: Text, shape: Shape, margin: Margin, clearance: Clearance }
+// A level shape counts as its highest point everywhere. A sloped one counts, for each cell, as its
+// highest point within its margin of that cell.
+pub type Top = level | sloped
+
+pub data Obstacle {
+  name: Text,
+  shape: Shape,
+  margin: Margin,
+  clearance: Clearance,
+  top: Top = :level,
+} where top is :level or shape is :terrain(_)
 
 // Whether any of the area is within the margin of the obstacle.
 pub spec fn Obstacle.touches(self, area: Area) -> Bool {
@@ -32,7 +42,7 @@ pub spec fn Shape.stays_under(self, altitude: Int) -> Bool {
   }
 }
 
-fn Shape.top(self) -> Height {
+pub fn Shape.highest(self) -> Height {
   match self {
     :ground(height) => height
     :terrain([a, b, c]) => max(a.height, max(b.height, c.height))
@@ -41,21 +51,22 @@ fn Shape.top(self) -> Height {
   }
 }
 
-// The lowest altitude that clears the obstacle, before it's rounded to a step.
-pub fn Obstacle.required_altitude(self) -> Int { @shape.top() + @clearance }
+// The lowest altitude that clears all of the obstacle, before it's rounded to a step.
+pub fn Obstacle.required_altitude(self) -> Int { @shape.highest() + @clearance }
 
-pub fn Obstacle.floor(self, step: Step) -> Int {
-  // The floor is a whole step that clears all of the shape, and the step below it doesn't.
+// The floor for a cell where the obstacle is `drop` below its highest point.
+pub fn Obstacle.floor(self, step: Step, drop: u32 = 0) -> Int {
+  // The floor is a whole step that clears the shape, less the drop, and the step below it doesn't.
   claim result % step == 0
-  claim @shape.stays_under(result - @clearance)
-  claim not @shape.stays_under(result - step - @clearance)
+  claim @shape.stays_under(result + drop - @clearance)
+  claim not @shape.stays_under(result + drop - step - @clearance)
   claim never panics
 
-  @required_altitude().round_up(step)
+  (@required_altitude() - drop).round_up(step)
 }
 
-// Of two obstacles that touch a cell, the one that outranks the other sets it. Names settle a tie,
-// because the order of the input mustn't.
+// Of two level obstacles that touch a cell, the one that outranks the other sets it. Names settle a
+// tie, because the order of the input mustn't.
 pub fn Obstacle.outranks(self, other: Obstacle) -> Bool {
   mine = @required_altitude()
   theirs = other.required_altitude()

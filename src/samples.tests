@@ -99,6 +99,35 @@ pub fn random_groundless_obstacles(edit rng: random.Rng, grid: Grid) -> List<Obs
   obstacles
 }
 
+// Makes most of the triangles sloped.
+pub fn with_slopes(edit rng: random.Rng, take obstacles: List<Obstacle>) -> List<Obstacle> {
+  for edit obstacle in obstacles {
+    if obstacle.shape is :terrain(_) and rng.below(4) > 0 { obstacle.top = :sloped }
+  }
+
+  obstacles
+}
+
+// Slopes that cross each other, among the usual obstacles.
+pub fn random_sloped_obstacles(edit rng: random.Rng, grid: Grid) -> List<Obstacle> {
+  var obstacles = random_obstacles(edit rng, grid)
+  for index in 0..rng.between(1, 5) {
+    obstacles.push(Obstacle {
+      name: "{["a", "s"][rng.below(2)]}{index}",
+      shape: :terrain([
+        random_spot(edit rng, grid),
+        random_spot(edit rng, grid),
+        random_spot(edit rng, grid),
+      ]),
+      margin: rng.below(7),
+      clearance: rng.below(4),
+    })
+  }
+
+  rng.shuffle(edit obstacles)
+  with_slopes(edit rng, obstacles)
+}
+
 fn written(spot: Spot) -> Text { "{spot.point.x},{spot.point.y},{spot.height}" }
 
 pub fn route_line(name: Str, waypoints: [Spot]) -> Text {

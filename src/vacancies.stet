@@ -65,6 +65,24 @@ pub inline fn Vacancies.has_any(self, first: Int, end: Int) -> Bool {
   false
 }
 
+// The first vacant cell from `first` to just before `end`.
+pub inline fn Vacancies.first_in(self, first: Int, end: Int) -> Int? {
+  if first >= end { return none }
+  for word in first >> 6..((end - 1) >> 6) + 1 {
+    bits = @words[word] & mask(word, first, end)
+    if bits != 0 { return word * 64 + Int(bits.trailing_zeros()) }
+  }
+
+  none
+}
+
+// Stops a vacant cell from being vacant, without giving it a source.
+pub inline fn Vacancies.close(edit self, cell: Int) {
+  @words[cell >> 6] &= ~(u64(1) << (cell & 63))
+  @count -= 1
+  @is_vacant = proof_only(@is_vacant.with_item_at(cell, false))
+}
+
 // Gives the source to each vacant cell from `first` to just before `end`.
 pub inline fn Vacancies.fill(edit self, edit cells: [u32], first: Int, end: Int, source: u32) {
   require 0 <= first < end <= cells.size
@@ -142,5 +160,20 @@ test "a cell keeps the first source that it's given" (runs: List<(u8, u8)>) {
 
     expect cells == expected
     expect vacancies.count == expected.count(cell => cell == 0)
+  }
+}
+
+test "a closed cell is passed over" (runs: List<(u8, u8)>) {
+  var vacancies = Vacancies(256), is_open = [true; 256]
+  for (a, b) in runs {
+    (first, end) = (Int(min(a, b)), Int(max(a, b)))
+    found = vacancies.first_in(first, end)
+    expect found == is_open[first..end].find(true).map(offset => first + offset)
+    if found is some(cell) {
+      vacancies.close(cell)
+      is_open[cell] = false
+    }
+
+    expect vacancies.count == is_open.count(each => each)
   }
 }
