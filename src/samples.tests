@@ -1,7 +1,7 @@
 // Random scenes for tests. They're small and crowded, so that grazes and ties are common.
 import random
 import ./grid { Axis, Grid }
-import ./obstacles { Obstacle, Shape }
+import ./obstacles { Obstacle, Shape, Top }
 import ./space { Point, Spot }
 
 pub const ground_clearance = 2
@@ -134,8 +134,8 @@ pub fn route_line(name: Str, waypoints: [Spot]) -> Text {
   "route {name} {waypoints.map(waypoint => written(waypoint)).join(" ")}"
 }
 
-// Writes the obstacles as the lines of a scene. Each kind gets a random margin and clearance, and a
-// shape only gives its own where that differs.
+// Writes the obstacles as the lines of a scene. Each kind gets random settings, and a shape only
+// gives its own where that differs.
 pub fn obstacle_lines(edit rng: random.Rng, obstacles: [Obstacle]) -> List<Text> {
   var lines = List<Text>(), defaults = Map<Text, (Int, Int)>()
   for kind in ["terrain", "mast", "zone"] {
@@ -144,6 +144,9 @@ pub fn obstacle_lines(edit rng: random.Rng, obstacles: [Obstacle]) -> List<Text>
     defaults[kind] = (margin, clearance)
     lines += ["margin {kind} {margin}", "clearance {kind} {clearance}"]
   }
+
+  usual_top = Top.all[rng.below(2)]
+  if usual_top is :sloped or rng.below(2) == 0 { lines.push("top terrain {usual_top.name}") }
 
   for obstacle in obstacles {
     (kind, numbers) = match obstacle.shape {
@@ -160,6 +163,7 @@ pub fn obstacle_lines(edit rng: random.Rng, obstacles: [Obstacle]) -> List<Text>
     var line = "{kind} {obstacle.name} {numbers}"
     if obstacle.margin != margin { line.add(" margin={obstacle.margin}") }
     if obstacle.clearance != clearance { line.add(" clearance={obstacle.clearance}") }
+    if kind == "terrain" and obstacle.top != usual_top { line.add(" top={obstacle.top.name}") }
     lines.push(line)
   }
 

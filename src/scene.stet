@@ -1,7 +1,7 @@
 // Reads a whole scene. Its lines may come in any order, so nothing may be given twice, and a shape
-// only gets its kind's margin and clearance once every line has been read.
+// only gets its kind's margin, clearance and top once every line has been read.
 import ./grid { Grid }
-import ./obstacles { Obstacle }
+import ./obstacles { Obstacle, Top }
 import ./routes { Route }
 import ./space { Clearance, Height, Margin, Step }
 import ./statements { Entry, Kind, Statement }
@@ -19,6 +19,7 @@ type Draft {
   ground: Height? = none,
   margins: Map<Kind, Margin> = Map(),
   clearances: Map<Kind, Clearance> = Map(),
+  terrain_top: Top = :level,
   entries: List<Entry> = [],
   routes: List<Route> = [],
   // The line on which each setting or name was given.
@@ -35,6 +36,7 @@ fn subject(statement: Statement) -> Text {
     :ground(_) => "the ground"
     :margin(kind, _) => "the {kind.name} margin"
     :clearance(kind, _) => "the {kind.name} clearance"
+    :terrain_top(_) => "the terrain top"
     :shape(entry) => "the name \"{entry.name}\""
     :route(route) => "the route \"{route.name}\""
   }
@@ -52,6 +54,7 @@ fn Draft.add(edit self, take statement: Statement, line: Int) {
     :ground(height) => @ground = height
     :margin(kind, margin) => @margins[kind] = margin
     :clearance(kind, clearance) => @clearances[kind] = clearance
+    :terrain_top(top) => @terrain_top = top
     :shape(entry) => {
       if entry.name == ground_name { fail on_line(line, "the name \"{ground_name}\" is reserved") }
       @entries.push(entry)
@@ -79,7 +82,14 @@ fn Draft.finish(take self) -> Scene {
       else fail missing("margin {entry.kind.name} DISTANCE", entry.name)
     clearance = (entry.clearance else @clearances.get(entry.kind))
       else fail missing("clearance {entry.kind.name} HEIGHT", entry.name)
-    obstacles.push(Obstacle { name: take entry.name, shape: take entry.shape, margin, clearance })
+    top: Top = if entry.kind is :terrain { entry.top else @terrain_top } else { :level }
+    obstacles.push(Obstacle {
+      name: take entry.name,
+      shape: take entry.shape,
+      margin,
+      clearance,
+      top,
+    })
   }
 
   Scene { grid, step, obstacles, routes: @routes.sorted_by(route => route.name[..]) }

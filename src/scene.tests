@@ -47,6 +47,26 @@ test "each kind has a margin and a clearance of its own" {
     == "ground 0 1000, t 1 1000, m 2 20, z 3 30"
 }
 
+test "a triangle's own top wins over the terrain's, and with neither it's level" {
+  (line, usual) =
+    each(("", "level"), ("top terrain level", "level"), ("top terrain sloped", "sloped"))
+  scene = read(
+    settings + """
+      ground 0
+      terrain a 0,0,0 1,0,0 0,1,0 margin=0
+      terrain b 0,0,0 1,0,0 0,1,0 margin=0 top=level
+      terrain c 0,0,0 1,0,0 0,1,0 margin=0 top=sloped
+      mast m 1,1,50 margin=0 clearance=0
+      zone z 5 0,0 1,0 0,1 margin=0 clearance=0
+      {line}
+
+      """
+  )
+
+  expect scene.obstacles.map(each => each.top.name).join(" ")
+    == "level {usual} level sloped level level"
+}
+
 test "no shape borrows another kind's margin or clearance" {
   (kind, shape) =
     each(("terrain", "0,0,0 1,0,0 0,1,0"), ("mast", "0,0,0"), ("zone", "5 0,0 1,0 0,1"))
@@ -84,6 +104,7 @@ test refusal_after_settings {
   "margin zone 1\nmargin zone 2"             => "line 5: the zone margin was already given on line 4"
   "clearance terrain 5"                      => "line 4: the terrain clearance was already given on line 3"
   "mast a 0,0,0\nzone a 1 0,0 0,1 1,0"       => "line 5: the name \"a\" was already given on line 4"
+  "top terrain level\ntop terrain level"     => "line 5: the terrain top was already given on line 4"
   "mast ground 0,0,0"                        => "line 4: the name \"ground\" is reserved"
   "mast a 0,0,0"                             => "the scene needs a line \"margin mast DISTANCE\" for \"a\""
   "mast a 0,0,0 margin=1"                    => "the scene needs a line \"clearance mast HEIGHT\" for \"a\""

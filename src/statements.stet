@@ -1,15 +1,22 @@
 // Reads one line of a scene. README.md gives the format.
 import unicode
 import ./grid { Axis, Grid, max_cells }
-import ./obstacles { Shape }
+import ./obstacles { Shape, Top }
 import ./routes { Route }
 import ./space { Clearance, Height, Margin, Outline, Point, Spot, Step, max_number }
 
 // The kinds of shape that have a margin and a clearance.
 pub type Kind = terrain | mast | zone
 
-// A shape as it's written, before its kind's margin and clearance are known.
-pub data Entry { name: Text, kind: Kind, shape: Shape, margin: Margin?, clearance: Clearance? }
+// A shape as it's written, before its kind's settings are known.
+pub data Entry {
+  name: Text,
+  kind: Kind,
+  shape: Shape,
+  margin: Margin?,
+  clearance: Clearance?,
+  top: Top? = none,
+}
 
 pub type Statement =
   | grid(Grid)
@@ -17,6 +24,7 @@ pub type Statement =
   | ground(Height)
   | margin(Kind, Margin)
   | clearance(Kind, Clearance)
+  | terrain_top(Top)
   | shape(Entry)
   | route(Route)
 
@@ -72,6 +80,10 @@ fn kind(word: Str) -> Kind {
   Kind.from_name(word) else fail misfit(word, "terrain, mast or zone")
 }
 
+fn top(word: Str) -> Top {
+  Top.from_name(word) else fail misfit(word, "level or sloped")
+}
+
 fn axis(start: Int, count: Int, cell_size: Int) -> Axis {
   if start + count * cell_size > max_number {
     fail BadLine { reason: "the grid reaches past {max_number.with_commas()}" }
@@ -110,13 +122,16 @@ fn shape(of_kind: Kind, words: [Str]) -> Shape {
   }
 }
 
-// Reads a name and a shape, which may be followed by its own margin and clearance.
+// Reads a name and a shape, which may be followed by its own margin, clearance and top.
 fn entry(of_kind: Kind, words: [Str]) -> Entry {
-  var end = words.size, margin: Margin? = none, clearance: Clearance? = none
+  var end = words.size, margin: Margin? = none, clearance: Clearance? = none, own_top: Top? = none
   while end > 0 and words[end - 1].cut('=') is (option, some(value)) {
     match option {
       "margin" if margin is none => margin = number_from(value, 0)
       "clearance" if clearance is none => clearance = number_from(value, 0)
+      "top" if own_top is none and of_kind is :terrain => own_top = top(value)
+      _ if of_kind is :terrain =>
+        fail misfit(words[end - 1], "margin=N, clearance=N or top=level|sloped, at most once each")
       else => fail misfit(words[end - 1], "margin=N or clearance=N, at most once each")
     }
 
@@ -124,7 +139,7 @@ fn entry(of_kind: Kind, words: [Str]) -> Entry {
   }
 
   outline = shape(of_kind, words[..end])
-  Entry { name: name(words[0]), kind: of_kind, shape: outline, margin, clearance }
+  Entry { name: name(words[0]), kind: of_kind, shape: outline, margin, clearance, top: own_top }
 }
 
 // Whether an editor may start a new line at this character, as it does at LF and CR.
@@ -169,11 +184,17 @@ pub fn parse(line: [u8]) -> Statement? {
       [of_kind, clearance] = rest else fail expected("clearance KIND HEIGHT")
       :clearance(kind(of_kind), number_from(clearance, 0))
     }
+    "top" => {
+      ["terrain", word] = rest else fail expected("top terrain level, or top terrain sloped")
+      :terrain_top(top(word))
+    }
     "route" => {
       if rest.size < 3 { fail expected("route NAME X,Y,HEIGHT X,Y,HEIGHT ...") }
       :route(Route { name: name(rest[0]), waypoints: rest[1..].map(word => spot(word)) })
     }
-    else =>
-      fail misfit(keyword, "grid, step, ground, margin, clearance, terrain, mast, zone or route")
+    else => fail misfit(
+      keyword,
+      "grid, step, ground, margin, clearance, top, terrain, mast, zone or route",
+    )
   }
 }

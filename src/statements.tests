@@ -11,6 +11,9 @@ expect parse("ground -1300") == :ground(-1300)
 expect parse("margin mast 0") == :margin(:mast, 0)
 expect parse("clearance zone 500") == :clearance(:zone, 500)
 
+expect parse("top terrain sloped") == :terrain_top(:sloped)
+expect parse("top terrain level") == :terrain_top(:level)
+
 expect parse("grid -10,20 4x3 5") == :grid(Grid {
   columns: Axis { start: -10, count: 4, cell_size: 5 },
   rows: Axis { start: 20, count: 3, cell_size: 5 },
@@ -25,7 +28,19 @@ test "a shape may have its own margin and clearance" {
     == :shape(Entry { ..plain, margin: 7, clearance: 8 })
 }
 
+test "a triangle's top may come anywhere among its options" {
+  var options: List<Text> = ["margin=7", "clearance=8"]
+  top = each(Top.all)
+  options.insert(each(0..3), "top={top.name}")
+  expect parse("terrain t 0,0,0 1,0,0 0,1,0 {options.join(" ")}") is some(:shape(triangle))
+    and triangle.top == top
+    and triangle.margin == 7
+    and triangle.clearance == 8
+}
+
 test refusal {
+  "top terrain steep"      => "expected level or sloped, but found \"steep\""
+  "top mast level"         => "expected top terrain level, or top terrain sloped"
   "step 0"                 => "expected a whole number from 1 to 1,000,000,000, but found \"0\""
   "margin mast -1"         => "expected a whole number from 0 to 1,000,000,000, but found \"-1\""
   "margin hill 1"          => "expected terrain, mast or zone, but found \"hill\""
@@ -69,6 +84,18 @@ test "a line that could be misread is refused" {
     "margin mast 1 000",
     "clearance mast 1 000",
     "clearance mast -1",
+    "top sloped",
+    "top terrain",
+    "top terrain Sloped",
+    "top terrain sloped level",
+    "top zone sloped",
+    "mast m 1,2,3 top=level",
+    "zone z 5 0,0 1,0 0,1 top=level",
+    "terrain t 0,0,0 1,0,0 0,1,0 top=",
+    "terrain t 0,0,0 1,0,0 0,1,0 top=9",
+    "terrain t 0,0,0 1,0,0 0,1,0 top=level top=level",
+    "terrain t 0,0,0 1,0,0 0,1,0 top=level margin=1 top=sloped",
+    "terrain t top=sloped 0,0,0 1,0,0 0,1,0",
   )
 
   expect parse(line) fails BadLine { .. }
