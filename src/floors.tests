@@ -138,6 +138,90 @@ test "nowhere within a mast's margin is the floor too low" (seed: u64) {
   }
 }
 
+// The point that's this many twelfths of the way to the second corner and to the third. The
+// triangle's sides have to be multiples of 12.
+fn on_face(corners: [Spot; 3], to_b: Int, to_c: Int) -> Spot {
+  (a, b, c, to_a) = (corners[0], corners[1], corners[2], 12 - to_b - to_c)
+  Spot {
+    point: Point {
+      x: (to_a * a.point.x + to_b * b.point.x + to_c * c.point.x) / 12,
+      y: (to_a * a.point.y + to_b * b.point.y + to_c * c.point.y) / 12,
+    },
+    height: (to_a * a.height + to_b * b.height + to_c * c.height) / 12,
+  }
+}
+
+fn random_face(edit rng: random.Rng) -> [Spot; 3] {
+  var corners = [Spot { point: Point { x: 0, y: 0 }, height: 0 }; 3]
+  for edit corner in corners {
+    corner.point = Point { x: 12 * rng.between(-2, 8), y: 12 * rng.between(-2, 8) }
+    corner.height = 12 * rng.between(-50, 50)
+  }
+
+  corners
+}
+
+fn floors_of_slopes(slopes: [[Spot; 3]], margin: Margin) -> Floors {
+  var obstacles: List<Obstacle> = [
+    Obstacle { name: "ground", shape: :ground(-1000), margin: 0, clearance: 0 },
+  ]
+
+  for index, corners in slopes {
+    obstacles.push(Obstacle {
+      name: "{index}",
+      shape: :terrain(corners),
+      margin,
+      clearance: 7,
+      top: :sloped,
+    })
+  }
+
+  Floors(grid_of_tens(7, 7), 1, obstacles)
+}
+
+// This asks nothing about highest points. It stands on the slope, and looks at the cells nearby.
+test "nowhere within a slope's margin is the floor too low" (seed: u64) {
+  var rng = random.new(seed)
+  (face, margin) = (random_face(edit rng), rng.below(30))
+  floors = floors_of_slopes([face], margin)
+  for to_b in 0..=12 {
+    for to_c in 0..=12 - to_b {
+      here = on_face(face, to_b, to_c)
+      for at in 0..49 {
+        dx = here.point.x - here.point.x.clamp(at % 7 * 10, at % 7 * 10 + 10)
+        dy = here.point.y - here.point.y.clamp(at / 7 * 10, at / 7 * 10 + 10)
+        if dx * dx + dy * dy <= margin * margin {
+          expect floors.cell(at % 7, at / 7).0 >= here.height + 7
+        }
+      }
+    }
+  }
+}
+
+test "cutting a slope into smaller ones on the same face changes no floor" (seed: u64) {
+  var rng = random.new(seed)
+  (face, margin) = (random_face(edit rng), rng.below(30))
+  to_b = rng.between(0, 12)
+  cut = on_face(face, to_b, rng.between(0, 12 - to_b))
+  var mesh = List<[Spot; 3]>()
+  for i in 0..12 by 3 {
+    for j in 0..12 - i by 3 {
+      mesh.push([on_face(face, i, j), on_face(face, i + 3, j), on_face(face, i, j + 3)])
+      if i + j < 9 {
+        mesh.push([on_face(face, i + 3, j + 3), on_face(face, i + 3, j), on_face(face, i, j + 3)])
+      }
+    }
+  }
+
+  whole = floors_of_slopes([face], margin)
+  in_three = floors_of_slopes([0, 1, 2].map(i => [face[i], face[(i + 1) % 3], cut]), margin)
+  in_sixteen = floors_of_slopes(mesh, margin)
+  for at in 0..49 {
+    expect in_three.cell(at % 7, at / 7).0 == whole.cell(at % 7, at / 7).0
+    expect in_sixteen.cell(at % 7, at / 7).0 == whole.cell(at % 7, at / 7).0
+  }
+}
+
 // Draws a zone on 6 by 6 cells of size 10, with north at the top.
 fn zone_picture(corners: [(Int, Int)], margin: Margin) -> Text {
   axis = Axis { start: 0, count: 6, cell_size: 10 }

@@ -1,6 +1,6 @@
 import random
 import ./routes
-import ./samples { random_grid, random_obstacles }
+import ./samples { random_grid, random_obstacles, random_sloped_obstacles }
 import ./scene
 
 const settings = "step 100\nground 0\nclearance terrain 0\nmargin mast 0\nclearance mast 0\n"
@@ -21,6 +21,26 @@ test "each band has its color, with north at the top" {
 test "one high cell in a large grid still shows" {
   picture = picture_of("grid 0,0 3000x3 10\nmast m 45,15,250")
   expect picture.contains("'#5f5890' d='M1 0h1v1h-1z'")
+}
+
+test "one slope makes several bands" {
+  picture = picture_of("grid 0,0 2x1 10\nterrain t 0,0,0 0,10,0 20,5,400 margin=0 top=sloped")
+  expect picture.contains("'#dcecf2' d='M0 0h500v500h-500z'")
+  expect picture.contains("'#5f5890' d='M500 0h500v500h-500z'")
+  expect picture.contains(">200</text>") and picture.contains(">400</text>")
+}
+
+test "a pixel shows a mast only if it's higher than the slope's cells there, or ties and is first" {
+  // The first pixel has three cells. The slope is 10, 20 and 30 in them, and rises far beyond.
+  (name, height, is_shown) =
+    each(("Z", 31, true), ("Z", 30, false), ("A", 30, true), ("A", 29, false))
+  picture = picture_of("""
+    grid 0,0 3000x1 10
+    terrain Slope 0,0,0 0,10,0 30000,5,30000 margin=0 top=sloped
+    mast {name} 5,5,{height}
+    """)
+
+  expect picture.contains(">{name}</text>") == is_shown
 }
 
 test "a dip is marked where it is, with its number" {
@@ -172,6 +192,7 @@ test "the legend gives each cell's floor for its color" (seed: u64) {
   var rng = random.new(seed)
   grid = random_grid(edit rng, 12, 12)
   expect_true_colors(Floors(grid, 1, random_obstacles(edit rng, grid)))
+  expect_true_colors(Floors(grid, 1, random_sloped_obstacles(edit rng, grid)))
 }
 
 test "the legend is true for any number of floors" {

@@ -1,7 +1,8 @@
 import random
 import ./grid { Axis, Grid }
+import ./model
 import ./obstacles { Obstacle }
-import ./samples { random_grid, random_obstacles, random_spot }
+import ./samples { random_grid, random_obstacles, random_sloped_obstacles, random_spot }
 
 fn spot(x: Int, y: Int, height: Int) -> Spot { Spot { point: Point { x, y }, height } }
 
@@ -66,6 +67,33 @@ test "of two cells that a dip is equally far below, it names the higher-ranking 
   expect dips.map(dip => floors.obstacles[dip.worst.peak.source].name).join(" ") == "1000"
 }
 
+test "a dip goes by each cell's own floor on a slope, and breaks a tie by height and then name" {
+  // The ramp's heights are 100, 200 and 300, so its first two cells round up to the same floor.
+  (mast_name, mast_height, leg_end, quoted) = each(
+    ("Z", 0, spot(29, 5, 0), "400 by Ramp"),
+    ("Z", 0, spot(19, 5, 0), "200 by Ramp"),
+    ("A", 199, spot(19, 5, 0), "200 by Ramp"),
+    ("A", 200, spot(19, 5, 0), "200 by A"),
+    ("Z", 200, spot(19, 5, 0), "200 by Ramp"),
+  )
+
+  grid = Grid {
+    columns: Axis { start: 0, count: 3, cell_size: 10 },
+    rows: Axis { start: 0, count: 1, cell_size: 10 },
+  }
+
+  ramp = [spot(0, 0, 0), spot(0, 10, 0), spot(30, 5, 300)]
+  floors = Floors(grid, 200, [
+    Obstacle { name: "Ramp", shape: :terrain(ramp), margin: 0, clearance: 0, top: :sloped },
+    Obstacle { name: mast_name, shape: :mast(spot(5, 5, mast_height)), margin: 0, clearance: 0 },
+  ])
+
+  peaks = check(floors, Route { name: "r", waypoints: [spot(1, 5, 0), leg_end] }).dips
+    .map(dip => dip.worst.peak)
+  expect peaks.map(peak => "{floors.floor_of(peak)} by {floors.obstacles[peak.source].name}")
+    == [quoted]
+}
+
 test "a route that leaves the grid isn't clear" {
   waypoints: List<Spot> = [spot(30, 30, 5000), spot(31, 0, 5000), spot(-30, -30, 5000)]
   verdict = check(one_high_cell(20), Route { name: "r", waypoints })
@@ -81,6 +109,17 @@ fn dips_by_hopping(floors: Floors, from: Spot, to: Spot) -> List<Dip> {
   dz = to.height - from.height
   hops = 2 * max(dx.abs(), 1) * max(dy.abs(), 1) * max(dz.abs(), 1)
   size = floors.grid.columns.cell_size * hops
+
+  // Of two cells that are equally far above the leg, the one that comes first by this is quoted.
+  var ranks = Map<Peak, (Int, Text)>()
+  for row in 0..floors.grid.rows.count {
+    for column in 0..floors.grid.columns.count {
+      peak = floors.peak(column, row)
+      source = floors.obstacles[peak.source]
+      ranks[peak] = (-model.needed(source, floors.grid, column, row), source.name)
+    }
+  }
+
   var dips = List<Dip>(), was_below = false
   for hop in 0..=hops {
     // These are all multiplied by `hops`.
@@ -112,7 +151,7 @@ fn dips_by_hopping(floors: Floors, from: Spot, to: Spot) -> List<Dip> {
       edit dip = dips[dips.size - 1]
       dip.to = after
       found.push(dip.worst)
-      dip.worst = found.sorted_by(each => (-each.depth, each.peak.source))[0]
+      dip.worst = found.sorted_by(each => (-each.depth, ranks[each.peak]))[0]
     }
 
     was_below = is_below
@@ -124,7 +163,13 @@ fn dips_by_hopping(floors: Floors, from: Spot, to: Spot) -> List<Dip> {
 test "a leg's dips are those found by flying it in small hops" (seed: u64) {
   var rng = random.new(seed)
   grid = random_grid(edit rng, 5, 5)
-  floors = Floors(grid, rng.between(1, 3), random_obstacles(edit rng, grid))
+  obstacles = if each(false, true) {
+    random_sloped_obstacles(edit rng, grid)
+  } else {
+    random_obstacles(edit rng, grid)
+  }
+
+  floors = Floors(grid, rng.between(1, 3), obstacles)
   for _ in 0..5 {
     from = random_spot(edit rng, grid)
     to = random_spot(edit rng, grid)

@@ -1,10 +1,16 @@
 import random
-import ./samples { random_grid, random_obstacles }
+import ./samples { random_grid, random_obstacles, random_sloped_obstacles }
 
 test "a tile shows the highest floor of its cells" (seed: u64) {
   var rng = random.new(seed)
   grid = random_grid(edit rng, 30, 30)
-  floors = Floors(grid, 1, random_obstacles(edit rng, grid))
+  obstacles = if each(false, true) {
+    random_sloped_obstacles(edit rng, grid)
+  } else {
+    random_obstacles(edit rng, grid)
+  }
+
+  floors = Floors(grid, 1, obstacles)
   limit = rng.between(1, 12)
   tiles = Tiles(floors, limit)
   expect tiles.rows.size <= limit and tiles.rows[0].size <= limit
