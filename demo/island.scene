@@ -5,6 +5,7 @@ ground 0
 
 margin terrain 1000
 clearance terrain 1000
+top terrain sloped
 margin mast 2000
 clearance mast 1000
 margin zone 1000
