@@ -2,6 +2,7 @@ import random
 import ./grid { Axis, Grid }
 import ./model
 import ./samples { far_number, far_spot, random_grid, random_spot }
+import ./space { Point }
 
 const below_all = -2_000_000_000
 

@@ -4,7 +4,7 @@
 // with the code. Fractions are written as whole numbers over a common `scale`.
 part proofs/touching, proofs/winding
 
-import ./grid { Grid }
+import ./grid { Grid, Square }
 import ./space { Margin, Point }
 
 // A rectangle, with its edges and corners.
@@ -17,6 +17,10 @@ pub spec fn cell(grid: Grid, column: Int, row: Int) -> Area {
     south: grid.rows.start + row * grid.rows.cell_size,
     north: grid.rows.start + (row + 1) * grid.rows.cell_size,
   }
+}
+
+pub spec fn area_of(square: Square) -> Area {
+  Area { west: square.west, east: square.east, south: square.south, north: square.north }
 }
 
 // The place at x / scale, y / scale.

@@ -10,7 +10,7 @@ part proofs/widened, proofs/widened_reach
 
 import ./grid { Axis, Grid, Span, Square }
 import ./space { Coordinate, Margin, Point }
-import ./touching { Area, Walk, WideTriangle, cell, exceeds, wide_triangle }
+import ./touching { Area, Walk, WideTriangle, area_of, cell, exceeds, wide_triangle }
 
 // The east side of a widened edge that doesn't run southward: an arc around `from`, a straight
 // part, and an arc around `to`.
@@ -182,8 +182,15 @@ pub inline fn Widened.columns(self, grid: Grid, row: Int) -> Span {
 }
 
 pub fn Widened.touches(self, square: Square) -> Bool {
-  square.north >= @east.lower.from.y - @margin
-    and square.south <= @east.upper.to.y + @margin
-    and square.west <= @east.reach(@margin, square.south, square.north)
-    and square.east >= -@mirrored_west.reach(@margin, square.south, square.north)
+  claim result == @shape.touches(area_of(square))
+
+  proof if @shape.touches(area_of(square)) { touching.touches_only_nearby(@shape, area_of(square)) }
+  if square.north < @east.lower.from.y - @margin or square.south > @east.upper.to.y + @margin {
+    return false
+  }
+
+  west = -@mirrored_west.reach(@margin, square.south, square.north)
+  east = @east.reach(@margin, square.south, square.north)
+  proof touched_between_the_flanks(self, west, east, area_of(square))
+  square.west <= east and square.east >= west
 }
