@@ -4,8 +4,8 @@
 // and share nothing with the code.
 part proofs/faces
 
-import ./space { Margin, Spot }
-import ./touching { Area, Walk, WideTriangle }
+import ./space { Margin, Point, Spot }
+import ./touching { Area, Place, Walk, WideTriangle }
 
 // The flat face between three corners, and its margin. The corners may coincide, to make an edge.
 pub spec data Face { a: Spot, b: Spot, c: Spot, margin: Margin }

@@ -228,7 +228,7 @@ pub proof fn move_scales(dx: Int, dy: Int, distance: Int, factor: Int) {
   claim is_within(dx * factor, dy * factor, distance * factor)
 }
 
-spec fn blend(one: Walk, weight: Int, other: Walk, other_weight: Int) -> Walk {
+pub spec fn blend(one: Walk, weight: Int, other: Walk, other_weight: Int) -> Walk {
   Walk {
     a: one.a * weight + other.a * other_weight,
     b: one.b * weight + other.b * other_weight,
