@@ -34,8 +34,7 @@ inline fn Gap.new(position: Int, heading: Int, low: Int, high: Int) -> Gap {
 }
 
 pub fn Edge.new(one: Spot, other: Spot, margin: Margin) -> Edge {
-  claim result.face() == faces.edge(one, other, margin)
-    or result.face() == faces.edge(other, one, margin)
+  claim result.face().is_like(faces.edge(one, other, margin))
 
   (low, high) = if one.height <= other.height { (one, other) } else { (other, one) }
   Edge { low, high, margin, outline: Widened([low.point, high.point, high.point], margin) }

@@ -10,6 +10,10 @@ import ./touching { Area, Place, Walk, WideTriangle }
 // The flat face between three corners, and its margin. The corners may coincide, to make an edge.
 pub spec data Face { a: Spot, b: Spot, c: Spot, margin: Margin }
 
+pub spec fn face_of(corners: [Spot; 3], margin: Margin) -> Face {
+  Face { a: corners[0], b: corners[1], c: corners[2], margin }
+}
+
 pub spec fn edge(from: Spot, to: Spot, margin: Margin) -> Face {
   Face { a: from, b: to, c: to, margin }
 }

@@ -3,9 +3,13 @@
 // Of all the places within the margin of a cell, the plane is highest at the cell's *summit*, which
 // is one margin straight uphill from its uphill corner. That's rarely at a fraction, so a place is
 // used that's so little short of it that the heights of both round up to the same whole number.
+part proofs/planes
+
 import big { Integer }
+import ./faces { Face, face_of, leftward }
 import ./grid { Square }
 import ./space { Margin, Point, Spot }
+import ./touching { Area, Place, Walk, area_of }
 
 pub type Plane {
   // These go counterclockwise.
@@ -23,7 +27,10 @@ pub type Plane {
   lift: i128,
   // What the move from the corner to the summit adds to `cross` for each edge, rounded down.
   shifts: [Int; 3],
+  pub readonly face: ProofOnly<Face>,
+  stride: ProofOnly<Fraction>,
 }
+  claim @lies_under(@face) and @strides_by(@stride, @face.margin)
 
 // The move from an uphill corner to its summit is the plane's `east` and `north`, times this.
 type Stride { numerator: Integer, denominator: Integer }
@@ -35,6 +42,8 @@ inline fn cross(from: Point, to: Point, point: Point) -> Int {
 
 // The square root, rounded down, and what's left over.
 fn root_and_rest(n: Integer) -> (i128, i128) {
+  claim result.0 * result.0 + result.1 == n.value() and 0 <= result.1 <= 2 * result.0
+
   root = n.magnitude.sqrt().to_integer().to_i128() else panic("the root is below 2^95")
   wide = Integer.from_i128(root)
   rest = n.sub(wide.mul(wide)).to_i128() else panic("the rest is at most twice the root")
@@ -46,6 +55,10 @@ fn root_and_rest(n: Integer) -> (i128, i128) {
 
 // The product, rounded down.
 fn Stride.times(self, n: i128) -> Int {
+  proved require @denominator.value() > 0
+
+  claim @fraction().rounds_to(n, result)
+
   division = Integer.from_i128(n).mul(@numerator).div_rem_floor(@denominator)
     else panic("a stride's denominator is positive")
   division.quotient.to_int() else panic("this is at most a margin times an edge's length")
@@ -53,6 +66,13 @@ fn Stride.times(self, n: i128) -> Int {
 
 // Returns none for a triangle that has no area on the map.
 pub fn Plane.of(corners: [Spot; 3], margin: Margin) -> Plane? {
+  claim if result is some(plane) {
+    plane.face == face_of(corners, margin)
+      or plane.face == face_of([corners[0], corners[2], corners[1]], margin)
+  } else {
+    leftward(corners[0].point, corners[1].point, corners[2].point) == 0
+  }
+
   turn = cross(corners[0].point, corners[1].point, corners[2].point)
   if turn == 0 { return none }
   if turn > 0 { return Plane(corners[0], corners[1], corners[2], margin) }
@@ -60,6 +80,11 @@ pub fn Plane.of(corners: [Spot; 3], margin: Margin) -> Plane? {
 }
 
 fn Plane.new(first: Spot, second: Spot, third: Spot, margin: Margin) -> Plane {
+  spec face = Face { a: first, b: second, c: third, margin }
+  proved require leftward(first.point, second.point, third.point) > 0
+
+  claim result.face == face
+
   (a, b, c) = (first.point, second.point, third.point)
   (to_b, to_c) = (second.height - first.height, third.height - first.height)
   east = to_b * (c.y - a.y) - to_c * (b.y - a.y)
@@ -75,6 +100,8 @@ fn Plane.new(first: Spot, second: Spot, third: Spot, margin: Margin) -> Plane {
     denominator: span.mul(Integer.from_i128(max(steepness, 1))),
   }
 
+  proof squares_are_not_negative(east, north)
+  proof the_stride_is_close(steepness, margin, root, rest, stride.fraction())
   Plane {
     a,
     b,
@@ -89,12 +116,20 @@ fn Plane.new(first: Spot, second: Spot, third: Spot, margin: Margin) -> Plane {
       stride.times(i128(c.x - b.x) * north - i128(c.y - b.y) * east),
       stride.times(i128(a.x - c.x) * north - i128(a.y - c.y) * east),
     ],
+    face: proof_only(face),
+    stride: proof_only(stride.fraction()),
   }
 }
 
 // The lowest whole height, from `least` up, that the triangle doesn't rise above near the square.
 // It's none if the summit is higher than `least` but outside the triangle, so that an edge decides.
 pub inline fn Plane.height(self, square: Square, least: Int) -> Int? {
+  claim if result is some(height) {
+    @face.ends_at(area_of(square), least, height)
+  } else {
+    @face.peaks_on_its_rim(area_of(square))
+  }
+
   corner = Point {
     x: if @east > 0 { square.east } else { square.west },
     y: if @north > 0 { square.north } else { square.south },
@@ -102,11 +137,19 @@ pub inline fn Plane.height(self, square: Square, least: Int) -> Int? {
 
   summit =
     i128(@base) * @area + i128(@east) * (corner.x - @a.x) + i128(@north) * (corner.y - @a.y) + @lift
+  proof nothing_is_above_the_summit(self, area_of(square), corner, least)
   if summit <= i128(least) * @area { return least }
 
   is_inside = cross(@a, @b, corner) + @shifts[0] >= 0
     and cross(@b, @c, corner) + @shifts[1] >= 0
     and cross(@c, @a, corner) + @shifts[2] >= 0
-  if not is_inside { return none }
-  Int((summit - 1).floor_div(@area)) + 1
+  if not is_inside {
+    proof an_outer_summit_leaves_the_rim(self, area_of(square), corner)
+    return none
+  }
+
+  height = Int((summit - 1).floor_div(@area)) + 1
+  proof nothing_is_above_the_summit(self, area_of(square), corner, height)
+  proof an_inner_summit_counts(self, area_of(square), corner, height - 1)
+  height
 }

@@ -93,6 +93,28 @@ pub proof fn rises_with_a_piece(face: Face, piece: Face, area: Area, altitude: I
   }
 }
 
+// Whether the two have the same corners, in any order.
+pub spec fn Face.is_like(self, other: Face) -> Bool {
+  @margin == other.margin
+    and @has_corner(other.a)
+    and @has_corner(other.b)
+    and @has_corner(other.c)
+    and other.has_corner(@a)
+    and other.has_corner(@b)
+    and other.has_corner(@c)
+}
+
+pub proof fn like_faces_rise_alike(one: Face, other: Face, area: Area) {
+  require one.is_like(other)
+
+  claim every altitude: Int {
+    one.rises_above(area, altitude) == other.rises_above(area, altitude)
+  } by {
+    rises_with_a_piece(one, other, area, altitude)
+    rises_with_a_piece(other, one, area, altitude)
+  }
+}
+
 pub spec fn Face.rim_rises_above(self, area: Area, altitude: Int) -> Bool {
   edge(@a, @b, @margin).rises_above(area, altitude)
     or edge(@b, @c, @margin).rises_above(area, altitude)
