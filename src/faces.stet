@@ -43,3 +43,17 @@ pub spec fn Face.ends_at(self, area: Area, least: Int, height: Int) -> Bool {
     and not @rises_above(area, height)
     and (height == least or @rises_above(area, height - 1))
 }
+
+// The height of the face's highest point within its margin of the area, rounded up.
+pub spec fn Face.height_near(self, area: Area) -> Int {
+  opaque
+
+  claim @lowest() <= result <= @highest()
+  claim if @outline().touches(area) {
+    @rises_above(area, result - 1) and not @rises_above(area, result)
+  } by {
+    rises_between_its_corners(self, area)
+  }
+
+  @height_from(area, @highest())
+}

@@ -7,11 +7,45 @@ pub proof fn no_cell_is_too_low(floors: Floors, obstacle: Obstacle, column: Int,
   require floors.grid.has_cell(column, row), floors.obstacles.has(obstacle)
   require obstacle.touches(cell(floors.grid, column, row))
 
-  claim obstacle.shape.stays_under(floors.floor_at(column, row) - obstacle.clearance)
+  claim obstacle.stays_under(
+    cell(floors.grid, column, row),
+    floors.floor_at(column, row) - obstacle.clearance,
+  )
 
-  // The source is the first to touch the cell, so this obstacle doesn't outrank it.
-  source = floors.obstacles[floors.source_at(column, row)]
-  obstacles.the_winner_clears_the_loser(source, obstacle, floors.step)
+  the_floor_rounds_its_peak(floors, column, row)
+  stays_under_from_its_height(
+    obstacle,
+    cell(floors.grid, column, row),
+    floors.floor_at(column, row) - obstacle.clearance,
+  )
+}
+
+// A slope never flatters. Take any point of a sloped triangle, as a weighted average of its
+// corners. If it's within the margin of a cell, it's under that cell's floor by the clearance.
+pub proof fn no_slope_is_flattered(
+  floors: Floors,
+  obstacle: Obstacle,
+  corners: [Spot; 3],
+  walk: Walk,
+  column: Int,
+  row: Int,
+) {
+  spec (a, b, c) = (corners[0], corners[1], corners[2])
+
+  require floors.grid.has_cell(column, row), floors.obstacles.has(obstacle)
+  require obstacle.shape == :terrain(corners), obstacle.top is :sloped
+  require wide_triangle([a.point, b.point, c.point], obstacle.margin)
+    .leads_into(walk, cell(floors.grid, column, row))
+
+  claim walk.a * a.height + walk.b * b.height + walk.c * c.height
+    <= (floors.floor_at(column, row) - obstacle.clearance) * (walk.a + walk.b + walk.c)
+
+  face = faces.face_of(corners, obstacle.margin)
+  area = cell(floors.grid, column, row)
+  altitude = floors.floor_at(column, row) - obstacle.clearance
+  touching.touches_by(face.outline(), walk, area)
+  no_cell_is_too_low(floors, obstacle, column, row)
+  if face.starts_above(walk, altitude) { faces.rises_by(face, walk, area, altitude) }
 }
 
 // The same from a pilot's side, without the definition of touching. Wherever one stands within the
@@ -39,6 +73,20 @@ pub proof fn no_corner_is_flattered(
 
   claim floors.floor_at(column, row) >= corner.height + obstacle.clearance
 
+  if obstacle.shape is :terrain(corners) and obstacle.top is :sloped {
+    a = Int(corners[0] == corner)
+    b = Int(corners[0] != corner and corners[1] == corner)
+    no_slope_is_flattered(
+      floors,
+      obstacle,
+      corners,
+      Walk { a, b, c: 1 - a - b, dx, dy },
+      column,
+      row,
+    )
+    return
+  }
+
   if obstacle.shape is :terrain([a, b, c]) {
     touching.touches_near_a_corner(
       wide_triangle([a.point, b.point, c.point], obstacle.margin),
@@ -64,6 +112,8 @@ pub proof fn no_corner_is_flattered(
       area,
     )
   }
+
+  no_cell_is_too_low(floors, obstacle, column, row)
 }
 
 // A cell's source touches it, and its floor is the lowest whole step that clears that source.
@@ -75,18 +125,32 @@ pub proof fn each_cell_names_what_set_it(floors: Floors, column: Int, row: Int) 
   claim floors.obstacles.get(floors.source_at(column, row)) is some(source)
     and source.touches(cell(floors.grid, column, row))
     and floor % floors.step == 0
-    and not source.shape.stays_under(floor - floors.step - source.clearance)
+    and not source.stays_under(
+      cell(floors.grid, column, row),
+      floor - floors.step - source.clearance,
+    )
+
+  the_floor_rounds_its_peak(floors, column, row)
+  source = floors.obstacles[floors.source_at(column, row)]
+  stays_under_from_its_height(
+    source,
+    cell(floors.grid, column, row),
+    floor - floors.step - source.clearance,
+  )
 }
 
-// Of the obstacles that touch a cell, its source needs the greatest altitude before rounding. Of
-// several that need the same, it has the first name.
+// Of the obstacles that touch a cell, its source needs the greatest altitude there, before it's
+// rounded to a step. Of several that need the same, it has the first name.
 pub proof fn the_highest_is_named(floors: Floors, other: Obstacle, column: Int, row: Int) {
-  require floors.grid.has_cell(column, row), floors.obstacles.has(other)
-  require other.touches(cell(floors.grid, column, row))
+  spec area = cell(floors.grid, column, row)
+
+  require floors.grid.has_cell(column, row), floors.obstacles.has(other), other.touches(area)
 
   claim floors.obstacles.get(floors.source_at(column, row)) is some(source)
-    and source.required_altitude() >= other.required_altitude()
-    and (source.required_altitude() > other.required_altitude() or source.name <= other.name)
+    and source.altitude_for(area) >= other.altitude_for(area)
+    and (source.altitude_for(area) > other.altitude_for(area) or source.name <= other.name)
+
+  the_floor_rounds_its_peak(floors, column, row)
 }
 
 // No floor rests on ground that wasn't given. Under every cell there's a ground or a triangle from
@@ -97,7 +161,21 @@ pub proof fn each_floor_rests_on_land(floors: Floors, column: Int, row: Int) {
   claim any land in floors.obstacles {
     land.shape is :ground(_) | :terrain(_)
       and land.touches(cell(floors.grid, column, row))
-      and land.shape.stays_under(floors.floor_at(column, row) - land.clearance)
+      and land.stays_under(
+        cell(floors.grid, column, row),
+        floors.floor_at(column, row) - land.clearance,
+      )
+  }
+
+  prove every land in floors.obstacles {
+    if land.touches(cell(floors.grid, column, row)) {
+      land.stays_under(
+        cell(floors.grid, column, row),
+        floors.floor_at(column, row) - land.clearance,
+      )
+    }
+  } by {
+    no_cell_is_too_low(floors, land, column, row)
   }
 }
 
@@ -112,4 +190,20 @@ pub proof fn order_changes_no_cell(one: Floors, other: Floors, column: Int, row:
   claim one.obstacles.get(one.source_at(column, row))
     == other.obstacles.get(other.source_at(column, row))
   claim one.floor_at(column, row) == other.floor_at(column, row)
+
+  the_floor_rounds_its_peak(one, column, row)
+  the_floor_rounds_its_peak(other, column, row)
+}
+
+// Making any of the triangles sloped never raises a floor.
+pub proof fn sloping_raises_no_floor(before: Floors, after: Floors, column: Int, row: Int) {
+  require before.grid == after.grid, before.step == after.step, before.grid.has_cell(column, row)
+  require every obstacle in after.obstacles {
+    before.obstacles.has(obstacle) or before.obstacles.has(Obstacle { ..obstacle, top: :level })
+  }
+
+  claim after.floor_at(column, row) <= before.floor_at(column, row)
+
+  the_floor_rounds_its_peak(before, column, row)
+  the_floor_rounds_its_peak(after, column, row)
 }

@@ -3,15 +3,16 @@
 // Level obstacles are drawn from the highest rank down, and a cell keeps the first that touches it.
 // So each cell is written once, and an obstacle that's hidden by others costs only a few tests of
 // bits. Strips of rows are drawn on all cores. raising.stet adds the slopes.
-part floor_rules, land, raising, proofs/floors, proofs/land
+part floor_rules, land, raising, proofs/floors, proofs/land, proofs/raising
 
 import parallel
+import ./faces { Face }
 import ./grid { Grid, Span }
 import ./interior
-import ./obstacles { Obstacle, is_ranked, ranked }
+import ./obstacles { Obstacle, is_ranked, ranked, stays_under_from_its_height }
 import ./slopes { Slope }
 import ./space { Margin, Outline, Point, Spot, Step, max_number }
-import ./touching { Area, cell, polygon_touches, wide_edge, wide_triangle }
+import ./touching { Area, Walk, area_of, cell, polygon_touches, wide_edge, wide_triangle }
 import ./vacancies { Vacancies, drawn }
 import ./widened { Widened }
 
@@ -33,16 +34,35 @@ pub type Floors {
   cells: Cells,
 }
   claim is_ranked(@obstacles) and @cells.size() == @grid.columns.count * @grid.rows.count
-  claim if @cells is :level(sources) {
-    every index, source in sources { is_first_to_touch(@obstacles, source, cell_at(@grid, index)) }
+  claim every index in 0..@cells.size() {
+    is_peak_of(@obstacles, @cells.peak(index), cell_at(@grid, index))
   }
   claim has_land_in(@obstacles, @grid, @grid.rows.all())
 
-// Whether an obstacle touches the area, and none before it does.
+// Whether the peak's source touches the area, and has that height there.
+spec fn is_on_its_source(obstacles: [Obstacle], peak: Peak, area: Area) -> Bool {
+  peak.source < obstacles.size
+    and obstacles[peak.source].touches(area)
+    and obstacles[peak.source].height_for(area)
+      == obstacles[peak.source].shape.highest() - peak.drop
+}
+
+// Whether no obstacle that touches the area beats the peak there.
+spec fn is_peak_of(obstacles: [Obstacle], peak: Peak, area: Area) -> Bool {
+  is_on_its_source(obstacles, peak, area) and every other in obstacles {
+    not (other.touches(area) and other.beats(obstacles[peak.source], area))
+  }
+}
+
+spec fn is_level_at(obstacle: Obstacle, area: Area) -> Bool {
+  obstacle.top is :level and obstacle.touches(area)
+}
+
+// Whether a level obstacle touches the area, and none before it does.
 spec fn is_first_to_touch(obstacles: [Obstacle], source: Int, area: Area) -> Bool {
   0 <= source < obstacles.size
-    and obstacles[source].touches(area)
-    and every earlier in 0..source { not obstacles[earlier].touches(area) }
+    and is_level_at(obstacles[source], area)
+    and every earlier in 0..source { not is_level_at(obstacles[earlier], area) }
 }
 
 spec fn cell_at(grid: Grid, index: Int) -> Area {
@@ -273,6 +293,9 @@ fn draw_levels(
     and cells.size == (rows.end - rows.first) * grid.columns.count
   proved require are_bounds_of(bounds, obstacles, grid)
 
+  claim result.grid == grid and result.rows == rows and result.owns(cells)
+  claim result.shows(cells, obstacles, obstacles.size)
+
   var strip = Strip { grid, rows, vacancies: Vacancies(cells.size) }
   for index, each in bounds {
     invariant strip.shows(cells, obstacles, index)
@@ -301,6 +324,11 @@ fn draw_strip(grid: Grid, rows: Span, obstacles: [Obstacle], bounds: [Bounds], e
 }
 
 fn draw_sources(grid: Grid, obstacles: [Obstacle], bounds: [Bounds]) -> List<u32> {
+  proved require are_bounds_of(bounds, obstacles, grid)
+
+  claim result.size == grid.columns.count * grid.rows.count
+  claim every index, source in result { is_first_to_touch(obstacles, source, cell_at(grid, index)) }
+
   width = grid.columns.count
   height = grid.rows.count.ceil_div(max_strips)
   var sources = List.filled(grid.cell_count(), u32(0))
@@ -333,6 +361,7 @@ pub fn Floors.new(grid: Grid, step: Step, take unranked: List<Obstacle>) -> Floo
     :sloped(draw_peaks(grid, obstacles, bounds))
   }
 
+  proof every_cell_has_its_peak(cells, obstacles, grid)
   Floors { grid, step, obstacles, cells }
 }
 

@@ -1,5 +1,6 @@
 // What stands on the land, the floor that each obstacle needs, and which one a cell is named for.
-import ./space { Clearance, Height, Margin, Outline, Point, Spot, Step }
+import ./faces { Face, face_of }
+import ./space { Clearance, Height, Margin, Outline, Point, Spot, Step, max_number }
 import ./touching { Area, WideTriangle, polygon_touches }
 
 pub type Shape =
@@ -49,6 +50,46 @@ pub fn Shape.highest(self) -> Height {
     :mast(tip) => tip.height
     :zone(_, top) => top
   }
+}
+
+pub spec fn Obstacle.slope(self) -> Face? {
+  if @top is :sloped and @shape is :terrain(corners) { face_of(corners, @margin) } else { none }
+}
+
+// Whether no part of the obstacle that counts for the area is above the altitude.
+pub spec fn Obstacle.stays_under(self, area: Area, altitude: Int) -> Bool {
+  if @slope() is some(face) {
+    not face.rises_above(area, altitude)
+  } else {
+    @shape.stays_under(altitude)
+  }
+}
+
+// The obstacle's height for an area that it touches.
+pub spec fn Obstacle.height_for(self, area: Area) -> Int {
+  opaque
+
+  claim -max_number <= result <= @shape.highest()
+  claim if @top is :level { result == @shape.highest() }
+
+  if @slope() is some(face) { face.height_near(area) } else { @shape.highest() }
+}
+
+// That's the lowest whole height that it stays under.
+pub proof fn stays_under_from_its_height(obstacle: Obstacle, area: Area, altitude: Int) {
+  require obstacle.touches(area)
+
+  claim obstacle.stays_under(area, altitude) == (altitude >= obstacle.height_for(area))
+
+  if obstacle.slope() is some(face) { faces.rises_to_its_height(face, area, altitude) }
+}
+
+pub spec fn Obstacle.altitude_for(self, area: Area) -> Int { @height_for(area) + @clearance }
+
+// Of two obstacles that touch a cell, the one that beats the other there sets it.
+pub spec fn Obstacle.beats(self, other: Obstacle, area: Area) -> Bool {
+  (mine, theirs) = (@altitude_for(area), other.altitude_for(area))
+  mine > theirs or (mine == theirs and @name < other.name)
 }
 
 // The lowest altitude that clears all of the obstacle, before it's rounded to a step.

@@ -83,8 +83,9 @@ pub proof fn a_safe_route_keeps_its_distance(
       every obstacle in floors.obstacles {
         area = cell(floors.grid, column, row)
         if now.is_over(from, to, area) and obstacle.touches(area) {
-          obstacle.shape.stays_under(
-            now.between(from.height, to.height).floor_div(now.scale()) - obstacle.clearance
+          obstacle.stays_under(
+            area,
+            now.between(from.height, to.height).floor_div(now.scale()) - obstacle.clearance,
           )
         }
       }

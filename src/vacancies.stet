@@ -67,6 +67,11 @@ pub inline fn Vacancies.has_any(self, first: Int, end: Int) -> Bool {
 
 // The first vacant cell from `first` to just before `end`.
 pub inline fn Vacancies.first_in(self, first: Int, end: Int) -> Int? {
+  proved require first >= 0 and (first >= end or end <= @is_vacant.size)
+
+  claim if result is some(cell) { first <= cell < end and @is_vacant[cell] }
+  claim every cell in first..(result else end) { not @is_vacant[cell] }
+
   if first >= end { return none }
   for word in first >> 6..((end - 1) >> 6) + 1 {
     bits = @words[word] & mask(word, first, end)
@@ -78,6 +83,10 @@ pub inline fn Vacancies.first_in(self, first: Int, end: Int) -> Int? {
 
 // Stops a vacant cell from being vacant, without giving it a source.
 pub inline fn Vacancies.close(edit self, cell: Int) {
+  proved require 0 <= cell < @is_vacant.size and @is_vacant[cell]
+
+  claim @is_vacant == (old @is_vacant).with_item_at(cell, false)
+
   @words[cell >> 6] &= ~(u64(1) << (cell & 63))
   @count -= 1
   @is_vacant = proof_only(@is_vacant.with_item_at(cell, false))

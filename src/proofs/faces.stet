@@ -11,6 +11,19 @@ pub spec fn Face.lowest(self) -> Int { min(@a.height, min(@b.height, @c.height))
 
 pub spec fn Face.highest(self) -> Int { max(@a.height, max(@b.height, @c.height)) }
 
+// Comes down from an altitude for as long as the face stays under it.
+spec fn Face.height_from(self, area: Area, altitude: Int) -> Int {
+  require altitude >= @lowest()
+  decreases altitude - @lowest()
+
+  claim @lowest() <= result <= altitude
+  claim result == altitude or not @rises_above(area, result)
+  claim result == @lowest() or @rises_above(area, result - 1)
+
+  if altitude == @lowest() or @rises_above(area, altitude - 1) { return altitude }
+  @height_from(area, altitude - 1)
+}
+
 proof fn starts_between_its_corners(face: Face, walk: Walk, altitude: Int) {
   require face.outline().allows(walk)
 
@@ -61,6 +74,15 @@ pub proof fn rises_above_lower(face: Face, area: Area, altitude: Int, lower: Int
     mul_monotonic(lower, altitude, walk.a + walk.b + walk.c)
     rises_by(face, walk, area, lower)
   }
+}
+
+pub proof fn rises_to_its_height(face: Face, area: Area, altitude: Int) {
+  require face.outline().touches(area)
+
+  claim face.rises_above(area, altitude) == (altitude < face.height_near(area))
+
+  rises_above_lower(face, area, face.height_near(area) - 1, altitude)
+  rises_above_lower(face, area, altitude, face.height_near(area))
 }
 
 pub spec fn Face.has_corner(self, spot: Spot) -> Bool { spot == @a or spot == @b or spot == @c }

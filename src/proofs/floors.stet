@@ -223,7 +223,8 @@ proof fn runs_and_edges_make_the_polygon(
   }
 }
 
-// Whether each cell has the first of `count` obstacles that touches it, or is vacant if none does.
+// Whether each cell has the first level one of `count` obstacles that touches it, or is vacant if
+// none does.
 spec fn Strip.shows(self, cells: [u32], obstacles: [Obstacle], count: Int) -> Bool {
   require 0 <= count <= obstacles.size
 
@@ -232,7 +233,7 @@ spec fn Strip.shows(self, cells: [u32], obstacles: [Obstacle], count: Int) -> Bo
     if @vacancies.source(cells, index) is some(source) {
       is_first_to_touch(obstacles, source, area)
     } else {
-      every earlier in 0..count { not obstacles[earlier].touches(area) }
+      every earlier in 0..count { not is_level_at(obstacles[earlier], area) }
     }
   }
 }
