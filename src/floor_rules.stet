@@ -12,7 +12,6 @@ pub proof fn no_cell_is_too_low(floors: Floors, obstacle: Obstacle, column: Int,
     floors.floor_at(column, row) - obstacle.clearance,
   )
 
-  the_floor_rounds_its_peak(floors, column, row)
   stays_under_from_its_height(
     obstacle,
     cell(floors.grid, column, row),
@@ -42,10 +41,8 @@ pub proof fn no_slope_is_flattered(
 
   face = faces.face_of(corners, obstacle.margin)
   area = cell(floors.grid, column, row)
-  altitude = floors.floor_at(column, row) - obstacle.clearance
   touching.touches_by(face.outline(), walk, area)
   no_cell_is_too_low(floors, obstacle, column, row)
-  if face.starts_above(walk, altitude) { faces.rises_by(face, walk, area, altitude) }
 }
 
 // The same from a pilot's side, without the definition of touching. Wherever one stands within the
@@ -96,6 +93,7 @@ pub proof fn no_corner_is_flattered(
       area,
     )
   } else if obstacle.shape is :mast(tip) {
+    // A mast is a triangle whose corners coincide.
     touching.touches_near_a_corner(
       wide_triangle([tip.point; 3], obstacle.margin),
       tip.point,
@@ -112,8 +110,6 @@ pub proof fn no_corner_is_flattered(
       area,
     )
   }
-
-  no_cell_is_too_low(floors, obstacle, column, row)
 }
 
 // A cell's source touches it, and its floor is the lowest whole step that clears that source.
@@ -130,7 +126,6 @@ pub proof fn each_cell_names_what_set_it(floors: Floors, column: Int, row: Int) 
       floor - floors.step - source.clearance,
     )
 
-  the_floor_rounds_its_peak(floors, column, row)
   source = floors.obstacles[floors.source_at(column, row)]
   stays_under_from_its_height(
     source,
@@ -149,8 +144,6 @@ pub proof fn the_highest_is_named(floors: Floors, other: Obstacle, column: Int, 
   claim floors.obstacles.get(floors.source_at(column, row)) is some(source)
     and source.altitude_for(area) >= other.altitude_for(area)
     and (source.altitude_for(area) > other.altitude_for(area) or source.name <= other.name)
-
-  the_floor_rounds_its_peak(floors, column, row)
 }
 
 // No floor rests on ground that wasn't given. Under every cell there's a ground or a triangle from

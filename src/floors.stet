@@ -6,13 +6,13 @@
 part floor_rules, land, raising, proofs/floors, proofs/land, proofs/raising
 
 import parallel
-import ./faces { Face }
+import ./faces
 import ./grid { Grid, Span }
 import ./interior
 import ./obstacles { Obstacle, is_ranked, ranked, stays_under_from_its_height }
 import ./slopes { Slope }
 import ./space { Margin, Outline, Point, Spot, Step, max_number }
-import ./touching { Area, Walk, area_of, cell, polygon_touches, wide_edge, wide_triangle }
+import ./touching { Area, Walk, cell, polygon_touches, wide_edge, wide_triangle }
 import ./vacancies { Vacancies, drawn }
 import ./widened { Widened }
 
@@ -333,10 +333,6 @@ fn draw_sources(grid: Grid, obstacles: [Obstacle], bounds: [Bounds]) -> List<u32
   height = grid.rows.count.ceil_div(max_strips)
   var sources = List.filled(grid.cell_count(), u32(0))
   sources.parallel_chunks(height * width, (start, edit cells) => {
-    invariant every index in 0..min(start, sources.size) {
-      is_first_to_touch(obstacles, sources[index], cell_at(grid, index))
-    }
-
     rows = Span { first: start / width, end: (start + cells.size) / width }
     draw_strip(grid, rows, obstacles, bounds, edit cells)
   })

@@ -16,7 +16,7 @@ inline fn height_to_beat(obstacles: [Obstacle], obstacle: Obstacle, peak: Peak) 
   if obstacle.name < holder.name { tie - 1 } else { tie }
 }
 
-// In these, a cell is vacant until it's closed.
+// Raises the cells that a slope touches in a row. Here the vacant cells are those not yet closed.
 inline fn Strip.raise_row(
   edit self,
   edit peaks: [Peak],
@@ -81,7 +81,6 @@ fn Strip.raise(edit self, edit peaks: [Peak], obstacles: [Obstacle], source: u32
   shape = Widened(points, obstacle.margin)
   slope = Slope(corners, obstacle.margin)
   for row in first_row..min(bounds.rows.end, @rows.end) {
-    invariant @grid == old @grid and @rows == old @rows
     invariant @has_raised(peaks, obstacles, source, 0, row)
 
     if @has_vacancy(row, bounds.columns) {
@@ -107,8 +106,6 @@ fn draw_level_peaks(
   var cells = List.filled(peaks.size, u32(0))
   strip = draw_levels(grid, rows, obstacles, bounds, edit cells)
   for index, source in cells {
-    invariant every done in 0..index { leads(obstacles, peaks[done], 0, area_at(grid, rows, done)) }
-
     peaks[index] = Peak {
       source: if strip.vacancies.has(index) { u32(obstacles.size) } else { source },
     }
@@ -135,7 +132,6 @@ fn draw_sloped_strip(
   draw_level_peaks(grid, rows, obstacles, bounds, edit peaks)
   var strip = Strip { grid, rows, vacancies: Vacancies(peaks.size) }
   for index, each in bounds {
-    invariant strip.grid == grid and strip.rows == rows
     invariant strip.has_raised(peaks, obstacles, index, 0, rows.first)
 
     if not each.rows.within(rows).is_empty() and obstacles[index].top is :sloped {

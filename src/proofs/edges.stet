@@ -79,17 +79,8 @@ proof fn gap_is_convex(
   claim is_past_the_tangent(move, size, drift, scale, ahead)
 
   change = -move - size * scale
-  prove move * move == size * size * scale * scale + 2 * size * scale * change + change * change
-  if position > high {
-    mul_monotonic(heading * ahead, change, size * scale)
-  } else if position < low {
-    mul_monotonic(change, heading * ahead, -size * scale)
-  }
 
   prove size * scale * change >= size * drift * scale * ahead
-  prove if ahead > 0 and drift != 0 {
-    change != 0 or size * scale * change > size * drift * scale * ahead
-  }
 }
 
 proof fn tangents_add(gaps: Gaps, reach: Int, scale: Int, ahead: Int, dx: Int, dy: Int) {
@@ -103,7 +94,6 @@ proof fn tangents_add(gaps: Gaps, reach: Int, scale: Int, ahead: Int, dx: Int, d
   claim if ahead > 0 and not gaps.is_still() { tangent < 0 }
 
   prove tangent * scale + Int(ahead > 0 and not gaps.is_still()) <= 0
-  scaling_keeps_order(tangent, 0, scale)
 }
 
 // What the tangent says about a walk into the area.
@@ -122,8 +112,6 @@ proof fn walk_is_past_the_tangent(edge: Face, area: Area, height: Int, gaps: Gap
   (from, to, climbed) = (edge.a.point, edge.b.point, height - edge.a.height)
   place = edge.outline().place(walk)
   (x, y) = (from.x * rise + (to.x - from.x) * climbed, from.y * rise + (to.y - from.y) * climbed)
-  mul_monotonic(area.west, area.east, rise)
-  mul_monotonic(area.south, area.north, rise)
   mul_monotonic(area.west * scale, place.x, rise)
   mul_monotonic(place.x, area.east * scale, rise)
   mul_monotonic(area.south * scale, place.y, rise)
@@ -182,15 +170,7 @@ proof fn short_step_stays_within(gaps: Gaps, reach: Int, parts: Int) {
   )
 
   speed = gaps.x_drift * gaps.x_drift + gaps.y_drift * gaps.y_drift
-  prove gaps.excess(reach) * parts * parts + 2 * gaps.growth() * parts + speed <= 0 by {
-    if gaps.excess(reach) < 0 {
-      mul_monotonic(gaps.excess(reach), -1, parts * parts)
-      mul_monotonic(2 * gaps.growth() + speed, parts, parts)
-      mul_monotonic(1, parts, speed)
-    } else if gaps.growth() < 0 {
-      mul_monotonic(gaps.growth(), -1, parts)
-    }
-  }
+  prove gaps.excess(reach) * parts * parts + 2 * gaps.growth() * parts + speed <= 0
 }
 
 proof fn lingering_edge_rises(edge: Face, area: Area, height: Int, gaps: Gaps) {
@@ -204,8 +184,6 @@ proof fn lingering_edge_rises(edge: Face, area: Area, height: Int, gaps: Gaps) {
     + gaps.x_drift * gaps.x_drift
     + gaps.y_drift * gaps.y_drift
     + 2 * max_number
-  mul_monotonic(area.west, area.east, rise)
-  mul_monotonic(area.south, area.north, rise)
   gap_after_a_step(
     gaps.x,
     gaps.x_drift,

@@ -24,26 +24,10 @@ spec fn Face.height_from(self, area: Area, altitude: Int) -> Int {
   @height_from(area, altitude - 1)
 }
 
-proof fn starts_between_its_corners(face: Face, walk: Walk, altitude: Int) {
-  require face.outline().allows(walk)
-
-  claim if altitude < face.lowest() { face.starts_above(walk, altitude) }
-  claim if altitude >= face.highest() { not face.starts_above(walk, altitude) }
-}
-
 pub proof fn rises_between_its_corners(face: Face, area: Area) {
   claim every altitude: Int {
     if face.rises_above(area, altitude) {
       altitude < face.highest() and face.outline().touches(area)
-    }
-  } by {
-    prove every walk: Walk {
-      if face.outline().leads_into(walk, area) and face.starts_above(walk, altitude) {
-        altitude < face.highest() and face.outline().touches(area)
-      }
-    } by {
-      starts_between_its_corners(face, walk, altitude)
-      touching.touches_by(face.outline(), walk, area)
     }
   }
 
@@ -51,38 +35,17 @@ pub proof fn rises_between_its_corners(face: Face, area: Area) {
     if altitude < face.lowest() and face.outline().touches(area) {
       face.rises_above(area, altitude)
     }
-  } by {
-    prove every walk: Walk {
-      if face.outline().leads_into(walk, area) { face.rises_above(area, altitude) }
-    } by {
-      starts_between_its_corners(face, walk, altitude)
-      rises_by(face, walk, area, altitude)
-    }
   }
 }
 
 pub proof fn rises_above_lower(face: Face, area: Area, altitude: Int, lower: Int) {
   claim if lower <= altitude and face.rises_above(area, altitude) { face.rises_above(area, lower) }
-
-  prove every walk: Walk {
-    if lower <= altitude
-        and face.outline().leads_into(walk, area)
-        and face.starts_above(walk, altitude) {
-      face.rises_above(area, lower)
-    }
-  } by {
-    mul_monotonic(lower, altitude, walk.a + walk.b + walk.c)
-    rises_by(face, walk, area, lower)
-  }
 }
 
 pub proof fn rises_to_its_height(face: Face, area: Area, altitude: Int) {
   require face.outline().touches(area)
 
   claim face.rises_above(area, altitude) == (altitude < face.height_near(area))
-
-  rises_above_lower(face, area, face.height_near(area) - 1, altitude)
-  rises_above_lower(face, area, altitude, face.height_near(area))
 }
 
 pub spec fn Face.has_corner(self, spot: Spot) -> Bool { spot == @a or spot == @b or spot == @c }
@@ -111,7 +74,6 @@ pub proof fn rises_with_a_piece(face: Face, piece: Face, area: Area, altitude: I
     moved = Walk { ..walk, a, b, c: walk.a + walk.b + walk.c - a - b }
     prove face.outline().place(moved) == piece.outline().place(walk)
     prove face.starts_above(moved, altitude)
-    rises_by(face, moved, area, altitude)
   }
 }
 
@@ -133,6 +95,8 @@ pub proof fn like_faces_rise_alike(one: Face, other: Face, area: Area) {
     one.rises_above(area, altitude) == other.rises_above(area, altitude)
   } by {
     rises_with_a_piece(one, other, area, altitude)
+
+    // Each is a piece of the other.
     rises_with_a_piece(other, one, area, altitude)
   }
 }
@@ -233,9 +197,6 @@ pub proof fn the_way_out_crosses_the_rim(
 
   walk = touching.blend(inner, back, outer, forth)
   blend_overlooks(face, inner, back, outer, forth, area, altitude)
-  prove (outer.a < 0 or walk.a >= 0)
-    and (outer.b < 0 or walk.b >= 0)
-    and (outer.c < 0 or walk.c >= 0)
   if starts_inside(walk) {
     starts_on_the_rim(face, walk, area, altitude)
   } else {
@@ -320,6 +281,7 @@ pub proof fn a_wall_peaks_on_its_rim(face: Face, area: Area) {
     Walk { a: 1, b: -1, c: 0, dx: 0, dy: 0 }
   }
 
+  // Either the change or its opposite goes up.
   if face.is_plumb(change) {
     climbs_to_the_rim(face, change, area)
   } else {

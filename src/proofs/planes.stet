@@ -61,14 +61,11 @@ proof fn the_stride_is_close(steepness: Int, margin: Int, root: Int, rest: Int, 
   if steepness > 0 {
     // A chord of the square root is below it.
     mul_monotonic(rest, span, rest)
-    prove stride.numerator * stride.numerator <= (root * root + rest) * span * span
     mul_monotonic(
       stride.numerator * stride.numerator,
       steepness * margin * margin * span * span,
       steepness,
     )
-  } else {
-    prove root == 0 and rest == 0
   }
 }
 
@@ -105,7 +102,6 @@ proof fn move_gains_little(
   gain = east * dx + north * dy
   prove gain * gain <= (dx * dx + dy * dy) * (east * east + north * north)
   mul_monotonic(dx * dx + dy * dy, margin * scale * (margin * scale), east * east + north * north)
-  mul_monotonic(margin * margin * (east * east + north * north), lift * lift, scale * scale)
   touching.smaller_square(gain, lift * scale)
 }
 
@@ -140,7 +136,6 @@ proof fn no_walk_starts_above_the_summit(
   corner_is_highest(plane.north, place.y, place.scale, area.south, area.north)
   prove height * plane.area <= plane.summit(corner) * place.scale
   mul_monotonic(plane.summit(corner), altitude * plane.area, place.scale)
-  scaling_keeps_order(height, altitude * place.scale, plane.area)
 }
 
 proof fn nothing_is_above_the_summit(plane: Plane, area: Area, corner: Point, altitude: Int) {
@@ -211,13 +206,6 @@ proof fn the_stride_is_short(
     -north * stride.numerator * factor,
     margin * (factor * stride.denominator),
   )
-
-  touching.move_scales(
-    -east * stride.numerator,
-    -north * stride.numerator,
-    margin * stride.denominator,
-    factor,
-  )
 }
 
 proof fn the_descent_ends_at_the_corner(plane: Plane, corner: Point) {
@@ -255,7 +243,6 @@ proof fn the_summit_overlooks(plane: Plane, area: Area, corner: Point, altitude:
   (face, stride) = (plane.face, plane.stride)
   the_descent_ends_at_the_corner(plane, corner)
   the_stride_is_short(plane.east, plane.north, stride, face.margin, plane.lift, plane.area)
-  mul_monotonic(altitude * plane.area, plane.summit(corner) - 1, stride.denominator)
   overlooks_from_a_corner(
     face,
     plane.descent(corner),

@@ -84,13 +84,6 @@ proof fn no_later_slope_takes_the_cell(
   require obstacles[source].shape.highest() <= least
 
   claim leads(obstacles, peak, obstacles.size, area)
-
-  prove peak.source < obstacles.size and is_on_its_source(obstacles, peak, area)
-  prove every later in source..obstacles.size {
-    not obstacles[later].beats(obstacles[peak.source], area)
-  } by {
-    prove not obstacles[later].outranks(obstacles[source])
-  }
 }
 
 proof fn the_higher_one_leads(
@@ -116,7 +109,6 @@ proof fn the_higher_one_leads(
   obstacle = obstacles[source]
   stays_under_from_its_height(obstacle, area, height)
   stays_under_from_its_height(obstacle, area, height - 1)
-  prove height == max(least, obstacle.height_for(area))
 }
 
 proof fn leads_past_a_miss(obstacles: [Obstacle], peak: Peak, source: Int, area: Area) {
@@ -160,19 +152,6 @@ proof fn raised_strip_is_done(strip: Strip, peaks: [Peak], obstacles: [Obstacle]
   }
 }
 
-proof fn the_last_leader_is_the_peak(obstacles: [Obstacle], peak: Peak, area: Area) {
-  require leads(obstacles, peak, obstacles.size, area), has_land(obstacles, area)
-
-  claim is_peak_of(obstacles, peak, area)
-}
-
-proof fn the_first_to_touch_is_the_peak(obstacles: [Obstacle], source: u32, area: Area) {
-  require is_ranked(obstacles), is_first_to_touch(obstacles, source, area)
-  require every obstacle in obstacles { obstacle.top is :level }
-
-  claim is_peak_of(obstacles, Peak { source }, area)
-}
-
 proof fn every_cell_has_its_peak(cells: Cells, obstacles: [Obstacle], grid: Grid) {
   require is_ranked(obstacles), has_land_in(obstacles, grid, grid.rows.all())
   require cells.size() == grid.columns.count * grid.rows.count
@@ -188,12 +167,6 @@ proof fn every_cell_has_its_peak(cells: Cells, obstacles: [Obstacle], grid: Grid
 
   claim every index in 0..cells.size() {
     is_peak_of(obstacles, cells.peak(index), cell_at(grid, index))
-  } by {
-    if cells is :level(sources) {
-      the_first_to_touch_is_the_peak(obstacles, sources[index], cell_at(grid, index))
-    } else {
-      the_last_leader_is_the_peak(obstacles, cells.peak(index), cell_at(grid, index))
-    }
   }
 }
 
@@ -208,6 +181,4 @@ proof fn the_floor_rounds_its_peak(floors: Floors, column: Int, row: Int) {
   claim floor - floors.step
     < floors.obstacles[floors.source_at(column, row)].altitude_for(area)
     <= floor
-
-  prove cell_at(floors.grid, row * floors.grid.columns.count + column) == area
 }

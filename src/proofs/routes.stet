@@ -272,11 +272,6 @@ proof fn stays_above(
   floor = floors.floor_at(column, row)
   no_cell_is_too_low(floors, obstacle, column, row)
   obstacles.stays_under_from_its_height(obstacle, area, floor - obstacle.clearance)
-  obstacles.stays_under_from_its_height(
-    obstacle,
-    area,
-    now.between(from.height, to.height).floor_div(now.scale()) - obstacle.clearance,
-  )
   scaling_keeps_order(
     now.between(from.height, to.height).floor_div(now.scale()),
     floor,

@@ -61,6 +61,7 @@ proof fn the_highest_edge_decides(
 
   claim face.ends_at(area, least, third)
 
+  // No edge rises above the last height, and unless that's `least`, one of them set it.
   faces.rises_with_a_piece(edges[0].face(), faces.edge(face.a, face.b, face.margin), area, third)
   faces.rises_with_a_piece(edges[1].face(), faces.edge(face.b, face.c, face.margin), area, third)
   faces.rises_with_a_piece(edges[2].face(), faces.edge(face.c, face.a, face.margin), area, third)
