@@ -7,8 +7,8 @@ Makes a grid of the lowest acceptable altitudes over invented land, for an air t
 That saves grid.txt and picture.svg in tmp/island, and prints:
 
     Coastal: clear
-    Northern-Arrival: dip 1 on leg 2, from 29636,20045 to 29263,16500, at worst 382 below the floor of 3300 set by Hills-195
-    Northern-Arrival: dip 2 on leg 2, from 29090,14863 to 29078,14750, at worst 14 below the floor of 2700 set by Hills-157
+    Northern-Arrival: dip 1 on leg 2, from 29545,19181 to 29500,18750, at worst 50 below the floor of 3200 set by Hills-196
+    Northern-Arrival: dip 2 on leg 2, from 29454,18318 to 29447,18250, at worst 8 below the floor of 3100 set by Hills-193
     Overflight: clear
     Range-Shortcut: dip 3 on leg 1, from 46000,37878 to 49714,36428, at worst 635 below the floor of 6000 set by Gunnery-Range
 
@@ -34,11 +34,28 @@ Lines may come in any order, and `#` starts a comment. Numbers are whole, and at
 - Any shape may end with its own `margin=` and `clearance=`. Otherwise its kind must have them. A `ground` line always needs `clearance terrain`.
 - Ground is never guessed. With no `ground` line, a terrain triangle or its margin must touch every cell, or the scene is refused. Masts and zones don't count. A hole isn't noticed where other triangles touch all of its cells.
 - Each shape needs a name of its own, and so does each route.
-- A triangle counts as its highest corner. A route climbs or descends steadily between waypoints.
+- A route climbs or descends steadily between waypoints.
 - The last line must end with LF or CR LF like the others, or the scene is refused, since it may be cut short. A cut just after a newline can't be noticed.
 
+## Level and sloped triangles
+A triangle's top is level or sloped. Both kinds touch the same cells.
+
+- A **level** triangle counts as its highest corner, in every cell that it touches.
+- A **sloped** triangle is the flat face between its corners. Its height for a cell is that of its highest point within its margin of that cell, rounded up to a whole number. The face stops at its edges. If it has no area on the map it's a wall, and its upper edge counts.
+
+`top terrain sloped` or `top terrain level` sets every triangle's top, and with no such line they're level. A triangle may end with its own `top=sloped` or `top=level`, which wins. Masts and zones have no such choice.
+
+    grid 0,0 4x1 1000
+    step 100
+    margin terrain 0
+    clearance terrain 1000
+    top terrain sloped
+    terrain Ramp 0,0,0 0,1000,0 4000,500,2000
+
+That ramp rises to the east, and its floors are `1500:Ramp 2000:Ramp 2500:Ramp 3000:Ramp`. With `top=level` at the end of its line, all four are `3000:Ramp`. Where slopes cross, or one sinks under the ground, each cell goes to whichever is higher there, with its clearance.
+
 ## What it saves
-grid.txt repeats the `grid` and `step` lines. Then it has a line for each row from north to south, with `FLOOR:SOURCE` for each cell from west to east. The scene above gives:
+grid.txt repeats the `grid` and `step` lines. Then it has a line for each row from north to south, with `FLOOR:SOURCE` for each cell from west to east. The scene with Hill, Beacon and Range gives:
 
     grid 0,0 5x3 1000
     step 100
@@ -51,29 +68,35 @@ picture.svg shows the floors in up to 12 bands, with the routes, and their dips 
 Each file is replaced whole, the grid first. So a failed or killed run may leave a new grid beside an old picture.
 
 ## Speed
-The geometry is exact, in integers. Obstacles are drawn highest first on all cores, and each cell is written once. On four cores, a million triangles with a margin of 55 cells, on 4000 by 4000 cells and with 1,000 routes, take about 2 s and 400 MB. With no `ground` line, the terrain is first drawn by itself to look for holes, which adds about 0.2 s. The largest grid has a billion cells. At 40000 by 25000, it took 26 s and 4 GB, and made a file of 11 GB.
+The geometry is exact, in integers. Obstacles are drawn highest first on all cores, and with no slopes each cell is written once. On four cores, a million triangles with a margin of 55 cells, on 4000 by 4000 cells and with 1,000 routes, take about 2 s and 400 MB. With no `ground` line, the terrain is first drawn by itself to look for holes, which adds about 0.2 s. The largest grid has a billion cells. At 40000 by 25000, it took 26 s and 4 GB, and made a file of 11 GB.
+
+With slopes, a mesh of a hundred thousand triangles on 1000 by 1000 cells, with a margin of 20 cells, takes about 0.4 s. The million triangles above take about 3.5 s when they're sloped, in the same memory. A scene with any slope needs 8 bytes for each cell in place of 4, so the largest grid needs 8 GB.
+
+A slope is measured at each cell that it touches, unless the cell is already higher than its top. So many long, overlapping slopes are slower than a mesh. A hundred thousand slivers that each crossed half or all of the 1000 by 1000 cells took 15 to 30 s.
 
 ## What's proved, and what's tested
-The proofs about cells and routes start from the obstacles and routes that were read, and end at the floors and verdicts in memory. They cover all sizes, with or without ground, and places with fractional positions too.
+The proofs about cells and routes start from the obstacles and routes that were read, and end at the floors and verdicts in memory. They cover all sizes, with or without ground or slopes, and places with fractional positions too.
 
 Proved:
-- No cell is lower than any obstacle touching it plus that obstacle's clearance. That covers triangles, masts and zones with their margins, down to a graze at a single point.
-- Each cell's source touches it, and its floor is the lowest whole step that clears that source. So no cell is higher than it has to be.
-- A cell is named for the obstacle with the greatest height plus clearance of those that touch it. A tie goes to the first name in byte order.
+- No cell is lower than any obstacle touching it plus that obstacle's clearance. That covers triangles, masts and zones with their margins, down to a graze at a single point. A level shape counts whole. Of a sloped triangle, every point within its margin of the cell counts, so a slope never flatters.
+- Each cell's source touches it, and its floor is the lowest whole step that clears that source, or for a slope, the part of it within its margin of the cell. So no cell is higher than it has to be, and a slope's height is exact, for walls too.
+- Making triangles sloped never raises a floor.
+- A cell is named for the obstacle with the greatest height plus clearance there, of those that touch it. A tie goes to the first name in byte order.
 - Reordering obstacles that have different names changes no cell's floor or source.
-- A route is called clear exactly if all of it is on the grid and it's nowhere below the floor, between waypoints too. So it's also above every obstacle that touches a cell on its way, by that obstacle's clearance.
+- A route is called clear exactly if all of it is on the grid and it's nowhere below the floor, between waypoints too. So it's also above every obstacle that touches a cell on its way, by that obstacle's clearance. For a slope, that's the part within its margin of the cell.
 - Floors are made only if a ground was read, or a terrain triangle touches every cell. Otherwise they're refused, with the right count of bare cells and the right one as the first.
 - A scene that doesn't end with a newline is never accepted.
 - Nothing is saved unless the scene was accepted, and the files are only written by calls that replace them whole.
 
-The rules are stated in src/floor_rules.stet, src/land.stet, src/route_rules.stet, `Floors.new` in src/floors.stet, `check` in src/routes.stet and `read` in src/scene.stet. They rest on what "touches" means, which is defined in src/touching.stet and src/obstacles.stet. The tests check the same code against a separate version of that, which measures from every shape to every cell. src/proofs/ has the steps, which you needn't read.
+The rules are stated in src/floor_rules.stet, src/land.stet, src/route_rules.stet, `Floors.new` in src/floors.stet, `check` in src/routes.stet and `read` in src/scene.stet. They rest on what "touches" means, and how high a slope is near a cell, which are defined in src/touching.stet, src/faces.stet and src/obstacles.stet. The tests check the same code against a separate version of those, which measures from every shape to every cell. src/proofs/ has the steps, which you needn't read.
 
 Only tested:
-- Reading the scene: that each shape gets the numbers, margin and clearance that were written, that there's a ground only if a line gave it, and that mistakes and repeated names are refused.
+- Reading the scene: that each shape gets the numbers, margin, clearance and top that were written, that there's a ground only if a line gave it, and that mistakes and repeated names are refused.
 - Writing grid.txt, the report, the messages and the exit code. Random scenes go through the whole command, and its grid is compared with the plain version's.
+- That cutting a sloped triangle into smaller ones on the same face changes no floor.
 - That reordering the lines changes no byte of the output.
-- For a route that isn't clear, the details: where each dip starts and ends, how deep it is, and which waypoints are off the grid. Dips are compared with a plain version that flies each leg in tiny hops.
+- For a route that isn't clear, the details: where each dip starts and ends, how deep it is, which cell's floor and source it quotes, and which waypoints are off the grid. Dips are compared with a plain version that flies each leg in tiny hops.
 - The picture: that the legend gives each cell's floor for its color, that a pixel shows its highest cell, and where the marks go.
 - That a zone's memory doesn't grow with the number of rows that its edges cross.
 
-Checked as the program runs: overflow and indexes, wherever the compiler couldn't rule them out, and that every cell got a source once land was found under it. A failed check stops the run with exit code 101. It isn't proved that none ever fails, but the tests try the largest numbers that a scene allows.
+Checked as the program runs: overflow and indexes, wherever the compiler couldn't rule them out, the square root that the library gives for each slope, and, with no slopes, that every cell got a source once land was found under it. A failed check stops the run with exit code 101. It isn't proved that none ever fails, but the tests try the largest numbers that a scene allows.
