@@ -1,17 +1,18 @@
 # Notes
 
 ## Open questions
-None.
+- What should `--legs` say of a leg or a route that leaves the grid? The ticket has every line say "would be clear", but rule 5 forbids that, and a leg that touches no cell has no figure. So for now such a line says that it leaves the grid, and gives the highest floor of the part that's on it, if there is one.
 
 ## Rules that must always hold
 1. No cell is lower than any obstacle touching it plus the required clearance. An obstacle touches a cell if it comes within its margin of the cell, even at a single point. A slope never flatters: every point of a sloped triangle that's within its margin of a cell is under that cell's floor by at least its clearance.
 2. Heights always round upward to whole altitude steps, and by less than one step.
 3. Each cell names the obstacle that set it, and isn't a whole step higher than that obstacle needs there. So making a triangle sloped never raises a floor, and cutting it into smaller ones on the same face changes none.
-4. Reordering the input changes nothing in the grid, the picture or the report.
-5. A route is called clear only if all of it is on the grid and none of it is below the floor.
+4. Reordering the input changes nothing in the grid, the picture or the report, with or without `--legs`.
+5. A route is called clear only if all of it is on the grid and none of it is below the floor. Nor is a leg or a route that leaves the grid ever told that it would be clear at some altitude.
 6. A scene with a mistake in it is refused. No shape is skipped, and no margin or clearance is guessed.
 7. No floor rests on ground that the author didn't give: an accepted scene has a `ground` line, or terrain touching every cell.
 8. A scene that stops partway through a line is never accepted.
+9. A leg that's flown level at its figure from `--legs` has no dip, and flown 1 lower it has one.
 
 ## Other rules that a user would notice
 - A cell includes its edges and corners, so a shape or a route on a boundary touches the cells on both sides.
@@ -34,6 +35,9 @@ None.
 - Routes are reported in order of name. A dip is an unbroken part of one leg, so one that carries on past a waypoint is reported for each leg. Its ends are rounded down, and its depth up.
 - A dip quotes the floor and source of the cell where it's deepest. Among cells with the same rounded depth, that's the one with the greatest height plus clearance, and then the first name.
 - If a route leaves the grid, the part that's on it is still checked.
+- With `--legs`, each route's lines are followed by one for each leg and one for the whole route, even if it's clear or has only one leg. The option changes nothing else.
+- A leg's figure is the highest floor among the cells that it touches, whatever its waypoints' heights, and the whole route's is the highest of its legs'. Among cells with the same floor, the name comes from the one with the greatest height plus clearance, and then the first name.
+- A figure is a floor, so it may be over a billion, which is higher than a waypoint can be.
 - The picture's bands share out the floors that occur, so they needn't be equally tall. Past 1,000 cells a side, a pixel stands for a square of cells, and shows the highest: the one with the greatest height plus clearance, and then the first name.
 - The picture names the 30 highest masts and zones that set a floor in it. Names and dip numbers are never cut off at the map's edge, but those at the same place cover each other.
 - The grid and the picture are each replaced whole, the grid first.
