@@ -208,3 +208,26 @@ pub fn cell(obstacles: [Obstacle], step: Int, grid: Grid, column: Int, row: Int)
   while floor % step != 0 { floor += 1 }
   (floor, name)
 }
+
+// The highest floor among the cells that a path touches, and the name of its source.
+pub fn figure(obstacles: [Obstacle], step: Int, grid: Grid, path: [Spot]) -> (Int, Text)? {
+  var ranks = List<(Int, Int, Text)>()
+  for row in 0..grid.rows.count {
+    for column in 0..grid.columns.count {
+      legs = List.filled_by(path.size - 1, i => [path[i].point, path[i + 1].point])
+      if not legs.any(leg => touches(leg, 0, grid, column, row)) { continue }
+      (floor, name) = cell(obstacles, step, grid, column, row)
+      source = obstacles.first_where(each => each.name == name) else panic("it was named")
+      ranks.push((-floor, -needed(source, grid, column, row), name))
+    }
+  }
+
+  (rank, _, name) = try ranks.sorted().first()
+  (-rank, name)
+}
+
+pub fn leaves_grid(grid: Grid, path: [Spot]) -> Bool {
+  low = corners_of(grid, 0, 0)[0]
+  high = corners_of(grid, grid.columns.count - 1, grid.rows.count - 1)[2]
+  not path.all(spot => low.x <= spot.point.x <= high.x and low.y <= spot.point.y <= high.y)
+}

@@ -3,10 +3,10 @@
 // A leg is a straight line in all three dimensions. Progress along it is counted in ticks, which
 // are so short that the leg passes every whole x, y and altitude on a whole tick. So no sampling is
 // needed, and no rounding.
-part route_rules, proofs/routes
+part figures, route_rules, proofs/routes
 
 import ./floors { Floors, Peak, no_cell_is_too_low }
-import ./grid { Axis, Grid }
+import ./grid { Axis, Grid, Span }
 import ./obstacles { Obstacle }
 import ./space { Point, Spot }
 import ./touching { Area, Place, Walk, WideTriangle, cell }

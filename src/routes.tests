@@ -160,20 +160,93 @@ fn dips_by_hopping(floors: Floors, from: Spot, to: Spot) -> List<Dip> {
   dips
 }
 
-test "a leg's dips are those found by flying it in small hops" (seed: u64) {
-  var rng = random.new(seed)
-  grid = random_grid(edit rng, 5, 5)
-  obstacles = if each(false, true) {
+fn random_land(edit rng: random.Rng, grid: Grid, has_slopes: Bool) -> List<Obstacle> {
+  if has_slopes {
     random_sloped_obstacles(edit rng, grid)
   } else {
     random_obstacles(edit rng, grid)
   }
+}
 
+test "a leg's dips are those found by flying it in small hops" (seed: u64) {
+  var rng = random.new(seed)
+  grid = random_grid(edit rng, 5, 5)
+  obstacles = random_land(edit rng, grid, each(false, true))
   floors = Floors(grid, rng.between(1, 3), obstacles)
   for _ in 0..5 {
     from = random_spot(edit rng, grid)
     to = random_spot(edit rng, grid)
     expect check(floors, Route { name: "r", waypoints: [from, to] }).dips
       == dips_by_hopping(floors, from, to)
+  }
+}
+
+fn quoted(floors: Floors, figure: Figure) -> (Int, Text)? {
+  peak = try figure.peak
+  (floors.floor_of(peak), floors.obstacles[peak.source].name)
+}
+
+fn leg_floor(from: Spot, to: Spot, cell_size: Int = 20) -> Int? {
+  floors = one_high_cell(cell_size)
+  figures(floors, [from, to]).legs[0].peak.map(peak => floors.floor_of(peak))
+}
+
+test "a leg's figure counts a cell that it only grazes" {
+  expect leg_floor(spot(0, 20, 0), spot(20, 0, 0)) == 1000
+  expect leg_floor(spot(0, 21, 0), spot(20, 0, 0)) == 0
+  expect leg_floor(spot(10, 30, 0), spot(10, -30, 0)) == 1000
+}
+
+test "a leg that goes straight up has the figure of the cells at that place" {
+  expect leg_floor(spot(10, 10, 0), spot(10, 10, 5000)) == 1000
+  expect leg_floor(spot(11, 10, 0), spot(11, 10, 5000)) == 0
+}
+
+test "a leg has a figure only if it touches the grid" {
+  far = 1_000_000_000
+  expect leg_floor(spot(-far, -far, far), spot(far, far, -far), 600_000_000) == 1000
+  expect leg_floor(spot(20, 40, 0), spot(40, 20, 0)) == 0
+  expect leg_floor(spot(20, 41, 0), spot(40, 20, 0)) == none
+  expect leg_floor(spot(-far, -far, 0), spot(-far, far, 0)) == none
+}
+
+test "the figures are those found by measuring from each leg to every cell" (seed: u64) {
+  var rng = random.new(seed)
+  grid = random_grid(edit rng, 8, 8)
+  obstacles = random_land(edit rng, grid, each(false, true))
+  step = rng.between(1, 9)
+  floors = Floors(grid, step, obstacles)
+  waypoints = List.filled_by(rng.between(2, 6), _ => random_spot(edit rng, grid))
+  Figures { legs, whole } = figures(floors, waypoints)
+  expect legs.size == waypoints.size - 1
+  for index, leg in legs {
+    ends = waypoints[index..index + 2]
+    expect quoted(floors, leg) == model.figure(obstacles, step, grid, ends)
+    expect leg.leaves_grid == model.leaves_grid(grid, ends)
+  }
+
+  expect quoted(floors, whole) == model.figure(obstacles, step, grid, waypoints)
+  expect whole.leaves_grid == model.leaves_grid(grid, waypoints)
+}
+
+fn fly_level(floors: Floors, path: [Spot], height: Int) -> Verdict {
+  check(floors, Route { name: "r", waypoints: path.map(each => Spot { ..each, height }) })
+}
+
+test "a leg or a route has no dip at its figure, and has one when it's 1 lower" (seed: u64) {
+  var rng = random.new(seed)
+  grid = random_grid(edit rng, 12, 12)
+  floors = Floors(grid, rng.between(1, 9), random_land(edit rng, grid, each(false, true)))
+  waypoints = List.filled_by(rng.between(2, 6), _ => random_spot(edit rng, grid))
+  Figures { legs, whole } = figures(floors, waypoints)
+  flights = List.filled_by(legs.size, i => (copy waypoints[i..i + 2], legs[i]))
+  for (path, figure) in flights + [(waypoints, whole)] {
+    if quoted(floors, figure) is some((floor, _)) {
+      expect fly_level(floors, path, floor).dips.is_empty()
+      expect fly_level(floors, path, floor).is_clear() == not figure.leaves_grid
+      expect not fly_level(floors, path, floor - 1).dips.is_empty()
+    } else {
+      expect figure.leaves_grid and fly_level(floors, path, -1000).dips.is_empty()
+    }
   }
 }
