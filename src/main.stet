@@ -1,4 +1,4 @@
-// clearance SCENE FOLDER
+// clearance [--legs] SCENE FOLDER
 //
 // Reads a scene, saves its floors as a grid and a picture in the folder, and prints where its
 // routes dip below them.
@@ -11,13 +11,14 @@ import ./grid { Grid }
 import ./grid_file
 import ./picture
 import ./report
-import ./routes { Verdict }
+import ./routes { Figures, Verdict }
 import ./scene
 
 // Works out the lowest acceptable altitude over each cell of a scene.
 data Options {
   scene: cli.File,   // the shapes, their margins and the routes
   folder: cli.File,  // where to save grid.txt and picture.svg
+  legs: Bool,        // also say how high each leg and each whole route has to be
 }
 
 Options is cli.Cli { scene as "SCENE", folder as "FOLDER" }
@@ -69,7 +70,13 @@ fn run(options: Options) -> Bool {
     fail Failure.write_failed("{e}")
   }
 
-  io.write_stdout(report.text(floors, verdicts)) catch e {
+  figures: List<Figures>? = if options.legs {
+    parallel.map(input.routes, route => routes.figures(floors, route.waypoints))
+  } else {
+    none
+  }
+
+  io.write_stdout(report.text(floors, verdicts, figures)) catch e {
     fail Failure.write_failed("the report is incomplete: {e}")
   }
 

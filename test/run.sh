@@ -23,6 +23,13 @@ printf 'grid 0,0 2x1 10\nstep 100\n1100:M 1000:ground\n' > expected
 expect_exit 0 "$PROGRAM" scene floors/new
 diff expected floors/new/grid.txt
 
+# The limits name the scene and the folder by their positions, which the option mustn't shift.
+{ cat scene; echo 'route R 1,1,2000 19,1,2000'; } > flown
+for arguments in '--legs flown before' 'flown --legs between' 'flown after --legs'; do
+  expect_exit 0 "$PROGRAM" $arguments
+  expect_text out 'R: leg 1 would be clear at 1100 or above, set by M'
+done
+
 expect_exit 2 "$PROGRAM" missing floors
 expect_text err 'no such file or folder'
 
@@ -41,3 +48,4 @@ expect_text err 'the report is incomplete'
 
 expect_exit 0 "$PROGRAM" --help
 expect_text out usage
+expect_text out --legs
