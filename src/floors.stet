@@ -403,8 +403,20 @@ pub fn Floors.floor_of(self, peak: Peak) -> Int {
   @obstacles[peak.source].floor(@step, peak.drop)
 }
 
+// Whether one peak has a greater height plus clearance than the other, or the same and a name
+// that's no later.
+pub spec fn Floors.is_as_high(self, one: Peak, other: Peak) -> Bool {
+  mine = @obstacles.get(one.source) else return false
+  theirs = @obstacles.get(other.source) else return false
+  lead = (mine.required_altitude() - one.drop) - (theirs.required_altitude() - other.drop)
+  lead > 0 or (lead == 0 and mine.name <= theirs.name)
+}
+
 // The peak with the greater height plus clearance, or else the first name.
 pub fn Floors.higher(self, one: Peak, other: Peak) -> Peak {
+  claim result == one or result == other
+  claim if one.source < @obstacles.size { @is_as_high(result, one) and @is_as_high(result, other) }
+
   if one.source == other.source {
     return if other.drop < one.drop { other } else { one }
   }
@@ -417,18 +429,66 @@ pub fn Floors.higher(self, one: Peak, other: Peak) -> Peak {
   }
 }
 
+// Whether the peak is that of a cell in the rectangle, and as high as each that comes before this
+// column and row.
+pub spec fn Floors.is_highest_before(
+  self,
+  peak: Peak,
+  columns: Span,
+  rows: Span,
+  column: Int,
+  row: Int,
+) -> Bool {
+  peak.source < @obstacles.size
+    and (any y in rows.first..rows.end {
+      any x in columns.first..columns.end { @peak_at(x, y) == peak }
+    })
+    and every y in rows.first..rows.end {
+      every x in columns.first..columns.end {
+        if y < row or (y == row and x < column) { @is_as_high(peak, @peak_at(x, y)) }
+      }
+    }
+}
+
 // The highest peak in a rectangle of cells.
 pub fn Floors.highest(self, columns: Span, rows: Span) -> Peak {
+  spec is_on_the_grid = @grid.has_cells(columns, rows)
+
+  claim if is_on_the_grid {
+    @is_highest_before(result, columns, rows, columns.first, rows.end)
+  }
+
   var found = @peak(columns.first, rows.first)
   for row in rows.first..rows.end {
+    invariant if is_on_the_grid { @is_highest_before(found, columns, rows, columns.first, row) }
+
     (first, end) =
       (row * @grid.columns.count + columns.first, row * @grid.columns.count + columns.end)
     match @cells {
       // With no slopes, the source with the lowest index is the highest.
-      :level(sources) => for source in sources[first..end] {
+      :level(sources) => for at, source in sources[first..end] {
+        invariant found.drop == 0
+        invariant if is_on_the_grid {
+          @is_highest_before(found, columns, rows, columns.first + at, row)
+        }
+
+        spec before = found
         found.source = min(found.source, source)
+        proof if is_on_the_grid {
+          on_to_the_next_cell(self, before, found, columns, rows, columns.first + at, row)
+        }
       }
-      :sloped(peaks) => for peak in peaks[first..end] { found = @higher(found, peak) }
+      :sloped(peaks) => for at, peak in peaks[first..end] {
+        invariant if is_on_the_grid {
+          @is_highest_before(found, columns, rows, columns.first + at, row)
+        }
+
+        spec before = found
+        found = @higher(found, peak)
+        proof if is_on_the_grid {
+          on_to_the_next_cell(self, before, found, columns, rows, columns.first + at, row)
+        }
+      }
     }
   }
 

@@ -63,6 +63,11 @@ pub spec fn Grid.has_cell(self, column: Int, row: Int) -> Bool {
   0 <= column < @columns.count and 0 <= row < @rows.count
 }
 
+// Whether the rectangle has some cells, and all of them are on the grid.
+pub spec fn Grid.has_cells(self, columns: Span, rows: Span) -> Bool {
+  0 <= columns.first < columns.end <= @columns.count and 0 <= rows.first < rows.end <= @rows.count
+}
+
 pub inline fn Grid.square(self, column: Int, row: Int) -> Square {
   Square {
     west: @columns.edge(column),

@@ -250,3 +250,23 @@ proof fn full_strip_is_done(strip: Strip, cells: [u32], obstacles: [Obstacle], c
     )
   }
 }
+
+proof fn on_to_the_next_cell(
+  floors: Floors,
+  before: Peak,
+  after: Peak,
+  columns: Span,
+  rows: Span,
+  column: Int,
+  row: Int,
+) {
+  spec here = floors.peak_at(column, row)
+
+  require columns.has(column),
+    rows.has(row),
+    floors.is_highest_before(before, columns, rows, column, row)
+  require after == before or after == here
+  require floors.is_as_high(after, before), floors.is_as_high(after, here)
+
+  claim floors.is_highest_before(after, columns, rows, column + 1, row)
+}
