@@ -11,11 +11,15 @@ fn higher_of(floors: Floors, one: Peak?, other: Peak?) -> Peak? {
   if one is some(a) and other is some(b) { floors.higher(a, b) } else { one else other }
 }
 
-fn highest_under(floors: Floors, from: Point, to: Point) -> Peak? {
-  track = Widened([from, to, to], 0)
+fn highest_under(floors: Floors, from: Spot, to: Spot) -> Peak? {
+  claim is_highest_under(floors, from, to, result)
+
+  track = Widened([from.point, to.point, to.point], 0)
   rows = track.rows(floors.grid)
   var found: Peak? = none
   for row in rows.first..rows.end {
+    invariant is_under(floors, from, to, found) and tops_rows(floors, from, to, found, row)
+
     columns = track.columns(floors.grid, row)
     if not columns.is_empty() {
       found = higher_of(floors, found, floors.highest(columns, Span { first: row, end: row + 1 }))
@@ -26,12 +30,17 @@ fn highest_under(floors: Floors, from: Point, to: Point) -> Peak? {
 }
 
 pub fn figures(floors: Floors, waypoints: Waypoints) -> Figures {
+  claim result.are_for(floors, waypoints)
+
   var legs = List<Figure>(), whole = Figure { peak: none, leaves_grid: false }
   for index in 1..waypoints.size {
-    (from, to) = (waypoints[index - 1].point, waypoints[index].point)
+    invariant legs.size == index - 1 and whole.is_for_all(floors, legs)
+    invariant every at, leg in legs { leg.is_for_leg(floors, waypoints[at], waypoints[at + 1]) }
+
+    (from, to) = (waypoints[index - 1], waypoints[index])
     leg = Figure {
       peak: highest_under(floors, from, to),
-      leaves_grid: not (floors.grid.contains(from) and floors.grid.contains(to)),
+      leaves_grid: not (floors.grid.contains(from.point) and floors.grid.contains(to.point)),
     }
 
     legs.push(leg)

@@ -3,12 +3,12 @@
 // A leg is a straight line in all three dimensions. Progress along it is counted in ticks, which
 // are so short that the leg passes every whole x, y and altitude on a whole tick. So no sampling is
 // needed, and no rounding.
-part figures, route_rules, proofs/routes
+part figure_rules, figures, route_rules, proofs/figures, proofs/routes
 
 import ./floors { Floors, Peak, no_cell_is_too_low }
 import ./grid { Axis, Grid, Span }
 import ./obstacles { Obstacle }
-import ./space { Point, Spot }
+import ./space { Height, Point, Spot }
 import ./touching { Area, Place, Walk, WideTriangle, cell }
 import ./widened { Widened }
 
