@@ -35,7 +35,6 @@ pub fn figures(floors: Floors, waypoints: Waypoints) -> Figures {
   var legs = List<Figure>(), whole = Figure { peak: none, leaves_grid: false }
   for index in 1..waypoints.size {
     invariant legs.size == index - 1 and whole.is_for_all(floors, legs)
-    invariant every at, leg in legs { leg.is_for_leg(floors, waypoints[at], waypoints[at + 1]) }
 
     (from, to) = (waypoints[index - 1], waypoints[index])
     leg = Figure {

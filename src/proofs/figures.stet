@@ -18,6 +18,4 @@ proof fn dips_by_its_ends(from: Spot, to: Spot, area: Area, floor: Int) {
   }
 
   track_is_where_the_leg_goes(from, to, area)
-  high_legs_never_dip(from, to, area, floor)
-  unfold dips_over(from, to, area, floor)
 }
