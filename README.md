@@ -14,6 +14,25 @@ That saves grid.txt and picture.svg in tmp/island, and prints:
 
 It exits with 0 if every route is clear, 1 if one dips or leaves the grid, 2 if the command or the scene is wrong, and 3 if the output couldn't be written.
 
+## How high each leg has to be
+With `--legs`, which may come before or after the scene and the folder, each route's lines are followed by one for each of its legs, and one for the whole route. The option changes nothing else.
+
+    tmp/clearance --legs demo/island.scene tmp/island
+
+After Northern-Arrival's two dips, that prints:
+
+    Northern-Arrival: leg 1 would be clear at 1400 or above, set by Hills-439
+    Northern-Arrival: leg 2 would be clear at 3200 or above, set by Hills-196
+    Northern-Arrival: leg 3 would be clear at 1700 or above, set by Hills-117
+    Northern-Arrival: the whole route would be clear at 3200 or above, set by Hills-196
+
+A leg's figure is the highest floor among the cells that it touches, even at a single point, and the whole route's is the highest of its legs'. The waypoints' heights play no part. The name is that cell's source. Among cells with the same floor, it's the one with the greatest height plus clearance, and then the first name.
+
+No altitude makes a leg or a route clear if it leaves the grid. Its line says so, and gives the figure for the part that's on the grid, if there is one:
+
+    Out: leg 2 leaves the grid, where no floor is known; on the grid its highest floor is 1000, set by ground
+    Out: leg 3 is off the grid, where no floor is known
+
 ## The scene
 Lines may come in any order, and `#` starts a comment. Numbers are whole, and at most a billion either side of 0. Use one unit for distances and one for heights, such as meters and feet. X grows to the east, and Y to the north.
 
@@ -74,8 +93,10 @@ With slopes, a mesh of a hundred thousand triangles on 1000 by 1000 cells, with 
 
 A slope is measured at each cell that it touches, unless the cell is already higher than its top. So many long, overlapping slopes are slower than a mesh. A hundred thousand slivers that each crossed half or all of the 1000 by 1000 cells took 15 to 30 s.
 
+`--legs` looks once more at each cell under a leg. For 10,000 legs that each cross 1000 by 1000 cells with slopes, that adds about 0.1 s.
+
 ## What's proved, and what's tested
-The proofs about cells and routes start from the obstacles and routes that were read, and end at the floors and verdicts in memory. They cover all sizes, with or without ground or slopes, and places with fractional positions too.
+The proofs about cells and routes start from the obstacles and routes that were read, and end at the floors, verdicts and figures in memory. They cover all sizes, with or without ground or slopes, and places with fractional positions too.
 
 Proved:
 - No cell is lower than any obstacle touching it plus that obstacle's clearance. That covers triangles, masts and zones with their margins, down to a graze at a single point. A level shape counts whole. Of a sloped triangle, every point within its margin of the cell counts, so a slope never flatters.
@@ -84,17 +105,19 @@ Proved:
 - A cell is named for the obstacle with the greatest height plus clearance there, of those that touch it. A tie goes to the first name in byte order.
 - Reordering obstacles that have different names changes no cell's floor or source.
 - A route is called clear exactly if all of it is on the grid and it's nowhere below the floor, between waypoints too. So it's also above every obstacle that touches a cell on its way, by that obstacle's clearance. For a slope, that's the part within its margin of the cell.
+- A leg's figure and name come from the highest cell that it touches, with ties settled as above, and a route's from its highest leg. It has none only if it touches no cell, and it's known to leave the grid exactly if one of its waypoints is off it.
+- A leg that stays at its figure or above has no dip, and one that stays under it has one. Flown level, a route is clear exactly if it stays on the grid and is at its figure or above.
 - Floors are made only if a ground was read, or a terrain triangle touches every cell. Otherwise they're refused, with the right count of bare cells and the right one as the first.
 - A scene that doesn't end with a newline is never accepted.
 - Nothing is saved unless the scene was accepted, and the files are only written by calls that replace them whole.
 
-The rules are stated in src/floor_rules.stet, src/land.stet, src/route_rules.stet, `Floors.new` in src/floors.stet, `check` in src/routes.stet and `read` in src/scene.stet. They rest on what "touches" means, and how high a slope is near a cell, which are defined in src/touching.stet, src/faces.stet and src/obstacles.stet. The tests check the same code against a separate version of those, which measures from every shape to every cell. src/proofs/ has the steps, which you needn't read.
+The rules are stated in src/floor_rules.stet, src/land.stet, src/route_rules.stet, src/figure_rules.stet, `Floors.new` in src/floors.stet, `check` in src/routes.stet, `figures` in src/figures.stet and `read` in src/scene.stet. They rest on what "touches" means, and how high a slope is near a cell, which are defined in src/touching.stet, src/faces.stet and src/obstacles.stet. The tests check the same code against a separate version of those, which measures from every shape to every cell. src/proofs/ has the steps, which you needn't read.
 
 Only tested:
 - Reading the scene: that each shape gets the numbers, margin, clearance and top that were written, that there's a ground only if a line gave it, and that mistakes and repeated names are refused.
-- Writing grid.txt, the report, the messages and the exit code. Random scenes go through the whole command, and its grid is compared with the plain version's.
+- Writing grid.txt, the report, the messages and the exit code. Random scenes go through the whole command, and its grid and its lines for `--legs` are compared with the plain version's.
 - That cutting a sloped triangle into smaller ones on the same face changes no floor.
-- That reordering the lines changes no byte of the output.
+- That reordering the lines changes no byte of the output, with or without `--legs`, and that the option changes nothing but its own lines.
 - For a route that isn't clear, the details: where each dip starts and ends, how deep it is, which cell's floor and source it quotes, and which waypoints are off the grid. Dips are compared with a plain version that flies each leg in tiny hops.
 - The picture: that the legend gives each cell's floor for its color, that a pixel shows its highest cell, and where the marks go.
 - That a zone's memory doesn't grow with the number of rows that its edges cross.
