@@ -96,30 +96,31 @@ A slope is measured at each cell that it touches, unless the cell is already hig
 `--legs` looks once more at each cell under a leg. For 10,000 legs that each cross 1000 by 1000 cells with slopes, that adds about 0.1 s.
 
 ## What's proved, and what's tested
-The proofs about cells and routes start from the obstacles and routes that were read, and end at the floors, verdicts and figures in memory. They cover all sizes, with or without ground or slopes, and places with fractional positions too.
+The proofs cover the working out of floors, of whether a route is clear, and of the figures for `--legs`. They hold at all sizes, with or without ground or slopes, and at every point of a shape or a leg, not just at whole positions. Reading the scene before that, and writing the answers after it, are only tested, apart from the last two rules below.
 
 Proved:
 - No cell is lower than any obstacle touching it plus that obstacle's clearance. That covers triangles, masts and zones with their margins, down to a graze at a single point. A level shape counts whole. Of a sloped triangle, every point within its margin of the cell counts, so a slope never flatters.
-- Each cell's source touches it, and its floor is the lowest whole step that clears that source, or for a slope, the part of it within its margin of the cell. So no cell is higher than it has to be, and a slope's height is exact, for walls too.
+- No cell is higher than it has to be. Its source touches it, and its floor is the lowest whole step that's at least that source's height plus clearance. A slope's height for the cell is exact, for walls too.
 - Making triangles sloped never raises a floor.
 - A cell is named for the obstacle with the greatest height plus clearance there, of those that touch it. A tie goes to the first name in byte order.
 - Reordering obstacles that have different names changes no cell's floor or source.
 - A route is called clear exactly if all of it is on the grid and it's nowhere below the floor, between waypoints too. So it's also above every obstacle that touches a cell on its way, by that obstacle's clearance. For a slope, that's the part within its margin of the cell.
-- A leg's figure and name come from the highest cell that it touches, with ties settled as above, and a route's from its highest leg. It has none only if it touches no cell, and it's known to leave the grid exactly if one of its waypoints is off it.
+- A leg's figure and name come from the highest cell that it touches, with ties settled as above, and a route's from its highest leg. There's a figure unless no cell is touched.
+- A leg or a route counts as leaving the grid exactly if one of its waypoints is off the grid.
 - A leg that stays at its figure or above has no dip, and one that stays under it has one. Flown level, a route is clear exactly if it stays on the grid and is at its figure or above.
-- Floors are made only if a ground was read, or a terrain triangle touches every cell. Otherwise they're refused, with the right count of bare cells and the right one as the first.
-- A scene that doesn't end with a newline is never accepted.
-- Nothing is saved unless the scene was accepted, and the files are only written by calls that replace them whole.
+- Floors are made exactly if there's a ground, or each cell is touched by some triangle or its margin. Otherwise the scene is refused, with the right count of untouched cells and the right one as the first. This doesn't show that the terrain is complete, since margins can cover a hole.
+- A scene that doesn't end with a newline is never accepted. One that has lost whole lines may be.
+- Nothing is saved unless the scene was accepted. Each file is only ever replaced whole, but one at a time.
 
-The rules are stated in src/floor_rules.stet, src/land.stet, src/route_rules.stet, src/figure_rules.stet, `Floors.new` in src/floors.stet, `check` in src/routes.stet, `figures` in src/figures.stet and `read` in src/scene.stet. They rest on what "touches" means, and how high a slope is near a cell, which are defined in src/touching.stet, src/faces.stet and src/obstacles.stet. The tests check the same code against a separate version of those, which measures from every shape to every cell. src/proofs/ has the steps, which you needn't read.
+The rules are stated in src/floor_rules.stet, src/land.stet, src/route_rules.stet, src/figure_rules.stet, `Floors.new` in src/floors.stet, `check` in src/routes.stet, `figures` in src/figures.stet, `read` in src/scene.stet and `save` in src/main.stet. They rest on what "touches" means, and how high a slope is near a cell, which are defined in src/touching.stet, src/faces.stet and src/obstacles.stet. The tests check the same code against a separate version of those, which measures from every shape to every cell. src/proofs/ has the steps, which you needn't read.
 
 Only tested:
-- Reading the scene: that each shape gets the numbers, margin, clearance and top that were written, that there's a ground only if a line gave it, and that mistakes and repeated names are refused.
-- Writing grid.txt, the report, the messages and the exit code. Random scenes go through the whole command, and its grid and its lines for `--legs` are compared with the plain version's.
+- Reading the scene: that no shape or route is lost, that the grid, the step and the waypoints are as written, that each shape gets its numbers, margin, clearance and top, that there's a ground only if a line gave it, and that mistakes and repeated names are refused.
+- Writing grid.txt, the report, the messages and the exit code. Random scenes go through the whole command, and its grid and its lines for `--legs` are compared with that separate version's.
 - That cutting a sloped triangle into smaller ones on the same face changes no floor.
 - That reordering the lines changes no byte of the output, with or without `--legs`, and that the option changes nothing but its own lines.
-- For a route that isn't clear, the details: where each dip starts and ends, how deep it is, which cell's floor and source it quotes, and which waypoints are off the grid. Dips are compared with a plain version that flies each leg in tiny hops.
-- The picture: that the legend gives each cell's floor for its color, that a pixel shows its highest cell, and where the marks go.
+- For a route that isn't clear, the details: that every dip is listed and on the right leg, where each starts and ends, how deep it is, which cell's floor and source it quotes, and which waypoints are off the grid. Dips are compared with a plain version that flies each leg in tiny hops.
+- The picture: that the legend gives each cell's floor for its color, that a pixel shows its highest cell, and where the marks go. If the whole grid is under a few hundred units across, a dip can be drawn off its route (see REVIEWS.md).
 - That a zone's memory doesn't grow with the number of rows that its edges cross.
 
 Checked as the program runs: overflow and indexes, wherever the compiler couldn't rule them out, the square root that the library gives for each slope, and, with no slopes, that every cell got a source once land was found under it. A failed check stops the run with exit code 101. It isn't proved that none ever fails, but the tests try the largest numbers that a scene allows.
