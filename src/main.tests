@@ -773,6 +773,30 @@ test "a route isn't called clear because a comment swallowed a mast" with scenar
   })
 }
 
+test "a route isn't called clear because zero bytes hid a mast" with scenarios {
+  whole = """
+    grid 0,0 2x1 1000
+    step 100
+    ground 0
+    clearance terrain 1000
+    route R 0,500,1500 2000,500,1500
+    # masts
+    mast M 500,500,3000 margin=0 clearance=500
+
+    """
+  (zeroed, line) = each(
+    (whole.replace("sts\nmast M 500,500,3", "\u{0}".repeat(20)), 6),
+    (whole.replace("ground 0", "ground 0   # the sea\u{0}"), 3),
+  )
+
+  with_tool(() => {
+    write_file("zeroed", zeroed)
+    expect run_command("zeroed out")
+      == refused(2, "zeroed: line {line}: the line has a zero byte in it")
+    expect read_file("out/grid.txt") == none
+  })
+}
+
 test "a command with no folder is refused" with scenarios {
   with_tool(() => { expect run_command("scene").exit_code == 2 })
 }
