@@ -99,6 +99,9 @@ pub fn read(input: [u8]) -> Scene {
   // A scene that stops partway through a line is never accepted.
   claim if succeeds { input.last() == '\n' }
 
+  // Nor is one with a zero byte anywhere in it.
+  claim if succeeds { not input.has(0) }
+
   // This comes first, because what's left of the last line may look like some other mistake.
   if input.last() != '\n' {
     fail on_line(

@@ -4,7 +4,7 @@ import ./samples { far_number, far_spot, ground_clearance, obstacle_lines, route
 
 const settings = "grid 0,0 2x2 10\nstep 100\nclearance terrain 1000\n"
 
-fn refusal(input: Str) -> Text {
+fn refusal(input: [u8]) -> Text {
   _ = read(input) catch e { return e.reason }
   "accepted"
 }
@@ -139,6 +139,21 @@ test "a cut at any byte of a line is reported as a cut, even inside a character"
   }
 
   expect read(input) succeeds
+}
+
+test "a run of zero bytes is refused on the line where it starts, unless the scene is cut short" {
+  ending = each("\n", "\r\n")
+  lines = "\u{feff}# Öl\n{settings}\n  \nground 0 # sea\n#\nmast m 1,1,9 margin=0 clearance=0 #\n"
+  whole = lines.replace("\n", ending).into_bytes()
+  expect read(whole) succeeds
+  for start in 0..whole.size {
+    line = whole[..start].count(byte => byte == '\n') + 1
+    for end in start + 1..=whole.size {
+      input = whole[..start] + List.filled(end - start, u8(0)) + whole[end..]
+      expect refusal(input).starts_with("line {line}: ")
+      expect (refusal(input) == cut_short_on(line)) == (end == whole.size)
+    }
+  }
 }
 
 test "a shape can't have a blank name, or pass for the ground, by an invisible character" {
