@@ -13,6 +13,7 @@
 7. No floor rests on ground that the author didn't give: an accepted scene has a `ground` line, or terrain touching every cell.
 8. A scene that stops partway through a line is never accepted.
 9. A leg that's flown level at its figure from `--legs` has no dip, and flown 1 lower it has one.
+10. A scene with a zero byte in it is never accepted.
 
 ## Other rules that a user would notice
 - A cell includes its edges and corners, so a shape or a route on a boundary touches the cells on both sides.
@@ -28,6 +29,7 @@
 - A zone may be concave or cross itself. A place is inside if the boundary winds around it at all. A shape with no area is still drawn.
 - A name is one printable word with no `,`, `=` or `#`. No shape may be named `ground`, even in a scene that has none. An invisible character, such as a joiner, may only follow a character that isn't ASCII. Names are compared byte for byte, so two that look alike may still differ.
 - Lines end with LF or CR LF. A comment with any other line break in it, such as U+2028, is refused, since it could hide a shape.
+- A zero byte is a mistake on the line that it's in, so a mistake on an earlier line is reported first.
 - The last line has to end too, even if it's only a comment or spaces. If it doesn't, the message gives its number, says that the scene may be cut short, and says to end the line if it isn't. That's reported ahead of any other mistake, and an empty file counts as cut short on line 1.
 - A setting or a name that's given twice is refused, even with the same value. So is a number with a fraction, since rounding it could move a shape off a cell.
 - The grid has at most a billion cells. The whole of it has to lie within a billion of 0, like every other position.

@@ -55,6 +55,7 @@ Lines may come in any order, and `#` starts a comment. Numbers are whole, and at
 - Each shape needs a name of its own, and so does each route.
 - A route climbs or descends steadily between waypoints.
 - The last line must end with LF or CR LF like the others, or the scene is refused, since it may be cut short. A cut just after a newline can't be noticed.
+- A zero byte is refused anywhere, even in a comment, since a crash can leave a run of them that hides a line.
 
 ## Level and sloped triangles
 A triangle's top is level or sloped. Both kinds touch the same cells.
@@ -96,7 +97,7 @@ A slope is measured at each cell that it touches, unless the cell is already hig
 `--legs` looks once more at each cell under a leg. For 10,000 legs that each cross 1000 by 1000 cells with slopes, that adds about 0.1 s.
 
 ## What's proved, and what's tested
-The proofs cover the working out of floors, of whether a route is clear, and of the figures for `--legs`. They hold at all sizes, with or without ground or slopes, and at every point of a shape or a leg, not just at whole positions. Reading the scene before that, and writing the answers after it, are only tested, apart from the last two rules below.
+The proofs cover the working out of floors, of whether a route is clear, and of the figures for `--legs`. They hold at all sizes, with or without ground or slopes, and at every point of a shape or a leg, not just at whole positions. Reading the scene before that, and writing the answers after it, are only tested, apart from the last three rules below.
 
 Proved:
 - No cell is lower than any obstacle touching it plus that obstacle's clearance. That covers triangles, masts and zones with their margins, down to a graze at a single point. A level shape counts whole. Of a sloped triangle, every point within its margin of the cell counts, so a slope never flatters.
@@ -110,6 +111,7 @@ Proved:
 - A leg that stays at its figure or above has no dip, and one that stays under it has one. Flown level, a route is clear exactly if it stays on the grid and is at its figure or above.
 - Floors are made exactly if there's a ground, or each cell is touched by some triangle or its margin. Otherwise the scene is refused, with the right count of untouched cells and the right one as the first. This doesn't show that the terrain is complete, since margins can cover a hole.
 - A scene that doesn't end with a newline is never accepted. One that has lost whole lines may be.
+- A scene with a zero byte in it is never accepted.
 - Nothing is saved unless the scene was accepted. Each file is only ever replaced whole, but one at a time.
 
 The rules are stated in src/floor_rules.stet, src/land.stet, src/route_rules.stet, src/figure_rules.stet, `Floors.new` in src/floors.stet, `check` in src/routes.stet, `figures` in src/figures.stet, `read` in src/scene.stet and `save` in src/main.stet. They rest on what "touches" means, and how high a slope is near a cell, which are defined in src/touching.stet, src/faces.stet and src/obstacles.stet. The tests check the same code against a separate version of those, which measures from every shape to every cell. src/proofs/ has the steps, which you needn't read.

@@ -149,7 +149,12 @@ fn is_other_line_break(c: Char) -> Bool {
 
 // Returns none for a line that's blank or only a comment.
 pub fn parse(line: [u8]) -> Statement? {
+  claim if succeeds { not line.has(0) }
+
   text = line.utf8() else fail BadLine { reason: "the line isn't UTF-8" }
+
+  // A crash can leave zeros in place of a newline, so that a comment hides the next line.
+  if line.has(0) { fail BadLine { reason: "the line has a zero byte in it" } }
 
   // An editor may show this as two lines, and a comment on the first would hide the second.
   if text.trim_end().has('\r') {

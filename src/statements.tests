@@ -105,14 +105,14 @@ expect parse([0xff]) fails BadLine { reason: "the line isn't UTF-8" }
 
 // Unicode's line breaks are its spaces that can't be printed, apart from the tab. Its paragraph
 // separators add three control characters. None of either is past U+3000.
-test "a comment may hold anything that can't be shown as the end of a line" {
+test "a comment may hold anything but a zero byte, or what can be shown as the end of a line" {
   statement = each("", "step 100 ")
   for code in 0..=0x3000 {
     c = Char.of(u32(code)) else panic("surrogates come later")
     if c == '\n' { continue }  // The scene was split at these.
 
     line = "{statement}# note{c}mast m 1,2,3"
-    if (c.is_space() and c.is_unsafe_to_print() and c != '\t') or 0x1c <= code <= 0x1e {
+    if (c.is_space() and c.is_unsafe_to_print() and c != '\t') or code is 0 | 0x1c..=0x1e {
       expect parse(line) fails BadLine { .. }
     } else {
       expect parse(line) == parse(statement)
