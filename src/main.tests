@@ -383,6 +383,40 @@ test "a slope is exact at the largest sizes" with scenarios {
   )
 }
 
+// Expects the report and exit code 1, and returns the picture.
+fn picture_with_report(text: Str, report: Str) -> Text {
+  var saved = ""
+  with_tool(() => {
+    write_file("land", text)
+    expect run_command("land out") == CommandResult { exit_code: 1, stdout: "{report}\n" }
+    saved = read_file("out/picture.svg") else panic("the picture was saved")
+  })
+
+  saved
+}
+
+test "in kilometers, a dip is drawn on its own route, and the report rounds down" with scenarios {
+  svg = picture_with_report(
+    """
+      grid 0,0 10x4 1
+      step 100
+      ground 0
+      clearance terrain 1000
+      zone Z 3000 5,0 6,0 6,4 5,4 margin=0 clearance=0
+      route High 0,1,4000 10,1,4000
+      route Low 0,1,2000 10,2,2000
+
+      """,
+    """
+      High: clear
+      Low: dip 1 on leg 1, from 4,1 to 7,1, at worst 1000 below the floor of 3000 set by Z
+      """,
+  )
+
+  expect svg.contains("<polyline points='400.0,260.0 700.0,230.0' stroke='#e0102f'")
+  expect svg.contains("<g transform='translate(550.0,245.0)'><circle")
+}
+
 test "a zone can't be sloped" with scenarios {
   with_tool(() => {
     write_file(

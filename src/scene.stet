@@ -114,7 +114,9 @@ pub fn read(input: [u8]) -> Scene {
   body = input.strip_prefix("\u{feff}") else input
   proof parts_rejoin(body, body.parts('\n'), ['\n'])
   for line in body.split('\n') {
-    invariant if input.has(0) { any later in _rest.remaining() { later.has(0) } }
+    invariant if input.has(0) {
+      any later in _rest.remaining() { later.has(0) }
+    }
 
     line_number += 1
     parsed = statements.parse(line) catch e { fail on_line(line_number, e.reason) }
