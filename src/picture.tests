@@ -1,15 +1,25 @@
 import random
-import ./routes
-import ./samples { random_grid, random_obstacles, random_sloped_obstacles }
-import ./scene
+import ./grid { Axis, Grid }
+import ./obstacles { Obstacle, Shape }
+import ./routes { Route }
+import ./samples { random_grid, random_obstacles, random_sloped_obstacles, random_spot }
+import ./scene { Scene }
+import ./space { Spot }
 
 const settings = "step 100\nground 0\nclearance terrain 0\nmargin mast 0\nclearance mast 0\n"
 
-fn picture_of(lines: Str) -> Text {
-  input = scene.read("{settings}{lines}\n")
+fn checked(input: Scene) -> (Floors, List<Verdict>) {
   floors = Floors(input.grid, input.step, input.obstacles)
-  svg(floors, input.routes.map(route => routes.check(floors, route)))
+  verdicts = input.routes.map(route => routes.check(floors, route))
+  (floors, verdicts)
 }
+
+fn drawn(input: Scene) -> Text {
+  (floors, verdicts) = checked(input)
+  svg(floors, verdicts)
+}
+
+fn picture_of(lines: Str) -> Text { drawn(scene.read("{settings}{lines}\n")) }
 
 test "each band has its color, with north at the top" {
   picture = picture_of("grid 0,0 2x2 10\nmast m 15,15,250")
@@ -286,4 +296,132 @@ test "each name and dip number is shown whole, anywhere on a map of any shape" (
     """)
 
   expect legible_captions(picture) == "1 2 {mast} {route}"
+}
+
+// A unit is many pixels on the first two sizes of grid, and a pixel is often several cells on the
+// last. Shapes and routes often reach off it.
+fn random_scene(edit rng: random.Rng) -> Scene {
+  (columns, rows) = each((3, 3), (12, 12), (2500, 4))
+  grid = random_grid(edit rng, columns, rows)
+  obstacles = random_obstacles(edit rng, grid)
+  flown = ["p", "q", "r"].map(name => Route {
+    name,
+    waypoints: List.filled_by(rng.between(2, 4), _ => random_spot(edit rng, grid)),
+  })
+
+  Scene { grid, step: 1, obstacles, routes: flown }
+}
+
+// The same scene in a unit that's `zoom` times smaller, and then moved by `shift` along both axes.
+fn converted(input: Scene, zoom: Int, shift: Int = 0) -> Scene {
+  obstacles = input.obstacles.map(each => {
+    shape: Shape = match each.shape {
+      :ground(height) => :ground(height)
+      :terrain([a, b, c]) =>
+        :terrain([a.moved(zoom, shift), b.moved(zoom, shift), c.moved(zoom, shift)])
+      :mast(tip) => :mast(tip.moved(zoom, shift))
+      :zone(outline, top) => :zone(outline.map(corner => corner.moved(zoom, shift)), top)
+    }
+
+    Obstacle { ..each, shape, margin: each.margin * zoom }
+  })
+
+  flown = input.routes.map(route => Route {
+    ..route,
+    waypoints: route.waypoints.map(spot => spot.moved(zoom, shift)),
+  })
+
+  (columns, rows) = (input.grid.columns.moved(zoom, shift), input.grid.rows.moved(zoom, shift))
+  Scene { grid: Grid { columns, rows }, step: input.step, obstacles, routes: flown }
+}
+
+fn Point.moved(self, zoom: Int, shift: Int) -> Point {
+  Point { x: @x * zoom + shift, y: @y * zoom + shift }
+}
+
+fn Spot.moved(self, zoom: Int, shift: Int) -> Spot {
+  Spot { ..self, point: @point.moved(zoom, shift) }
+}
+
+fn Axis.moved(self, zoom: Int, shift: Int) -> Axis {
+  Axis { ..self, start: @start * zoom + shift, cell_size: @cell_size * zoom }
+}
+
+// With this zoom, a unit of a random scene is at most a fiftieth of a pixel.
+const fine = 50_000
+
+// The picture of a random scene in any unit, and anywhere that the limits allow.
+fn drawn_in_any_unit(edit rng: random.Rng, input: Scene) -> Text {
+  drawn(converted(input, [1, 3, 1000][rng.below(3)], rng.between(-1, 1) * 980_000_000))
+}
+
+// From the map's northwest corner.
+type Pixel { x: F64, y: F64 }
+
+fn read_pixel(pair: Str) -> Pixel {
+  [x, y] = pair.split(',').filter_map(part => part.to_float()) else panic("{pair} isn't a pair")
+  Pixel { x, y }
+}
+
+// The picture gives places to a tenth of a pixel.
+fn Pixel.is_at(self, other: Pixel) -> Bool {
+  (@x - other.x).abs() <= 0.1 and (@y - other.y).abs() <= 0.1
+}
+
+// How a grid lies on its map.
+type Scale { grid: Grid, pixels_per_unit: F64, width: F64, height: F64 }
+
+fn read_scale(picture: Str, grid: Grid) -> Scale {
+  map = between(picture, "<svg x=", ">")
+  (width, height) = (number(between(map, `width="`, `"`)), number(between(map, `height="`, `"`)))
+  cells = grid.columns.count.round_up(max(grid.columns.count, grid.rows.count).ceil_div(1000))
+  pixels_per_unit = F64(width) / F64(cells * grid.columns.cell_size)
+  Scale { grid, pixels_per_unit, width: F64(width), height: F64(height) }
+}
+
+fn Scale.pixel(self, point: Point) -> Pixel {
+  Pixel {
+    x: F64(point.x - @grid.columns.start) * @pixels_per_unit,
+    y: @height - F64(point.y - @grid.rows.start) * @pixels_per_unit,
+  }
+}
+
+fn Pixel.distance_to_line(self, a: Pixel, b: Pixel) -> F64 {
+  (dx, dy) = (b.x - a.x, b.y - a.y)
+  along = ((@x - a.x) * dx + (@y - a.y) * dy) / max(dx * dx + dy * dy, 1e-9)
+  share = along.clamp(0.0, 1.0)
+  ((a.x + share * dx - @x).powi(2) + (a.y + share * dy - @y).powi(2)).sqrt()
+}
+
+// The true ends are taken from the same scene in a unit so fine that rounding them does no harm.
+test "in any unit, a dip is drawn on its leg between its ends, and numbered halfway" (seed: u64) {
+  var rng = random.new(seed)
+  input = random_scene(edit rng)
+  picture = drawn_in_any_unit(edit rng, input)
+  captions =
+    between(picture, `<g transform="translate(24 24)">`, "</svg>").lines().map(line => "{line}")
+  lines = captions.filter(line => line.starts_with("<polyline"))
+  badges = captions.filter(line => line.contains("<circle"))
+
+  (floors, verdicts) = checked(converted(input, fine))
+  scale = read_scale(picture, floors.grid)
+  var count = 0
+  for verdict in verdicts {
+    waypoints = verdict.route.waypoints.map(waypoint => scale.pixel(waypoint.point))
+    for dip in verdict.dips {
+      ends = between(lines[count], "points='", "'").words().map(pair => read_pixel(pair))
+      badge = read_pixel(between(badges[count], "translate(", ")"))
+      for mark in ends + [badge] {
+        expect mark.distance_to_line(waypoints[dip.leg - 1], waypoints[dip.leg]) <= 0.1
+      }
+
+      (from, to) = (scale.pixel(dip.from), scale.pixel(dip.to))
+      expect ends.size == 2 and ends[0].is_at(from) and ends[1].is_at(to)
+      expect badge.is_at(Pixel { x: (from.x + to.x) / 2.0, y: (from.y + to.y) / 2.0 })
+      expect badges[count].contains(">{count + 1}</text>")
+      count += 1
+    }
+  }
+
+  expect lines.size == count and badges.size == count
 }
