@@ -14,6 +14,7 @@
 8. A scene that stops partway through a line is never accepted.
 9. A leg that's flown level at its figure from `--legs` has no dip, and flown 1 lower it has one.
 10. A scene with a zero byte in it is never accepted.
+11. Every dip is drawn on its own leg.
 
 ## Other rules that a user would notice
 - A cell includes its edges and corners, so a shape or a route on a boundary touches the cells on both sides.
@@ -34,7 +35,7 @@
 - A setting or a name that's given twice is refused, even with the same value. So is a number with a fraction, since rounding it could move a shape off a cell.
 - The grid has at most a billion cells. The whole of it has to lie within a billion of 0, like every other position.
 - Flying exactly at the floor is allowed.
-- Routes are reported in order of name. A dip is an unbroken part of one leg, so one that carries on past a waypoint is reported for each leg. Its ends are rounded down, and its depth up.
+- Routes are reported in order of name. A dip is an unbroken part of one leg, so one that carries on past a waypoint is reported for each leg. The report rounds its ends down, and its depth up.
 - A dip quotes the floor and source of the cell where it's deepest. Among cells with the same rounded depth, that's the one with the greatest height plus clearance, and then the first name.
 - If a route leaves the grid, the part that's on it is still checked.
 - With `--legs`, each route's lines are followed by one for each leg and one for the whole route, even if it's clear or has only one leg. The option changes nothing else.

@@ -665,9 +665,8 @@ fn plain_report(floors: Floors, verdicts: [Verdict], with_legs: Bool = false) ->
     for Dip { leg, from, to, worst } in dips {
       number += 1
       source = floors.obstacles[worst.peak.source]
-      lines.push(
-        "{route.name}: dip {number} on leg {leg}, from {from.x},{from.y} to {to.x},{to.y}, "
-      )
+      ends = [from, to].map(end => "{end.x.floor_div(end.scale)},{end.y.floor_div(end.scale)}")
+      lines.push("{route.name}: dip {number} on leg {leg}, from {ends[0]} to {ends[1]}, ")
       lines.push(
         "at worst {worst.depth} below the floor of {source.floor(floors.step, worst.peak.drop)} "
       )

@@ -2,7 +2,7 @@
 import markup
 import ./obstacles { Obstacle }
 import ./routes { Verdict }
-import ./space { Point }
+import ./space { ExactPoint, Point }
 
 // More than this would hide the map.
 const max_landmarks = 30
@@ -27,20 +27,21 @@ pub data Marks {
 
 pub data Label { point: Point, name: Text }
 
-fn Projection.pixel(self, point: Point) -> (F64, F64) {
-  x = F64(point.x - @origin.x) * @pixels_per_unit
-  (x, F64(@height) - F64(point.y - @origin.y) * @pixels_per_unit)
+fn Projection.pixel(self, point: ExactPoint) -> (F64, F64) {
+  east = F64(point.x - point.scale * @origin.x) / F64(point.scale)
+  north = F64(point.y - point.scale * @origin.y) / F64(point.scale)
+  (east * @pixels_per_unit, F64(@height) - north * @pixels_per_unit)
 }
 
 fn pair(x: F64, y: F64) -> Text { "{x.to_fixed(1)},{y.to_fixed(1)}" }
 
 fn Projection.points(self, points: [Point]) -> Text {
-  points.map(point => @pixel(point)).map(((x, y)) => pair(x, y)).join(" ")
+  points.map(point => @pixel(point.exact())).map(((x, y)) => pair(x, y)).join(" ")
 }
 
 // A name above a point. It's moved to the map if need be, and runs toward the middle of the room.
 fn Projection.label(self, label: Label, room: Int) -> Html {
-  (x, y) = @pixel(label.point)
+  (x, y) = @pixel(label.point.exact())
   place = pair(max(min(x, F64(@width - 6)), 6.0), max(min(y - 12.0, F64(@height - 6)), 16.0))
   anchor = if min(x, F64(@width)) > F64(room) / 2.0 { "end" } else { "start" }
   "<text transform='translate({place})' text-anchor='{anchor}' fill='{ink}' stroke='#fff' stroke-width='3' paint-order='stroke'>{label.name}</text>\n"
@@ -93,9 +94,9 @@ fn Marks.add_flight(edit self, map: Projection, verdict: Verdict) {
   @shapes.push(route_line(map.points(points)))
   @labels.push(Label { point: points[0], name: verdict.route.name })
   for dip in verdict.dips {
-    middle = Point { x: (dip.from.x + dip.to.x) / 2, y: (dip.from.y + dip.to.y) / 2 }
-    @dips.push(dip_line(map.points([dip.from, dip.to])))
-    @badges.push(dip_badge(map.points([middle]), @dips.size))
+    ((x1, y1), (x2, y2)) = (map.pixel(dip.from), map.pixel(dip.to))
+    @dips.push(dip_line("{pair(x1, y1)} {pair(x2, y2)}"))
+    @badges.push(dip_badge(pair((x1 + x2) / 2.0, (y1 + y2) / 2.0), @dips.size))
   }
 }
 

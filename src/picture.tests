@@ -415,7 +415,7 @@ test "in any unit, a dip is drawn on its leg between its ends, and numbered half
         expect mark.distance_to_line(waypoints[dip.leg - 1], waypoints[dip.leg]) <= 0.1
       }
 
-      (from, to) = (scale.pixel(dip.from), scale.pixel(dip.to))
+      (from, to) = (scale.pixel(dip.from.rounded_down()), scale.pixel(dip.to.rounded_down()))
       expect ends.size == 2 and ends[0].is_at(from) and ends[1].is_at(to)
       expect badge.is_at(Pixel { x: (from.x + to.x) / 2.0, y: (from.y + to.y) / 2.0 })
       expect badges[count].contains(">{count + 1}</text>")

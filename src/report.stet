@@ -5,7 +5,8 @@ import ./routes { Dip, Figure, Figures, Verdict }
 fn source_name(floors: Floors, peak: Peak) -> Str { floors.obstacles[peak.source].name }
 
 fn describe(floors: Floors, dip: Dip) -> Text {
-  place = "from {dip.from.x},{dip.from.y} to {dip.to.x},{dip.to.y}"
+  (from, to) = (dip.from.rounded_down(), dip.to.rounded_down())
+  place = "from {from.x},{from.y} to {to.x},{to.y}"
   floor = floors.floor_of(dip.worst.peak)
   source = source_name(floors, dip.worst.peak)
   "on leg {dip.leg}, {place}, at worst {dip.worst.depth} below the floor of {floor} set by {source}"

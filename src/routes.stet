@@ -8,7 +8,7 @@ part figure_rules, figures, route_rules, proofs/figures, proofs/routes
 import ./floors { Floors, Peak, no_cell_is_too_low }
 import ./grid { Axis, Grid, Span }
 import ./obstacles { Obstacle }
-import ./space { Height, Point, Spot }
+import ./space { ExactPoint, Height, Point, Spot }
 import ./touching { Area, Place, Walk, WideTriangle, cell }
 import ./widened { Widened }
 
@@ -16,9 +16,8 @@ pub type Waypoints = List<Spot> where it.size >= 2
 
 pub data Route { name: Text, waypoints: Waypoints }
 
-// An unbroken part of a leg that's below the floor. Legs are numbered from 1, and the ends are
-// rounded down.
-pub data Dip { leg: Int, from: Point, to: Point, worst: Shortfall }
+// An unbroken part of a leg that's below the floor. Legs are numbered from 1.
+pub data Dip { leg: Int, from: ExactPoint, to: ExactPoint, worst: Shortfall }
 
 // How far the route is below a cell's floor, rounded up.
 pub data Shortfall { depth: Int, peak: Peak }
@@ -97,8 +96,6 @@ fn Leg.new(from: Spot, to: Spot) -> Leg {
     to: proof_only(to),
   }
 }
-
-fn Leg.point_at(self, tick: i128) -> Point { Point { x: @x.at(tick), y: @y.at(tick) } }
 
 // The part of the leg that's below the floor of a cell that it touches.
 fn Leg.stretch_below(self, floors: Floors, column: Int, row: Int) -> Stretch? {
@@ -183,8 +180,8 @@ fn leg_dips(floors: Floors, number: Int, from: Spot, to: Spot) -> List<Dip> {
 
   stretches.map(stretch => Dip {
     leg: number,
-    from: leg.point_at(stretch.ticks.first),
-    to: leg.point_at(stretch.ticks.last),
+    from: from.point.toward(to.point, stretch.ticks.first, leg.whole.last),
+    to: from.point.toward(to.point, stretch.ticks.last, leg.whole.last),
     worst: stretch.worst,
   })
 }

@@ -15,10 +15,12 @@ fn one_high_cell(cell_size: Int) -> Floors {
   ])
 }
 
+fn written(end: ExactPoint) -> Text { "{end.rounded_down().x},{end.rounded_down().y}" }
+
 fn fly(from: Spot, to: Spot, cell_size: Int = 20) -> Text {
   verdict = check(one_high_cell(cell_size), Route { name: "r", waypoints: [from, to] })
   verdict.dips
-    .map(dip => "{dip.from.x},{dip.from.y} to {dip.to.x},{dip.to.y} by {dip.worst.depth}")
+    .map(dip => "{written(dip.from)} to {written(dip.to)} by {dip.worst.depth}")
     .join("; ")
 }
 
@@ -139,9 +141,10 @@ fn dips_by_hopping(floors: Floors, from: Spot, to: Spot) -> List<Dip> {
 
     is_below = not found.is_empty()
     if is_below {
-      [before, after] = [hop - hop % 2, hop + hop % 2].map(even => Point {
-        x: from.point.x + (dx * even).floor_div(hops),
-        y: from.point.y + (dy * even).floor_div(hops),
+      [before, after] = [hop - hop % 2, hop + hop % 2].map(even => ExactPoint {
+        x: (from.point.x * hops + dx * even) / 2,
+        y: (from.point.y * hops + dy * even) / 2,
+        scale: hops / 2,
       }) else panic("there are two")
 
       if not was_below {
