@@ -417,6 +417,36 @@ test "in kilometers, a dip is drawn on its own route, and the report rounds down
   expect svg.contains("<g transform='translate(550.0,245.0)'><circle")
 }
 
+test "a zone and a route that start far off the map aren't named in another zone" with scenarios {
+  svg = picture_with_report(
+    """
+      grid 0,0 40x40 1000
+      step 100
+      ground 0
+      clearance terrain 1000
+      margin zone 0
+      clearance zone 0
+      zone Corridor 9000 2000,2000 8000,2000 -40000,60000 -46000,60000
+      zone Park 2000 0,30000 12000,30000 12000,40000 0,40000
+      route Arrival -60000,40000,3000 20000,0,3000
+
+      """,
+    """
+      Arrival: dip 1 on leg 1, from 0,10000 to 4000,8000, at worst 6000 below the floor of 9000 set by Corridor
+      Arrival: waypoint 1 is off the grid, where no floor is known
+      """,
+  )
+
+  // Corridor leaves the map at pixel 0,708.3, and Arrival enters it at 0,750.
+  for (name, place) in [
+    ("Corridor", "6.0,696.3"),
+    ("Arrival", "6.0,738.0"),
+    ("Park", "300.0,16.0"),
+  ] {
+    expect svg.lines().any(line => line.contains("({place})") and line.contains(">{name}<"))
+  }
+}
+
 test "a zone can't be sloped" with scenarios {
   with_tool(() => {
     write_file(
