@@ -1,5 +1,6 @@
 import random
 import ./grid { Axis, Grid }
+import ./model
 import ./obstacles { Obstacle, Shape }
 import ./routes { Route }
 import ./samples { random_grid, random_obstacles, random_sloped_obstacles, random_spot }
@@ -424,4 +425,103 @@ test "in any unit, a dip is drawn on its leg between its ends, and numbered half
   }
 
   expect lines.size == count and badges.size == count
+}
+
+// Where a name is written, if it is. It's never written twice.
+fn read_name(picture: Str, name: Str) -> Pixel? {
+  lines = picture.lines().filter(line => line.ends_with("paint-order='stroke'>{name}</text>"))
+  expect lines.size <= 1
+  read_pixel(between(try lines.first(), "translate(", ")"))
+}
+
+// A name goes 12 pixels above its point, unless it would be cut off there.
+fn Scale.beside(self, point: Pixel) -> Pixel {
+  Pixel {
+    x: max(min(point.x, @width - 6.0), 6.0),
+    y: max(min(point.y - 12.0, @height - 6.0), 16.0),
+  }
+}
+
+// The part of an axis between two distances from its start, in pixels, as a single cell.
+fn Scale.stretch(self, axis: Axis, low: F64, high: F64) -> Axis {
+  length = axis.end() - axis.start
+  first = ((low - 0.1) / @pixels_per_unit).to_int_clamped(0, length - 1)
+  last = ((high + 0.1) / @pixels_per_unit).to_int_clamped(first + 1, length)
+  Axis { start: axis.start + first, count: 1, cell_size: last - first }
+}
+
+// Whether a shape or its margin touches any point of the map that a name may be beside.
+fn Scale.is_beside(self, name: Pixel, shape: [Point], margin: Int) -> Bool {
+  west = if name.x == 6.0 { 0.0 } else { name.x }
+  east = if name.x >= @width - 6.0 { @width } else { name.x }
+  south = @height - name.y - 12.0
+  north = if name.y == 16.0 { @height } else { south }
+  (columns, rows) = (@stretch(@grid.columns, west, east), @stretch(@grid.rows, south, north))
+  model.touches(shape, margin, Grid { columns, rows }, 0, 0)
+}
+
+fn is_on_the_map(shape: [Point], grid: Grid) -> Bool {
+  columns = Axis { ..grid.columns, count: 1, cell_size: grid.columns.end() - grid.columns.start }
+  rows = Axis { ..grid.rows, count: 1, cell_size: grid.rows.end() - grid.rows.start }
+  model.touches(shape, 0, Grid { columns, rows }, 0, 0)
+}
+
+test "a mast or a zone is named beside itself, or its margin if it's off the map" (seed: u64) {
+  var rng = random.new(seed)
+  input = random_scene(edit rng)
+  picture = drawn_in_any_unit(edit rng, input)
+  Scene { grid, obstacles, .. } = converted(input, fine)
+  scale = read_scale(picture, grid)
+  for obstacle in obstacles {
+    name = read_name(picture, obstacle.name) else continue
+    shape: List<Point> = match obstacle.shape {
+      :mast(tip) => [tip.point]
+      :zone(outline, _) => outline
+      else => panic("land isn't named")
+    }
+
+    margin = if is_on_the_map(shape, grid) { 0 } else { obstacle.margin }
+    expect scale.is_beside(name, shape, margin)
+    if shape.size == 1 or shape.all(corner => grid.contains(corner)) {
+      northmost = shape.sorted_by(corner => (-corner.y, -corner.x))[0]
+      expect name.is_at(scale.beside(scale.pixel(northmost)))
+    }
+  }
+}
+
+// A leg is first on the grid at its start, or where it crosses the line of one of the grid's sides.
+fn Scale.first_on_the_map(self, from: Point, to: Point) -> Pixel? {
+  (across, up, dx, dy) = (@grid.columns, @grid.rows, to.x - from.x, to.y - from.y)
+  var shares: List<(Int, Int)> = [(0, 1)]
+  for x in [across.start, across.end()] { shares.push(((x - from.x) * dx.sign(), dx.abs())) }
+  for y in [up.start, up.end()] { shares.push(((y - from.y) * dy.sign(), dy.abs())) }
+  on_the_map = shares.filter(((done, total)) => {
+    0 <= done <= total
+      and total > 0
+      and across.start * total <= from.x * total + dx * done <= across.end() * total
+      and up.start * total <= from.y * total + dy * done <= up.end() * total
+  })
+
+  share = try on_the_map.map(((done, total)) => F64(done) / F64(total)).sorted_by(it => it).first()
+  (a, b) = (@pixel(from), @pixel(to))
+  Pixel { x: a.x + share * (b.x - a.x), y: a.y + share * (b.y - a.y) }
+}
+
+test "a route is named beside where it's first on the map, and only if it ever is" (seed: u64) {
+  var rng = random.new(seed)
+  input = random_scene(edit rng)
+  picture = drawn_in_any_unit(edit rng, input)
+  scale = read_scale(picture, input.grid)
+  for Route { name, waypoints } in input.routes {
+    entries = List.filled_by(
+      waypoints.size - 1,
+      leg => scale.first_on_the_map(waypoints[leg].point, waypoints[leg + 1].point),
+    )
+
+    if entries.filter_map(entry => entry).first() is some(first) {
+      expect read_name(picture, name) is some(place) and place.is_at(scale.beside(first))
+    } else {
+      expect read_name(picture, name) is none
+    }
+  }
 }
