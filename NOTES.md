@@ -14,7 +14,7 @@
 8. A scene that stops partway through a line is never accepted.
 9. A leg that's flown level at its figure from `--legs` has no dip, and flown 1 lower it has one.
 10. A scene with a zero byte in it is never accepted.
-11. Every dip is drawn on its own leg.
+11. Every dip is drawn on its own leg, and every name beside a place that its shape or route touches.
 
 ## Other rules that a user would notice
 - A cell includes its edges and corners, so a shape or a route on a boundary touches the cells on both sides.
@@ -43,5 +43,6 @@
 - A figure is a floor, so it may be over a billion, which is higher than a waypoint can be.
 - The picture's bands share out the floors that occur, so they needn't be equally tall. Past 1,000 cells a side, a pixel stands for a square of cells, and shows the highest: the one with the greatest height plus clearance, and then the first name.
 - The picture names the 30 highest masts and zones that set a floor in it. Names and dip numbers are never cut off at the map's edge, but those at the same place cover each other.
+- A zone is named at the north end of the part of its outline that's on the map. If none of its outline is, it's named at the map's nearest point, and so is a mast that's off the map.
 - The grid and the picture are each replaced whole, the grid first.
 - A refused scene prints nothing on standard output, and leaves earlier output as it was.

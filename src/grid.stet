@@ -77,6 +77,10 @@ pub inline fn Grid.square(self, column: Int, row: Int) -> Square {
   }
 }
 
+pub fn Grid.whole(self) -> Square {
+  Square { west: @columns.start, east: @columns.end(), south: @rows.start, north: @rows.end() }
+}
+
 pub fn Grid.contains(self, point: Point) -> Bool {
   @columns.start <= point.x <= @columns.end() and @rows.start <= point.y <= @rows.end()
 }

@@ -1,5 +1,7 @@
 // What's drawn over the picture's bands: masts, zones, routes and their dips.
 import markup
+import ./anchors
+import ./grid { Grid }
 import ./obstacles { Obstacle }
 import ./routes { Verdict }
 import ./space { ExactPoint, Point }
@@ -13,8 +15,8 @@ pub const font_size = 13
 const ink = "#16202b"
 const dip_color = "#e0102f"
 
-// Places a point on a map whose southwest corner is `origin`.
-pub data Projection { origin: Point, pixels_per_unit: F64, width: Int, height: Int }
+// Places a point on a map of the grid.
+pub data Projection { grid: Grid, pixels_per_unit: F64, width: Int, height: Int }
 
 pub data Marks {
   // These may reach far past the map, and have to be cut off at its edges.
@@ -25,11 +27,11 @@ pub data Marks {
   badges: List<Html> = [],
 }
 
-pub data Label { point: Point, name: Text }
+pub data Label { point: ExactPoint, name: Text }
 
 fn Projection.pixel(self, point: ExactPoint) -> (F64, F64) {
-  east = F64(point.x - point.scale * @origin.x) / F64(point.scale)
-  north = F64(point.y - point.scale * @origin.y) / F64(point.scale)
+  east = F64(point.x - point.scale * @grid.columns.start) / F64(point.scale)
+  north = F64(point.y - point.scale * @grid.rows.start) / F64(point.scale)
   (east * @pixels_per_unit, F64(@height) - north * @pixels_per_unit)
 }
 
@@ -41,7 +43,7 @@ fn Projection.points(self, points: [Point]) -> Text {
 
 // A name above a point. It's moved to the map if need be, and runs toward the middle of the room.
 fn Projection.label(self, label: Label, room: Int) -> Html {
-  (x, y) = @pixel(label.point.exact())
+  (x, y) = @pixel(label.point)
   place = pair(max(min(x, F64(@width - 6)), 6.0), max(min(y - 12.0, F64(@height - 6)), 16.0))
   anchor = if min(x, F64(@width)) > F64(room) / 2.0 { "end" } else { "start" }
   "<text transform='translate({place})' text-anchor='{anchor}' fill='{ink}' stroke='#fff' stroke-width='3' paint-order='stroke'>{label.name}</text>\n"
@@ -77,22 +79,24 @@ fn Marks.add_landmarks(edit self, map: Projection, obstacles: [Obstacle], source
       :ground(_) | :terrain(_) => {}
       :mast(tip) => {
         @shapes.push(mast_symbol(map.points([tip.point])))
-        @labels.push(Label { point: tip.point, name: obstacle.name })
+        @labels.push(Label { point: tip.point.exact(), name: obstacle.name })
       }
       :zone(outline, _) => {
-        northmost = outline.max_by(point => (point.y, point.x)) else panic("an outline has corners")
         @shapes.push(zone_line(map.points(outline)))
-        @labels.push(Label { point: northmost, name: obstacle.name })
+        @labels.push(Label { point: anchors.of_zone(map.grid, outline), name: obstacle.name })
       }
     }
   }
 }
 
-// Draws a route, with its name at its start. Dips have the same numbers as in the report.
+// Draws and names a route. Dips have the same numbers as in the report.
 fn Marks.add_flight(edit self, map: Projection, verdict: Verdict) {
   points = verdict.route.waypoints.map(waypoint => waypoint.point)
   @shapes.push(route_line(map.points(points)))
-  @labels.push(Label { point: points[0], name: verdict.route.name })
+  if anchors.of_route(map.grid, verdict.route.waypoints) is some(point) {
+    @labels.push(Label { point, name: verdict.route.name })
+  }
+
   for dip in verdict.dips {
     ((x1, y1), (x2, y2)) = (map.pixel(dip.from), map.pixel(dip.to))
     @dips.push(dip_line("{pair(x1, y1)} {pair(x2, y2)}"))

@@ -3,7 +3,6 @@ import markup
 import ./floors { Floors }
 import ./marks { Marks, Projection }
 import ./routes { Verdict }
-import ./space { Point }
 import ./tiles { Band, Tiles }
 
 // Sizes are in pixels.
@@ -75,7 +74,7 @@ fn legend(bands: [Band]) -> List<Html> {
 
 fn projection(floors: Floors, tiled: Tiles, frame: Frame) -> Projection {
   Projection {
-    origin: Point { x: floors.grid.columns.start, y: floors.grid.rows.start },
+    grid: floors.grid,
     pixels_per_unit: F64(frame.tile_pixels)
       / F64(tiled.cells_per_side * floors.grid.columns.cell_size),
     width: frame.width,

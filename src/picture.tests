@@ -5,7 +5,7 @@ import ./obstacles { Obstacle, Shape }
 import ./routes { Route }
 import ./samples { random_grid, random_obstacles, random_sloped_obstacles, random_spot }
 import ./scene { Scene }
-import ./space { Spot }
+import ./space { Point, Spot }
 
 const settings = "step 100\nground 0\nclearance terrain 0\nmargin mast 0\nclearance mast 0\n"
 
@@ -227,10 +227,36 @@ test "the page holds the whole map, and the whole legend beside it" {
   expect picture_of("grid 0,0 1x10 10").contains(`viewBox="0 0 372 1048"`)
 }
 
-test "a name that's off the map is moved onto it, and runs toward the middle" {
-  picture = picture_of("grid 0,0 2x2 10\nroute a -50,90,0 1,1,0\nroute b 90,-50,0 1,1,0")
+test "a mast's name that's off the map is moved onto it, and runs toward the middle" {
+  picture = picture_of("grid 0,0 2x2 10\nmast a -50,90,1 margin=87\nmast b 90,-50,1 margin=87")
   expect picture.contains("translate(6.0,16.0)' text-anchor='start'")
   expect picture.contains("translate(994.0,994.0)' text-anchor='end'")
+}
+
+test "a route that only grazes a corner is named there, and one that just misses isn't named" {
+  picture = picture_of("""
+    grid 0,0 2x2 10
+    route Grazes -9,-9,0 -999999999,999999999,0 1000000000,-1000000000,0
+    route Misses -1000000000,999999999,0 1000000000,-1000000000,0
+    """)
+
+  expect label_at(picture, "6.0,988.0") == "Grazes"
+  expect not picture.contains("Misses")
+}
+
+test "a zone whose outline is off the map is named at the map's nearest point" {
+  (zone, place) = each(
+    // A corner's margin just reaches the south side, and an edge's the southwest corner.
+    ("5,-3 900,-900 800,-900 margin=3", "250.0,988.0"),
+    ("-403,296 397,-304 -900,-900 margin=5", "6.0,988.0"),
+    // These reach all of the map, by the margin or by lying around it.
+    ("5,-3 900,-900 800,-900 margin=1000000000", "250.0,988.0"),
+    ("-900,-900 900,-900 900,900 -900,900 -1,10 margin=0", "6.0,488.0"),
+    // The longest edge passes the northeast corner.
+    ("-1000000000,1000000000 1000000000,-999999900 1000000000,1000000000 margin=8", "994.0,16.0"),
+  )
+
+  expect label_at(picture_of("grid 0,0 2x2 10\nzone z 50 {zone} clearance=0"), place) == "z"
 }
 
 test "a dip is drawn over its route, and not under it" {

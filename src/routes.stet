@@ -97,6 +97,17 @@ fn Leg.new(from: Spot, to: Spot) -> Leg {
   }
 }
 
+// Where the line from one point to another is first and last on the grid, if it ever is.
+pub fn ends_on_grid(grid: Grid, from: Point, to: Point) -> (ExactPoint, ExactPoint)? {
+  square = grid.whole()
+  if not Widened([from, to, to], 0).touches(square) { return none }
+
+  leg = Leg(Spot { point: from, height: 0 }, Spot { point: to, height: 0 })
+  in_rows = leg.y.narrow(leg.whole, square.south, square.north)
+  on_grid = leg.x.narrow(in_rows, square.west, square.east)
+  (from.toward(to, on_grid.first, leg.whole.last), from.toward(to, on_grid.last, leg.whole.last))
+}
+
 // The part of the leg that's below the floor of a cell that it touches.
 fn Leg.stretch_below(self, floors: Floors, column: Int, row: Int) -> Stretch? {
   spec area = cell(floors.grid, column, row)
