@@ -447,6 +447,29 @@ test "a zone and a route that start far off the map aren't named in another zone
   }
 }
 
+test "the zone that a dip blames is outlined and named, even below 30 higher masts" with scenarios {
+  masts =
+    List.filled_by(30, i => "mast T{i + 1} {i % 6 * 3000 + 1500},{i / 6 * 3000 + 1500},3000\n")
+  svg = picture_with_report(
+    """
+      grid 0,0 40x40 1000
+      step 100
+      ground 0
+      clearance terrain 1000
+      margin mast 0
+      clearance mast 500
+      {masts.join("")}zone Range 3000 25000,25000 30000,25000 30000,30000 25000,30000 margin=0 clearance=0
+      route R 20000,27500,2000 35000,27500,2000
+
+      """,
+    "R: dip 1 on leg 1, from 24000,27500 to 31000,27500, at worst 1000 below the floor of 3000 set by Range",
+  )
+
+  expect svg.contains("<polygon points='625.0,375.0 750.0,375.0 750.0,250.0 625.0,250.0'")
+  expect svg.contains(">Range</text>")
+  for number in 1..=30 { expect svg.contains(">T{number}</text>") }
+}
+
 test "a zone can't be sloped" with scenarios {
   with_tool(() => {
     write_file(
