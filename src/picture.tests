@@ -2,6 +2,7 @@ import random
 import ./grid { Axis, Grid }
 import ./model
 import ./obstacles { Obstacle, Shape }
+import ./report
 import ./routes { Route }
 import ./samples { random_grid, random_obstacles, random_sloped_obstacles, random_spot }
 import ./scene { Scene }
@@ -550,4 +551,72 @@ test "a route is named beside where it's first on the map, and only if it ever i
       expect read_name(picture, name) is none
     }
   }
+}
+
+// Up to 80 small masts and zones in the first 300 columns, and a route or two among them.
+fn crowded_scene(edit rng: random.Rng, columns: Int) -> Scene {
+  var lines = List<Text>()
+  for index in 0..rng.between(20, 80) {
+    (x, y, height) = (index * 35 + rng.below(30), rng.below(20), rng.between(1, 30) * 100)
+    lines.push(match rng.below(2) {
+      0 => "mast o{index} {x},{y},{height}\n"
+      else => "zone o{index} {height} {x},{y} {x + 4},{y} {index * 35},9 margin=0 clearance=0\n"
+    })
+  }
+
+  for index in 0..rng.below(3) {
+    spots = List.filled_by(rng.between(2, 4), _ => "{rng.below(3000)},{rng.below(20)},0")
+    lines.push("route r{index} {spots.join(" ")}\n")
+  }
+
+  scene.read("{settings}grid 0,0 {columns}x2 10\n{lines.join("")}")
+}
+
+// The sources that the pixels show, each being the first-ranked in its square of cells.
+fn shown_sources(floors: Floors) -> Set<u32> {
+  side = floors.grid.columns.count.ceil_div(1000)
+  var best = Map<(Int, Int), u32>()
+  for row in 0..floors.grid.rows.count {
+    for column in 0..floors.grid.columns.count {
+      source = floors.peak(column, row).source
+      edit kept = best.get_or_insert((column / side, row / side), source)
+      kept = min(kept, source)
+    }
+  }
+
+  Set.of(best.values())
+}
+
+// On the wider grid, a pixel may hide the very mast or zone that a dip quotes.
+test "each shown zone is outlined, and the highest and the blamed are named, once" (seed: u64) {
+  var rng = random.new(seed)
+  (floors, verdicts) = checked(crowded_scene(edit rng, each(300, 4000)))
+  picture = svg(floors, verdicts)
+  scale = read_scale(picture, floors.grid)
+  shapes = between(picture, "<svg x=", "</svg>").lines().map(line => "{line}")
+  symbols = shapes
+    .filter(line => line.starts_with("<path transform="))
+    .map(line => read_pixel(between(line, "translate(", ")")))
+  outlines = shapes
+    .filter(line => line.starts_with("<polygon"))
+    .map(line => between(line, "points='", "'").words().map(pair => read_pixel(pair)))
+
+  blames = report.text(floors, verdicts, none)
+  shown = shown_sources(floors)
+  var higher = 0, marked = List<Point>(), outlined = 0
+  for source, obstacle in floors.obstacles {
+    if obstacle.shape is :ground(_) { continue }
+    is_shown = shown.has(u32(source))
+    is_named = (is_shown and higher < 30) or blames.contains("set by {obstacle.name}\n")
+    if is_shown { higher += 1 }
+    expect (read_name(picture, obstacle.name) is not none) == is_named
+    if obstacle.shape is :mast(tip) and is_named { marked.push(tip.point) }
+    if obstacle.shape is :zone(corners, _) and (is_shown or is_named) {
+      expect outlines.any(found => [0, 1, 2].all(i => found[i].is_at(scale.pixel(corners[i]))))
+      outlined += 1
+    }
+  }
+
+  expect marked.all(tip => symbols.any(symbol => symbol.is_at(scale.pixel(tip))))
+  expect symbols.size == marked.size and outlines.size == outlined
 }
