@@ -85,7 +85,7 @@ grid.txt repeats the `grid` and `step` lines. Then it has a line for each row fr
 
 picture.svg shows the floors in up to 12 bands, with the routes, and their dips in red. Each dip is drawn between its true ends, which the report rounds down, and has its number from the report halfway.
 
-A zone is named beside a point of it that's on the map, or beside a cell that it touches if only its margin reaches the map. A route is named beside the point where it's first on the map, and isn't named if it never is.
+Every zone that sets a floor in the picture is outlined. The 30 highest masts and zones that do are marked and named, and so is each one that a dip quotes. A zone is named beside a point of it that's on the map, or beside a cell that it touches if only its margin reaches the map. A route is named beside the point where it's first on the map, and isn't named if it never is.
 
 Each file is replaced whole, the grid first. So a failed or killed run may leave a new grid beside an old picture.
 
@@ -124,7 +124,7 @@ Only tested:
 - That cutting a sloped triangle into smaller ones on the same face changes no floor.
 - That reordering the lines changes no byte of the output, with or without `--legs`, and that the option changes nothing but its own lines.
 - For a route that isn't clear, the details: that every dip is listed and on the right leg, where each starts and ends, how deep it is, which cell's floor and source it quotes, and which waypoints are off the grid. Dips are compared with a plain version that flies each leg in tiny hops.
-- The picture: that the legend gives each cell's floor for its color, that a pixel shows its highest cell, and where the marks go. Random pictures are read back, in coarse and fine units, to check that each dip is drawn on its leg, and each name beside a place that its shape or route touches.
+- The picture: that the legend gives each cell's floor for its color, that a pixel shows its highest cell, which masts and zones are outlined and named, and where the marks go. Random pictures are read back, in coarse and fine units, to check that each dip is drawn on its leg, and each name beside a place that its shape or route touches.
 - That a zone's memory doesn't grow with the number of rows that its edges cross.
 
 Checked as the program runs: overflow and indexes, wherever the compiler couldn't rule them out, the square root that the library gives for each slope, and, with no slopes, that every cell got a source once land was found under it. A failed check stops the run with exit code 101. It isn't proved that none ever fails, but the tests try the largest numbers that a scene allows.

@@ -6,7 +6,7 @@ import ./obstacles { Obstacle }
 import ./routes { Verdict }
 import ./space { ExactPoint, Point }
 
-// More than this would hide the map.
+// More names than this would hide the map, so any others have to be quoted by a dip.
 const max_landmarks = 30
 
 // In pixels. No letter is taken to be wider than this.
@@ -70,20 +70,36 @@ fn dip_badge(place: Str, number: Int) -> Html {
   "<g transform='translate({place})'><circle r='10' fill='#fff' stroke='{dip_color}' stroke-width='2'/><text y='4' text-anchor='middle' font-size='11' font-weight='bold' fill='{dip_color}'>{number}</text></g>\n"
 }
 
-// Marks and names the masts and zones among the sources, as far as `max_landmarks` allows.
-fn Marks.add_landmarks(edit self, map: Projection, obstacles: [Obstacle], sources: [u32]) {
+// Outlines each zone among the sources that the picture shows. Marks and names the highest masts
+// and zones among them, and each that a dip quotes, even if its pixel shows a higher cell.
+fn Marks.add_landmarks(
+  edit self,
+  map: Projection,
+  obstacles: [Obstacle],
+  shown: [u32],
+  verdicts: [Verdict],
+) {
+  landmarks = shown.filter(source => obstacles[source].shape is :mast(_) | :zone(_, _))
+  var named = Set.of(landmarks.first_items(max_landmarks))
+  for verdict in verdicts {
+    for dip in verdict.dips { named.add(dip.worst.peak.source) }
+  }
+
+  var sources = (landmarks + named.keys()).sorted()
+  sources.dedup()
   for source in sources {
-    if @labels.size == max_landmarks { break }
     obstacle = obstacles[source]
     match obstacle.shape {
       :ground(_) | :terrain(_) => {}
-      :mast(tip) => {
+      :mast(tip) => if named.has(source) {
         @shapes.push(mast_symbol(map.points([tip.point])))
         @labels.push(Label { point: tip.point.exact(), name: obstacle.name })
       }
       :zone(outline, _) => {
         @shapes.push(zone_line(map.points(outline)))
-        @labels.push(Label { point: anchors.of_zone(map.grid, outline), name: obstacle.name })
+        if named.has(source) {
+          @labels.push(Label { point: anchors.of_zone(map.grid, outline), name: obstacle.name })
+        }
       }
     }
   }
@@ -111,7 +127,7 @@ pub fn Marks.new(
   verdicts: [Verdict],
 ) -> Marks {
   var marks = Marks {}
-  marks.add_landmarks(map, obstacles, sources)
+  marks.add_landmarks(map, obstacles, sources, verdicts)
   for verdict in verdicts { marks.add_flight(map, verdict) }
   marks
 }
