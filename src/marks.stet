@@ -1,8 +1,9 @@
 // What's drawn over the picture's bands: masts, zones, routes and their dips.
 import markup
+import parallel
 import ./anchors
 import ./grid { Grid }
-import ./obstacles { Obstacle }
+import ./obstacles { Obstacle, Shape }
 import ./routes { Verdict }
 import ./space { ExactPoint, Point }
 
@@ -70,6 +71,14 @@ fn dip_badge(place: Str, number: Int) -> Html {
   "<g transform='translate({place})'><circle r='10' fill='#fff' stroke='{dip_color}' stroke-width='2'/><text y='4' text-anchor='middle' font-size='11' font-weight='bold' fill='{dip_color}'>{number}</text></g>\n"
 }
 
+fn Projection.landmark(self, shape: Shape) -> Html {
+  match shape {
+    :ground(_) | :terrain(_) => ""
+    :mast(tip) => mast_symbol(@points([tip.point]))
+    :zone(outline, _) => zone_line(@points(outline))
+  }
+}
+
 // Outlines each zone among the sources that the picture shows. Marks and names the highest masts
 // and zones among them, and each that a dip quotes, even if its pixel shows a higher cell.
 fn Marks.add_landmarks(
@@ -85,23 +94,18 @@ fn Marks.add_landmarks(
     for dip in verdict.dips { named.add(dip.worst.peak.source) }
   }
 
-  var sources = (landmarks + named.keys()).sorted()
-  sources.dedup()
-  for source in sources {
-    obstacle = obstacles[source]
-    match obstacle.shape {
-      :ground(_) | :terrain(_) => {}
-      :mast(tip) => if named.has(source) {
-        @shapes.push(mast_symbol(map.points([tip.point])))
-        @labels.push(Label { point: tip.point.exact(), name: obstacle.name })
-      }
-      :zone(outline, _) => {
-        @shapes.push(zone_line(map.points(outline)))
-        if named.has(source) {
-          @labels.push(Label { point: anchors.of_zone(map.grid, outline), name: obstacle.name })
-        }
-      }
+  zones = landmarks.filter(source => obstacles[source].shape is :zone(_, _))
+  var drawn = (zones + named.keys()).sorted()
+  drawn.dedup()
+  @shapes.append(parallel.map(drawn, source => map.landmark(obstacles[source].shape)))
+  for source in named.keys().sorted() {
+    point = match obstacles[source].shape {
+      :ground(_) | :terrain(_) => continue
+      :mast(tip) => tip.point.exact()
+      :zone(outline, _) => anchors.of_zone(map.grid, outline)
     }
+
+    @labels.push(Label { point, name: obstacles[source].name })
   }
 }
 
