@@ -891,8 +891,34 @@ test "the scene is never overwritten" with scenarios {
   with_tool(() => {
     name = each("grid.txt", "picture.svg")
     write_file("./{name}", sample)
-    expect run_command("{name} .") == refused(2, "the output would overwrite the scene")
+    expect run_command("{name} {each(".", "./.")}")
+      == refused(2, "the output would overwrite the scene")
     expect read_file("./{name}") == sample
+  })
+}
+
+test "a folder may end in /. whether or not it exists yet" with scenarios {
+  text = """
+    grid 0,0 2x1 1000
+    step 100
+    ground 0
+    clearance terrain 1000
+    route R 0,500,1500 2000,500,1500
+    # masts
+    mast M 500,500,3000 margin=0 clearance=500
+
+    """
+  stdout =
+    "R: dip 1 on leg 1, from 0,500 to 1000,500, at worst 2000 below the floor of 3500 set by M\n"
+  folder = each("out", "a/b", ".")
+  with_tool(() => {
+    if each(false, true) { _ = run_command("scene {folder}") }
+    write_file("land", text)
+    ending = each("/.", "/./.", "//.", "/./")
+    expect run_command("land {folder}{ending}") == CommandResult { exit_code: 1, stdout }
+    _ = run_command("land plain")
+    expect read_file("{folder}/grid.txt") == read_file("plain/grid.txt")
+    expect read_file("{folder}/picture.svg") == read_file("plain/picture.svg")
   })
 }
 

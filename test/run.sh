@@ -30,6 +30,18 @@ for arguments in '--legs flown before' 'flown --legs between' 'flown after --leg
   expect_text out 'R: leg 1 would be clear at 1100 or above, set by M'
 done
 
+# A folder may end in /. whether it's new, already there or a link, but the scene is still kept.
+ln -s dotted linked
+for folder in dotted/. dotted/. linked/. ./. "$PWD/deep/er/."; do
+  rm -f "$folder/grid.txt"
+  expect_exit 0 "$PROGRAM" scene "$folder"
+  diff expected "$folder/grid.txt"
+done
+cp scene dotted/grid.txt
+expect_exit 2 "$PROGRAM" dotted/grid.txt dotted/.
+expect_text err 'the output would overwrite the scene'
+diff scene dotted/grid.txt
+
 expect_exit 2 "$PROGRAM" missing floors
 expect_text err 'no such file or folder'
 
