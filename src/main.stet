@@ -30,12 +30,14 @@ claim before save(_, _, _, _) { scene.read returned _ }
 claim before save(_, _, _, _) { Floors.new returned _ }
 claim never uses files except [files.read, save]
 
-fn save(floors: Floors, verdicts: [Verdict], scene_path: Path, folder: Path) {
+// The folder stays a Setting until each path is whole. A Path that ends in /. can't be added to,
+// because /./ is a marker there.
+fn save(floors: Floors, verdicts: [Verdict], scene_path: Path, folder: system.Setting) {
   claim never uses files except [files.read, io.make_folders, io.lock, io.save, io.save_with]
 
   grid_path: Path = "{folder}/grid.txt"
   picture_path: Path = "{folder}/picture.svg"
-  io.make_folders(folder)
+  io.make_folders("{folder}")
   if io.is_same_file(scene_path, grid_path) or io.is_same_file(scene_path, picture_path) {
     fail Failure.bad_input("the output would overwrite the scene")
   }
@@ -66,7 +68,7 @@ fn run(options: Options) -> Bool {
   }
 
   verdicts = parallel.map(input.routes, route => routes.check(floors, route))
-  save(floors, verdicts, options.scene.path(), options.folder.path()) catch io.Error(e) {
+  save(floors, verdicts, options.scene.path(), options.folder.setting()) catch io.Error(e) {
     fail Failure.write_failed("{e}")
   }
 
