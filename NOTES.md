@@ -1,7 +1,7 @@
 # Notes
 
 ## Open questions
-- What should `--legs` say of a leg or a route that leaves the grid? The ticket has every line say "would be clear", but rule 5 forbids that, and a leg that touches no cell has no figure. So for now such a line says that it leaves the grid, and gives the highest floor of the part that's on it, if there is one.
+None.
 
 ## Rules that must always hold
 1. No cell is lower than any obstacle touching it plus the required clearance. An obstacle touches a cell if it comes within its margin of the cell, even at a single point. A slope never flatters: every point of a sloped triangle that's within its margin of a cell is under that cell's floor by at least its clearance.
@@ -27,7 +27,7 @@
 - A zone reaches from the ground to its top, and a route may pass over it.
 - With a `ground` line, flat ground lies under the whole grid, and needs `clearance terrain`. Without one there's no ground: no cell is named for it, land below 0 gets its own floor, and only a triangle with no clearance of its own needs `clearance terrain`.
 - With no `ground` line, a cell is bare unless a triangle touches it, margin included. Masts and zones don't count, but land that's hidden under them does. A scene with a bare cell is refused. The message counts them, gives the southwest corner of the first in the order of grid.txt, and says to add terrain or a `ground` line.
-- A zone may be concave or cross itself. A place is inside if the boundary winds around it at all. A shape with no area is still drawn.
+- A shape with no area is still drawn.
 - A name is one printable word with no `,`, `=` or `#`. No shape may be named `ground`, even in a scene that has none. An invisible character, such as a joiner, may only follow a character that isn't ASCII. Names are compared byte for byte, so two that look alike may still differ.
 - Lines end with LF or CR LF. A comment with any other line break in it, such as U+2028, is refused, since it could hide a shape.
 - A zero byte is a mistake on the line that it's in, so a mistake on an earlier line is reported first.

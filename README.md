@@ -52,6 +52,7 @@ Lines may come in any order, and `#` starts a comment. Numbers are whole, and at
 - All heights are from the same zero, such as sea level. A mast's is not its height above the ground.
 - Any shape may end with its own `margin=` and `clearance=`. Otherwise its kind must have them. A `ground` line always needs `clearance terrain`.
 - Ground is never guessed. With no `ground` line, a terrain triangle or its margin must touch every cell, or the scene is refused. Masts and zones don't count. A hole isn't noticed where other triangles touch all of its cells.
+- A zone may be concave or cross itself. A place is inside if the boundary winds around it, even twice, but loops cancel where they run opposite ways. So to draw a hole, go around the outside one way and around the hole the other, as in `10,10 490,10 490,490 10,490 10,10 90,90 90,410 410,410 410,90 90,90`. The line between the two loops is part of the zone.
 - Each shape needs a name of its own, and so does each route.
 - A route climbs or descends steadily between waypoints.
 - The last line must end with LF or CR LF like the others, or the scene is refused, since it may be cut short. A cut just after a newline can't be noticed.
@@ -88,6 +89,8 @@ picture.svg shows the floors in up to 12 bands, with the routes, and their dips 
 Every zone that sets a floor in the picture is outlined. The 30 highest masts and zones that do are marked and named, and so is each one that a dip quotes. A zone is named beside a point of it that's on the map, or beside a cell that it touches if only its margin reaches the map. A route is named beside the point where it's first on the map, and isn't named if it never is.
 
 Each file is replaced whole, the grid first. So a failed or killed run may leave a new grid beside an old picture.
+
+A link in the output folder that leads out of it is refused, with "access is denied". That goes for a scene that's reached through such a link (exit code 2), and for a grid.txt or a picture.svg that is one (exit code 3). Give the scene's real path, or choose another folder. The folder itself may be a link.
 
 ## Speed
 The geometry is exact, in integers. Obstacles are drawn highest first on all cores, and with no slopes each cell is written once. On four cores, a million triangles with a margin of 55 cells, on 4000 by 4000 cells and with 1,000 routes, take about 2 s and 400 MB. With no `ground` line, the terrain is first drawn by itself to look for holes, which adds about 0.2 s. The largest grid has a billion cells. At 40000 by 25000, it took 26 s and 4 GB, and made a file of 11 GB.

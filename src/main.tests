@@ -470,6 +470,25 @@ test "the zone that a dip blames is outlined and named, even below 30 higher mas
   for number in 1..=30 { expect svg.contains(">T{number}</text>") }
 }
 
+test "a zone's loops cancel where they run opposite ways, which makes a hole" with scenarios {
+  _ = picture_with_report(
+    """
+      grid 0,0 5x5 100
+      step 100
+      ground 0
+      clearance terrain 0
+      zone Ring 3000 10,10 490,10 490,490 10,490 10,10 90,90 90,410 410,410 410,90 90,90 margin=0 clearance=0
+      route Inside 150,250,100 350,250,100
+      route Leaving 250,250,100 450,250,100
+
+      """,
+    """
+      Inside: clear
+      Leaving: dip 1 on leg 1, from 400,250 to 450,250, at worst 2900 below the floor of 3000 set by Ring
+      """,
+  )
+}
+
 test "a zone can't be sloped" with scenarios {
   with_tool(() => {
     write_file(
@@ -672,6 +691,29 @@ test "a leg or a route that leaves the grid isn't told that it would be clear" w
     Out: leg 2 leaves the grid, where no floor is known; on the grid its highest floor is 1000, set by ground
     Out: leg 3 is off the grid, where no floor is known
     Out: the whole route leaves the grid, where no floor is known; on the grid its highest floor is 2000, set by M
+
+    """
+
+  expect_legs(text, 1, lines)
+}
+
+test "--legs gives the ground's floor for the part of a route that's on the grid" with scenarios {
+  text = """
+    grid 0,0 3x1 1000
+    step 100
+    ground 0
+    clearance terrain 1000
+    route Out 500,500,2000 2500,500,2000 5000,500,2000 6000,500,2000
+
+    """
+
+  lines = """
+    Out: waypoint 3 is off the grid, where no floor is known
+    Out: waypoint 4 is off the grid, where no floor is known
+    Out: leg 1 would be clear at 1000 or above, set by ground
+    Out: leg 2 leaves the grid, where no floor is known; on the grid its highest floor is 1000, set by ground
+    Out: leg 3 is off the grid, where no floor is known
+    Out: the whole route leaves the grid, where no floor is known; on the grid its highest floor is 1000, set by ground
 
     """
 

@@ -42,6 +42,16 @@ expect_exit 2 "$PROGRAM" dotted/grid.txt dotted/.
 expect_text err 'the output would overwrite the scene'
 diff scene dotted/grid.txt
 
+# No link in the output folder is followed out of it.
+mkdir lesson
+ln -s ../scene lesson/scene
+expect_exit 2 "$PROGRAM" lesson/scene lesson
+expect_text err 'access is denied'
+expect_exit 0 "$PROGRAM" lesson/scene elsewhere
+ln -s ../elsewhere/grid.txt lesson/grid.txt
+expect_exit 3 "$PROGRAM" scene lesson
+expect_text err 'access is denied'
+
 expect_exit 2 "$PROGRAM" missing floors
 expect_text err 'no such file or folder'
 
