@@ -101,8 +101,10 @@ A slope is measured at each cell that it touches, unless the cell is already hig
 
 `--legs` looks once more at each cell under a leg. For 10,000 legs that each cross 1000 by 1000 cells with slopes, that adds about 0.1 s.
 
+Each zone's outline adds to the picture. A million small zones that all show take about 1 s, and make a picture of 200 MB.
+
 ## What's proved, and what's tested
-The proofs cover the working out of floors, of whether a route is clear, and of the figures for `--legs`. They hold at all sizes, with or without ground or slopes, and at every point of a shape or a leg, not just at whole positions. Reading the scene before that, and writing the answers after it, are only tested, apart from the last three rules below.
+The proofs cover the working out of floors, of whether a route is clear, of the figures for `--legs`, and of some of the places that the picture marks. They hold at all sizes, with or without ground or slopes, and at every point of a shape or a leg, not just at whole positions. Reading the scene before that, and writing the answers after it, are only tested, apart from the last three rules below.
 
 Proved:
 - No cell is lower than any obstacle touching it plus that obstacle's clearance. That covers triangles, masts and zones with their margins, down to a graze at a single point. A level shape counts whole. Of a sloped triangle, every point within its margin of the cell counts, so a slope never flatters.
@@ -111,6 +113,8 @@ Proved:
 - A cell is named for the obstacle with the greatest height plus clearance there, of those that touch it. A tie goes to the first name in byte order.
 - Reordering obstacles that have different names changes no cell's floor or source.
 - A route is called clear exactly if all of it is on the grid and it's nowhere below the floor, between waypoints too. So it's also above every obstacle that touches a cell on its way, by that obstacle's clearance. For a slope, that's the part within its margin of the cell.
+- Both ends of each dip lie exactly on the leg that it names. Turning them into pixels is only tested.
+- When a leg or a zone's edge is cut to the grid, to find a place for a name, both ends of the piece are on that line and on the grid. There's a piece exactly if the line touches the grid. Choosing the name's place is only tested.
 - A leg's figure and name come from the highest cell that it touches, with ties settled as above, and a route's from its highest leg. There's a figure unless no cell is touched.
 - A leg or a route counts as leaving the grid exactly if one of its waypoints is off the grid.
 - A leg that stays at its figure or above has no dip, and one that stays under it has one. Flown level, a route is clear exactly if it stays on the grid and is at its figure or above.
@@ -119,14 +123,14 @@ Proved:
 - A scene with a zero byte in it is never accepted.
 - Nothing is saved unless the scene was accepted. Each file is only ever replaced whole, but one at a time.
 
-The rules are stated in src/floor_rules.stet, src/land.stet, src/route_rules.stet, src/figure_rules.stet, `Floors.new` in src/floors.stet, `check` in src/routes.stet, `figures` in src/figures.stet, `read` in src/scene.stet and `save` in src/main.stet. They rest on what "touches" means, and how high a slope is near a cell, which are defined in src/touching.stet, src/faces.stet and src/obstacles.stet. The tests check the same code against a separate version of those, which measures from every shape to every cell. src/proofs/ has the steps, which you needn't read.
+The rules are stated in src/floor_rules.stet, src/land.stet, src/route_rules.stet, src/figure_rules.stet, `Floors.new` in src/floors.stet, `check` and `ends_on_grid` in src/routes.stet, `figures` in src/figures.stet, `read` in src/scene.stet and `save` in src/main.stet. They rest on what "touches" means, and how high a slope is near a cell, which are defined in src/touching.stet, src/faces.stet and src/obstacles.stet. The tests check the same code against a separate version of those, which measures from every shape to every cell. src/proofs/ has the steps, which you needn't read.
 
 Only tested:
 - Reading the scene: that no shape or route is lost, that the grid, the step and the waypoints are as written, that each shape gets its numbers, margin, clearance and top, that there's a ground only if a line gave it, and that mistakes and repeated names are refused.
 - Writing grid.txt, the report, the messages and the exit code. Random scenes go through the whole command, and its grid and its lines for `--legs` are compared with that separate version's.
 - That cutting a sloped triangle into smaller ones on the same face changes no floor.
 - That reordering the lines changes no byte of the output, with or without `--legs`, and that the option changes nothing but its own lines.
-- For a route that isn't clear, the details: that every dip is listed and on the right leg, where each starts and ends, how deep it is, which cell's floor and source it quotes, and which waypoints are off the grid. Dips are compared with a plain version that flies each leg in tiny hops.
+- For a route that isn't clear, the details: that every dip is listed, where on its leg each starts and ends, how deep it is, which cell's floor and source it quotes, and which waypoints are off the grid. Dips are compared with a plain version that flies each leg in tiny hops.
 - The picture: that the legend gives each cell's floor for its color, that a pixel shows its highest cell, which masts and zones are outlined and named, and where the marks go. Random pictures are read back, in coarse and fine units, to check that each dip is drawn on its leg, and each name beside a place that its shape or route touches.
 - That a zone's memory doesn't grow with the number of rows that its edges cross.
 

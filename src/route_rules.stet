@@ -27,6 +27,26 @@ spec fn Progress.is_below(self, from: Spot, to: Spot, altitude: Int) -> Bool {
   @between(from.height, to.height) < altitude * @scale()
 }
 
+spec fn place_of(point: ExactPoint) -> Place {
+  Place { x: point.x, y: point.y, scale: point.scale }
+}
+
+// Whether the leg is at the point at some moment.
+spec fn passes(from: Spot, to: Spot, point: ExactPoint) -> Bool {
+  opaque
+
+  any now: Progress {
+    now.is_on_the_leg() and now.place(from, to) == place_of(point)
+  }
+}
+
+// Whether both ends of the dip are on the leg that it names.
+spec fn Dip.is_on_its_leg(self, waypoints: [Spot]) -> Bool {
+  1 <= @leg < waypoints.size
+    and passes(waypoints[@leg - 1], waypoints[@leg], @from)
+    and passes(waypoints[@leg - 1], waypoints[@leg], @to)
+}
+
 // Whether the leg is ever over the area while it's below the floor.
 spec fn dips_over(from: Spot, to: Spot, area: Area, floor: Int) -> Bool {
   opaque

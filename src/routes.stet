@@ -39,8 +39,8 @@ type Leg {
   altitude: Motion,
   lowest_altitude: Int,
   whole: Ticks,
-  from: ProofOnly<Spot>,
-  to: ProofOnly<Spot>,
+  from: Spot,
+  to: Spot,
 }
   claim @joins(@from, @to)
 
@@ -92,20 +92,48 @@ fn Leg.new(from: Spot, to: Spot) -> Leg {
     altitude: Motion(from.height, to.height, duration),
     lowest_altitude: min(from.height, to.height),
     whole: Ticks { first: 0, last: duration },
-    from: proof_only(from),
-    to: proof_only(to),
+    from,
+    to,
+  }
+}
+
+fn Leg.point_at(self, tick: i128) -> ExactPoint {
+  spec now = Progress { flown: tick, left: @whole.last - tick }
+  proved require 0 <= tick <= @whole.last
+
+  claim place_of(result) == now.place(@from, @to)
+  claim passes(@from, @to, result)
+
+  left = @whole.last - tick
+  ExactPoint {
+    x: left * @from.point.x + tick * @to.point.x,
+    y: left * @from.point.y + tick * @to.point.y,
+    scale: @whole.last,
   }
 }
 
 // Where the line from one point to another is first and last on the grid, if it ever is.
 pub fn ends_on_grid(grid: Grid, from: Point, to: Point) -> (ExactPoint, ExactPoint)? {
+  spec start = Spot { point: from, height: 0 }
+  spec end = Spot { point: to, height: 0 }
+
+  claim (result is not none) == any now: Progress { now.is_over(start, end, whole_area(grid)) }
+  claim if result is some((first, last)) {
+    passes(start, end, first)
+      and whole_area(grid).holds(place_of(first))
+      and passes(start, end, last)
+      and whole_area(grid).holds(place_of(last))
+  }
+
   square = grid.whole()
+  proof track_is_where_the_leg_goes(start, end, whole_area(grid))
   if not Widened([from, to, to], 0).touches(square) { return none }
 
   leg = Leg(Spot { point: from, height: 0 }, Spot { point: to, height: 0 })
   in_rows = leg.y.narrow(leg.whole, square.south, square.north)
   on_grid = leg.x.narrow(in_rows, square.west, square.east)
-  (from.toward(to, on_grid.first, leg.whole.last), from.toward(to, on_grid.last, leg.whole.last))
+  proof narrowed_ends_are_over_the_area(leg, whole_area(grid), in_rows, on_grid)
+  (leg.point_at(on_grid.first), leg.point_at(on_grid.last))
 }
 
 // The part of the leg that's below the floor of a cell that it touches.
@@ -114,6 +142,7 @@ fn Leg.stretch_below(self, floors: Floors, column: Int, row: Int) -> Stretch? {
   proved require track_of(@from, @to).touches(area)
 
   claim (result is not none) == dips_in_cell(floors, @from, @to, column, row)
+  claim if result is some(stretch) { stretch.ticks.are_within(@whole) }
 
   peak = floors.peak(column, row)
   floor = floors.floor_of(peak)
@@ -147,6 +176,11 @@ fn worse(floors: Floors, a: Shortfall, b: Shortfall) -> Shortfall {
 // Joins the stretch to the last one if they meet.
 fn add_stretch(floors: Floors, edit stretches: List<Stretch>, next: Stretch) {
   claim not stretches.is_empty()
+  claim every whole: Ticks {
+    if all_within(old stretches, whole) and next.ticks.are_within(whole) {
+      all_within(stretches, whole)
+    }
+  }
 
   if edit stretches.last() is some(last)
       and next.ticks.first <= last.ticks.last
@@ -162,6 +196,9 @@ fn add_stretch(floors: Floors, edit stretches: List<Stretch>, next: Stretch) {
 
 fn leg_dips(floors: Floors, number: Int, from: Spot, to: Spot) -> List<Dip> {
   claim result.is_empty() == never_dips(floors, from, to)
+  claim every dip in result {
+    dip.leg == number and passes(from, to, dip.from) and passes(from, to, dip.to)
+  }
 
   proof dips_only_on_the_track(floors, from, to)
   leg = Leg(from, to)
@@ -170,10 +207,12 @@ fn leg_dips(floors: Floors, number: Int, from: Spot, to: Spot) -> List<Dip> {
   var pieces = List<Stretch>()
   for row in rows.first..rows.end {
     invariant pieces.is_empty() == no_dip_before(floors, from, to, 0, row)
+    invariant all_within(pieces, leg.whole)
 
     columns = track.columns(floors.grid, row)
     for column in columns.first..columns.end {
       invariant pieces.is_empty() == no_dip_before(floors, from, to, column, row)
+      invariant all_within(pieces, leg.whole)
 
       if leg.stretch_below(floors, column, row) is some(piece) {
         add_stretch(floors, edit pieces, piece)
@@ -185,14 +224,15 @@ fn leg_dips(floors: Floors, number: Int, from: Spot, to: Spot) -> List<Dip> {
   var stretches = List<Stretch>()
   for index, piece in pieces.sorted_by(each => each.ticks.first) {
     invariant stretches.is_empty() == (index == 0)
+    invariant all_within(stretches, leg.whole)
 
     add_stretch(floors, edit stretches, piece)
   }
 
   stretches.map(stretch => Dip {
     leg: number,
-    from: from.point.toward(to.point, stretch.ticks.first, leg.whole.last),
-    to: from.point.toward(to.point, stretch.ticks.last, leg.whole.last),
+    from: leg.point_at(stretch.ticks.first),
+    to: leg.point_at(stretch.ticks.last),
     worst: stretch.worst,
   })
 }
@@ -200,6 +240,7 @@ fn leg_dips(floors: Floors, number: Int, from: Spot, to: Spot) -> List<Dip> {
 pub fn check(floors: Floors, take route: Route) -> Verdict {
   claim result.route == old route
   claim result.is_clear() == is_safe(floors, (old route).waypoints)
+  claim every dip in result.dips { dip.is_on_its_leg((old route).waypoints) }
 
   var dips = List<Dip>(), off_grid = List<Int>()
   for index, waypoint in route.waypoints {

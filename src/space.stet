@@ -19,15 +19,6 @@ pub data ExactPoint { x: i128, y: i128, scale: i128 } where scale > 0
 
 pub fn Point.exact(self) -> ExactPoint { ExactPoint { x: @x, y: @y, scale: 1 } }
 
-// The place that's `done` parts in `total` of the way to another point.
-pub fn Point.toward(self, to: Point, done: i128, total: i128) -> ExactPoint {
-  ExactPoint {
-    x: (total - done) * @x + done * to.x,
-    y: (total - done) * @y + done * to.y,
-    scale: total,
-  }
-}
-
 pub fn ExactPoint.rounded_down(self) -> Point {
   Point { x: Int(@x.floor_div(@scale)), y: Int(@y.floor_div(@scale)) }
 }

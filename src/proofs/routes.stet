@@ -36,6 +36,14 @@ spec fn Ticks.has(self, now: Progress, duration: Int) -> Bool {
   @first * now.scale() <= now.flown * duration <= @last * now.scale()
 }
 
+spec fn Ticks.are_within(self, whole: Ticks) -> Bool {
+  whole.first <= @first <= @last <= whole.last
+}
+
+spec fn all_within(stretches: [Stretch], whole: Ticks) -> Bool {
+  every stretch in stretches { stretch.ticks.are_within(whole) }
+}
+
 // A moment comes before a value's tick exactly if the motion has yet to get to that value.
 proof fn ticks_keep_order(
   motion: Motion,
@@ -165,6 +173,29 @@ proof fn track_is_where_the_leg_goes(from: Spot, to: Spot, area: Area) {
   unfold track_of(from, to).touches(area)
 }
 
+proof fn narrowed_ends_are_over_the_area(leg: Leg, area: Area, in_row: Ticks, in_area: Ticks) {
+  spec first = Progress { flown: in_area.first, left: leg.whole.last - in_area.first }
+  spec last = Progress { flown: in_area.last, left: leg.whole.last - in_area.last }
+
+  require not area.is_empty(), track_of(leg.from, leg.to).touches(area)
+  require leg.y.narrows(leg.whole, area.south, area.north, in_row)
+  require leg.x.narrows(in_row, area.west, area.east, in_area)
+
+  claim first.is_over(leg.from, leg.to, area) and last.is_over(leg.from, leg.to, area)
+
+  touching.touches_only_nearby(track_of(leg.from, leg.to), area)
+  prove every now: Progress {
+    if now.is_over(leg.from, leg.to, area) { in_area.first <= in_area.last }
+  } by {
+    ticks_are_over_the_cell(leg, leg.from, leg.to, area, in_row, in_area, now)
+  }
+
+  track_is_where_the_leg_goes(leg.from, leg.to, area)
+  prove in_area.first <= in_area.last
+  ticks_are_over_the_cell(leg, leg.from, leg.to, area, in_row, in_area, first)
+  ticks_are_over_the_cell(leg, leg.from, leg.to, area, in_row, in_area, last)
+}
+
 proof fn dips_only_on_the_track(floors: Floors, from: Spot, to: Spot) {
   claim every row in 0..floors.grid.rows.count {
     every column in 0..floors.grid.columns.count {
@@ -199,6 +230,7 @@ proof fn lowest_tick_decides(
   require leg.altitude.rounds_to(tick, lowest)
 
   claim dips_over(from, to, area, floor) == (lowest < floor)
+  claim in_cell.first <= in_cell.last
 
   duration = leg.whole.last
   touching.touches_only_nearby(track_of(from, to), area)
