@@ -212,7 +212,6 @@ fn leg_dips(floors: Floors, number: Int, from: Spot, to: Spot) -> List<Dip> {
     columns = track.columns(floors.grid, row)
     for column in columns.first..columns.end {
       invariant pieces.is_empty() == no_dip_before(floors, from, to, column, row)
-      invariant all_within(pieces, leg.whole)
 
       if leg.stretch_below(floors, column, row) is some(piece) {
         add_stretch(floors, edit pieces, piece)

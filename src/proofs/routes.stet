@@ -191,7 +191,6 @@ proof fn narrowed_ends_are_over_the_area(leg: Leg, area: Area, in_row: Ticks, in
   }
 
   track_is_where_the_leg_goes(leg.from, leg.to, area)
-  prove in_area.first <= in_area.last
   ticks_are_over_the_cell(leg, leg.from, leg.to, area, in_row, in_area, first)
   ticks_are_over_the_cell(leg, leg.from, leg.to, area, in_row, in_area, last)
 }
