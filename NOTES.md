@@ -44,6 +44,6 @@ None.
 - The picture's bands share out the floors that occur, so they needn't be equally tall. Past 1,000 cells a side, a pixel stands for a square of cells, and shows the highest: the one with the greatest height plus clearance, and then the first name.
 - A mast or a zone sets a floor in the picture only if a pixel shows one of its cells. One that a dip quotes is marked and named even if none does, and then doesn't count toward the 30.
 - Names and dip numbers are never cut off at the map's edge, but those at the same place cover each other.
-- A zone is named at the north end of the part of its outline that's on the map. If none of its outline is, it's named at the map's nearest point, and so is a mast that's off the map.
+- A zone is named at the north end of the part of its outline that's on the map, to within a unit. If none of its outline is, it's named at the map's nearest point, and so is a mast that's off the map.
 - The grid and the picture are each replaced whole, the grid first.
 - A refused scene prints nothing on standard output, and leaves earlier output as it was.
