@@ -62,6 +62,46 @@ fn refused(exit_code: u8, message: Str) -> CommandResult {
   CommandResult { exit_code, stderr: "clearance: {message}\n" }
 }
 
+// The two files in an output folder.
+data Saved { grid: Text?, picture: Text? }
+
+fn saved_in(folder: Str) -> Saved {
+  Saved { grid: read_file("{folder}/grid.txt"), picture: read_file("{folder}/picture.svg") }
+}
+
+// Runs a scene, expects its report and exit code, and returns what it saved.
+fn expect_report(text: Str, report: Str, exit_code: u8 = 1) -> Saved {
+  var saved = Saved { grid: none, picture: none }
+  with_tool(() => {
+    write_file("land", text)
+    expect run_command("land out") == CommandResult { exit_code, stdout: "{report}\n" }
+    saved = saved_in("out")
+  })
+
+  expect saved.grid is not none and saved.picture is not none
+  saved
+}
+
+// Also expects the rows of grid.txt.
+fn expect_floors(text: Str, report: Str, rows: Str, exit_code: u8 = 1) {
+  expect expect_report(text, report, exit_code).grid is some(grid)
+    and grid.lines()[2..] == rows.lines()
+}
+
+// Expects the scene to be refused, to save nothing, and to leave earlier output as it was.
+fn expect_refusal(text: Str, problem: Str, command: Str = "bad out") {
+  with_tool(() => {
+    write_file("bad", text)
+    expect run_command(command) == refused(2, "bad: {problem}")
+    expect saved_in("out") == Saved { grid: none, picture: none }
+
+    _ = run_command("scene out")
+    before = saved_in("out")
+    expect run_command(command) == refused(2, "bad: {problem}")
+    expect saved_in("out") == before and before.grid == sample_grid
+  })
+}
+
 test "saves the grid and the picture" with scenarios {
   with_tool(() => {
     expect run_command("scene out") == CommandResult {}
@@ -146,26 +186,10 @@ test "reordering the lines changes nothing" (seed: u64) with scenarios {
   })
 }
 
-// Expects the scene to be refused for its bare cells, and earlier output to be left as it was.
+// Expects the scene to be refused for its bare cells.
 fn expect_bare(text: Str, share: Str, corner: Str) {
   problem = "no terrain reaches {share} cells, the first with its southwest corner at {corner}"
-  with_tool(() => {
-    _ = run_command("scene out")
-    picture_before = read_file("out/picture.svg")
-    write_file("holed", text)
-    expect run_command("holed out")
-      == refused(2, "holed: {problem}; add terrain or a \"ground\" line")
-    expect read_file("out/grid.txt") == sample_grid
-    expect read_file("out/picture.svg") == picture_before
-  })
-}
-
-fn expect_dip(text: Str, report: Str, cells: Str) {
-  with_tool(() => {
-    write_file("land", text)
-    expect run_command("land out") == CommandResult { exit_code: 1, stdout: "{report}\n" }
-    expect read_file("out/grid.txt") is some(saved) and saved.lines()[2..] == [cells]
-  })
+  expect_refusal(text, "{problem}; add terrain or a \"ground\" line")
 }
 
 // Each triangle stops 100 short of the two cells in the middle.
@@ -184,7 +208,7 @@ test "a hole in a plateau isn't taken for sea level" with scenarios {
 }
 
 test "land counts where only its margin reaches, even under a zone" with scenarios {
-  expect_dip(
+  expect_floors(
     plateau
       + "margin terrain 100\nzone Range 7000 1100,100 1900,100 1500,900 margin=0 clearance=0\n",
     "R: dip 1 on leg 1, from 1200,500 to 2800,500, at worst 5500 below the floor of 7000 set by Range",
@@ -193,7 +217,7 @@ test "land counts where only its margin reaches, even under a zone" with scenari
 }
 
 test "a ground line fills a hole" with scenarios {
-  expect_dip(
+  expect_floors(
     plateau + "margin terrain 0\nground 4000\n",
     "R: dip 1 on leg 1, from 1200,500 to 2800,500, at worst 3500 below the floor of 5000 set by ground",
     "6000:West 5000:ground 5000:ground 6000:East",
@@ -219,7 +243,7 @@ test "bare cells are counted and placed with no thousands separators" with scena
 }
 
 test "with no ground, land below 0 gets its own floor" with scenarios {
-  expect_dip(
+  expect_floors(
     """
       grid 0,0 2x1 1000
       step 100
@@ -234,7 +258,7 @@ test "with no ground, land below 0 gets its own floor" with scenarios {
 }
 
 test "a route may climb a ramp, whose floor rises with it" with scenarios {
-  expect_dip(
+  expect_floors(
     """
       grid 0,0 4x1 1000
       step 100
@@ -256,7 +280,7 @@ test "a route may climb a ramp, whose floor rises with it" with scenarios {
 }
 
 test "a level triangle keeps its top among sloped ones" with scenarios {
-  expect_dip(
+  expect_floors(
     """
       grid 0,0 4x1 1000
       step 100
@@ -279,7 +303,7 @@ test "a level triangle keeps its top among sloped ones" with scenarios {
 }
 
 test "a slope's margin is round" with scenarios {
-  expect_dip(
+  expect_floors(
     """
       grid 0,0 1x1 1000
       step 1
@@ -297,7 +321,7 @@ test "a slope's margin is round" with scenarios {
 }
 
 test "a slope stops at its edges" with scenarios {
-  expect_dip(
+  expect_floors(
     """
       grid 0,0 2x1 1000
       step 10
@@ -319,7 +343,7 @@ test "a slope stops at its edges" with scenarios {
 }
 
 test "where slopes cross or sink under the ground, the higher one sets the cell" with scenarios {
-  expect_dip(
+  expect_floors(
     """
       grid 0,0 5x1 1000
       step 100
@@ -347,7 +371,7 @@ test "where slopes cross or sink under the ground, the higher one sets the cell"
 }
 
 test "a wall's upper edge counts" with scenarios {
-  expect_dip(
+  expect_floors(
     """
       grid 0,0 3x1 1000
       step 1
@@ -370,7 +394,7 @@ test "a wall's upper edge counts" with scenarios {
 }
 
 test "a slope is exact at the largest sizes" with scenarios {
-  expect_dip(
+  expect_floors(
     """
       grid -1,-1 1x1 1
       step 1
@@ -383,20 +407,8 @@ test "a slope is exact at the largest sizes" with scenarios {
   )
 }
 
-// Expects the report and exit code 1, and returns the picture.
-fn picture_with_report(text: Str, report: Str) -> Text {
-  var saved = ""
-  with_tool(() => {
-    write_file("land", text)
-    expect run_command("land out") == CommandResult { exit_code: 1, stdout: "{report}\n" }
-    saved = read_file("out/picture.svg") else panic("the picture was saved")
-  })
-
-  saved
-}
-
 test "in kilometers, a dip is drawn on its own route, and the report rounds down" with scenarios {
-  svg = picture_with_report(
+  svg = expect_report(
     """
       grid 0,0 10x4 1
       step 100
@@ -411,14 +423,14 @@ test "in kilometers, a dip is drawn on its own route, and the report rounds down
       High: clear
       Low: dip 1 on leg 1, from 4,1 to 7,1, at worst 1000 below the floor of 3000 set by Z
       """,
-  )
+  ).picture else panic("it was saved")
 
   expect svg.contains("<polyline points='400.0,260.0 700.0,230.0' stroke='#e0102f'")
   expect svg.contains("<g transform='translate(550.0,245.0)'><circle")
 }
 
 test "a zone and a route that start far off the map aren't named in another zone" with scenarios {
-  svg = picture_with_report(
+  svg = expect_report(
     """
       grid 0,0 40x40 1000
       step 100
@@ -435,7 +447,7 @@ test "a zone and a route that start far off the map aren't named in another zone
       Arrival: dip 1 on leg 1, from 0,10000 to 4000,8000, at worst 6000 below the floor of 9000 set by Corridor
       Arrival: waypoint 1 is off the grid, where no floor is known
       """,
-  )
+  ).picture else panic("it was saved")
 
   // Corridor leaves the map at pixel 0,708.3, and Arrival enters it at 0,750.
   for (name, place) in [
@@ -450,7 +462,7 @@ test "a zone and a route that start far off the map aren't named in another zone
 test "the zone that a dip blames is outlined and named, even below 30 higher masts" with scenarios {
   masts =
     List.filled_by(30, i => "mast T{i + 1} {i % 6 * 3000 + 1500},{i / 6 * 3000 + 1500},3000\n")
-  svg = picture_with_report(
+  svg = expect_report(
     """
       grid 0,0 40x40 1000
       step 100
@@ -463,7 +475,7 @@ test "the zone that a dip blames is outlined and named, even below 30 higher mas
 
       """,
     "R: dip 1 on leg 1, from 24000,27500 to 31000,27500, at worst 1000 below the floor of 3000 set by Range",
-  )
+  ).picture else panic("it was saved")
 
   expect svg.contains("<polygon points='625.0,375.0 750.0,375.0 750.0,250.0 625.0,250.0'")
   expect svg.contains(">Range</text>")
@@ -471,7 +483,7 @@ test "the zone that a dip blames is outlined and named, even below 30 higher mas
 }
 
 test "a zone's loops cancel where they run opposite ways, which makes a hole" with scenarios {
-  _ = picture_with_report(
+  expect_floors(
     """
       grid 0,0 5x5 100
       step 100
@@ -486,28 +498,30 @@ test "a zone's loops cancel where they run opposite ways, which makes a hole" wi
       Inside: clear
       Leaving: dip 1 on leg 1, from 400,250 to 450,250, at worst 2900 below the floor of 3000 set by Ring
       """,
+    """
+      3000:Ring 3000:Ring 3000:Ring 3000:Ring 3000:Ring
+      3000:Ring 0:ground 0:ground 0:ground 3000:Ring
+      3000:Ring 0:ground 0:ground 0:ground 3000:Ring
+      3000:Ring 0:ground 0:ground 0:ground 3000:Ring
+      3000:Ring 3000:Ring 3000:Ring 3000:Ring 3000:Ring
+      """,
   )
 }
 
 test "a zone can't be sloped" with scenarios {
-  with_tool(() => {
-    write_file(
-      "bad",
-      """
-        grid 0,0 4x1 1000
-        step 100
-        ground 0
-        margin terrain 0
-        clearance terrain 1000
-        top terrain sloped
-        zone Range 3000 100,100 900,100 500,900 margin=0 clearance=0 top=sloped
+  expect_refusal(
+    """
+      grid 0,0 4x1 1000
+      step 100
+      ground 0
+      margin terrain 0
+      clearance terrain 1000
+      top terrain sloped
+      zone Range 3000 100,100 900,100 500,900 margin=0 clearance=0 top=sloped
 
-        """,
-    )
-
-    problem = "expected margin=N or clearance=N, at most once each, but found \"top=sloped\""
-    expect run_command("bad out") == refused(2, "bad: line 7: {problem}")
-  })
+      """,
+    "line 7: expected margin=N or clearance=N, at most once each, but found \"top=sloped\"",
+  )
 }
 
 test "slopes leave the same holes as level triangles" with scenarios {
@@ -521,8 +535,7 @@ fn expect_legs(text: Str, exit_code: u8, stdout: Str) {
     write_file("land", text)
     expect run_command(command) == CommandResult { exit_code, stdout }
     expect run_command("land plain").exit_code == exit_code
-    expect read_file("out/grid.txt") == read_file("plain/grid.txt")
-    expect read_file("out/picture.svg") == read_file("plain/picture.svg")
+    expect saved_in("out") == saved_in("plain")
   })
 }
 
@@ -733,12 +746,8 @@ test "a bad scene is refused in the same way with --legs" with scenarios {
 
     """
 
-  with_tool(() => {
-    write_file("bad", text)
-    expect run_command(each("--legs bad out", "bad out"))
-      == refused(2, "bad: line 8: expected X,Y,HEIGHT, but found \"500,500\"")
-    expect read_file("out/grid.txt") == none
-  })
+  command = each("--legs bad out", "bad out")
+  expect_refusal(text, "line 8: expected X,Y,HEIGHT, but found \"500,500\"", command)
 }
 
 // What --legs says of a leg or a whole route, from the plain version of the rules.
@@ -841,24 +850,15 @@ test "a random scene gives the right output, in any order of its lines" (seed: u
   })
 }
 
-test "a bad scene saves nothing" with scenarios {
-  with_tool(() => {
-    write_file("bad", sample + "mast Late 1,2\n")
-    expect run_command("bad out")
-      == refused(2, "bad: line 12: expected X,Y,HEIGHT, but found \"1,2\"")
-    expect run_command("absent out") == refused(2, "\"absent\": no such file or folder")
-    expect read_file("out/grid.txt") == none
-  })
+test "a bad scene saves nothing, and leaves earlier output as it was" with scenarios {
+  text = sample.replace("ground 0", each("ground 0", "ground 5000")) + "mast Late 1,2\n"
+  expect_refusal(text, "line 12: expected X,Y,HEIGHT, but found \"1,2\"")
 }
 
-test "a bad scene leaves earlier output as it was" with scenarios {
+test "a scene that isn't there saves nothing" with scenarios {
   with_tool(() => {
-    _ = run_command("scene out")
-    picture_before = read_file("out/picture.svg")
-    write_file("bad", sample.replace("ground 0", "ground 5000") + "mast Late 1,2\n")
-    expect run_command("bad out").exit_code == 2
-    expect read_file("out/grid.txt") == sample_grid
-    expect read_file("out/picture.svg") == picture_before
+    expect run_command("absent out") == refused(2, "\"absent\": no such file or folder")
+    expect read_file("out/grid.txt") == none
   })
 }
 
@@ -878,27 +878,19 @@ test "a route isn't called clear because a mast's height was cut short" with sce
     each((whole.replace("1410\n", "14"), 8), (whole.replace("\n", "\r\n") + "# the hills\r", 9))
 
   advice = "if it isn't, end this line with a newline"
-  with_tool(() => {
-    write_file("whole", whole)
-    expect run_command("whole out").exit_code == 1
-    before = (read_file("out/grid.txt"), read_file("out/picture.svg"))
-
-    write_file("cut", cut)
-    expect run_command("cut out")
-      == refused(2, "cut: line {line}: the scene may be cut short; {advice}")
-    expect (read_file("out/grid.txt"), read_file("out/picture.svg")) == before
-  })
+  expect_refusal(cut, "line {line}: the scene may be cut short; {advice}")
+  expect_floors(
+    whole,
+    "R: dip 1 on leg 1, from 1000,500 to 2000,500, at worst 500 below the floor of 2000 set by M",
+    "1000:ground 2000:M 1000:ground",
+  )
 }
 
 test "a route isn't called clear because a comment swallowed a mast" with scenarios {
-  with_tool(() => {
-    write_file(
-      "pasted",
-      sample + "route High 0,0,3000 5000,3000,3000\n# New\u{2028}mast Tall 2500,1500,9000\n",
-    )
-    expect run_command("pasted out")
-      == refused(2, "pasted: line 13: the comment has a line break other than a newline in it")
-  })
+  expect_refusal(
+    sample + "route High 0,0,3000 5000,3000,3000\n# New\u{2028}mast Tall 2500,1500,9000\n",
+    "line 13: the comment has a line break other than a newline in it",
+  )
 }
 
 test "a route isn't called clear because zero bytes hid a mast" with scenarios {
@@ -917,12 +909,7 @@ test "a route isn't called clear because zero bytes hid a mast" with scenarios {
     (whole.replace("ground 0", "ground 0   # the sea\u{0}"), 3),
   )
 
-  with_tool(() => {
-    write_file("zeroed", zeroed)
-    expect run_command("zeroed out")
-      == refused(2, "zeroed: line {line}: the line has a zero byte in it")
-    expect read_file("out/grid.txt") == none
-  })
+  expect_refusal(zeroed, "line {line}: the line has a zero byte in it")
 }
 
 test "a command with no folder is refused" with scenarios {
