@@ -1,8 +1,6 @@
 // These tests run the real main on a simulated machine.
 import random
-import server/scenarios {
-  set_disk_fault, CommandResult, check_concurrent, read_file, run_command, write_file,
-}
+import server/scenarios { CommandResult, read_file, run_command, write_file }
 import ./model
 import ./routes { Dip, Route }
 import ./samples {
@@ -12,7 +10,7 @@ import ./samples {
 import ./space { Spot }
 
 // Twin and Beacon need the same altitude, and both touch one cell.
-const sample = """
+pub const sample = """
   grid 0,0 5x3 1000
   step 100
   ground 0
@@ -27,7 +25,7 @@ const sample = """
 
   """
 
-const sample_routes = """
+pub const sample_routes = """
   route Low 500,1500,1500 2500,1500,1900 4500,1500,2900 5500,1500,4000
   route High 0,0,3000 5000,3000,3000
   route Climb 500,500,2000 2500,500,2600
@@ -45,7 +43,7 @@ const sample_report = """
 
   """
 
-const sample_grid = """
+pub const sample_grid = """
   grid 0,0 5x3 1000
   step 100
   1000:ground 2000:Beacon 2000:Beacon 2000:Beacon 1000:ground
@@ -58,7 +56,7 @@ pub fn with_tool(steps: fn()) {
   scenarios.run(main, autostart: false, files: [("scene", sample)], steps)
 }
 
-fn refused(exit_code: u8, message: Str) -> CommandResult {
+pub fn refused(exit_code: u8, message: Str) -> CommandResult {
   CommandResult { exit_code, stderr: "clearance: {message}\n" }
 }
 
@@ -99,14 +97,6 @@ pub fn expect_refusal(text: Str, problem: Str, command: Str = "bad out") {
     before = saved_in("out")
     expect run_command(command) == refused(2, "bad: {problem}")
     expect saved_in("out") == before and before.grid == sample_grid
-  })
-}
-
-test "saves the grid and the picture" with scenarios {
-  with_tool(() => {
-    expect run_command("scene out") == CommandResult {}
-    expect read_file("out/grid.txt") == sample_grid
-    expect read_file("out/picture.svg") is some(svg) and svg.contains(">2300</text>")
   })
 }
 
@@ -391,144 +381,4 @@ test "a random scene gives the right output, in any order of its lines" (seed: u
     expect read_file("c/grid.txt") == expected
     expect read_file("c/picture.svg") == read_file("a/picture.svg")
   })
-}
-
-test "a bad scene saves nothing, and leaves earlier output as it was" with scenarios {
-  text = sample.replace("ground 0", each("ground 0", "ground 5000")) + "mast Late 1,2\n"
-  expect_refusal(text, "line 12: expected X,Y,HEIGHT, but found \"1,2\"")
-}
-
-test "a scene that isn't there saves nothing" with scenarios {
-  with_tool(() => {
-    expect run_command("absent out") == refused(2, "\"absent\": no such file or folder")
-    expect read_file("out/grid.txt") == none
-  })
-}
-
-test "a route isn't called clear because a mast's height was cut short" with scenarios {
-  whole = """
-    grid 0,0 3x1 1000
-    step 100
-    ground 0
-    clearance terrain 1000
-    margin mast 0
-    clearance mast 500
-    route R 100,500,1500 2900,500,1500
-    mast M 1500,500,1410
-
-    """
-  (cut, line) =
-    each((whole.replace("1410\n", "14"), 8), (whole.replace("\n", "\r\n") + "# the hills\r", 9))
-
-  advice = "if it isn't, end this line with a newline"
-  expect_refusal(cut, "line {line}: the scene may be cut short; {advice}")
-  expect_floors(
-    whole,
-    "R: dip 1 on leg 1, from 1000,500 to 2000,500, at worst 500 below the floor of 2000 set by M",
-    "1000:ground 2000:M 1000:ground",
-  )
-}
-
-test "a route isn't called clear because a comment swallowed a mast" with scenarios {
-  expect_refusal(
-    sample + "route High 0,0,3000 5000,3000,3000\n# New\u{2028}mast Tall 2500,1500,9000\n",
-    "line 13: the comment has a line break other than a newline in it",
-  )
-}
-
-test "a route isn't called clear because zero bytes hid a mast" with scenarios {
-  whole = """
-    grid 0,0 2x1 1000
-    step 100
-    ground 0
-    clearance terrain 1000
-    route R 0,500,1500 2000,500,1500
-    # masts
-    mast M 500,500,3000 margin=0 clearance=500
-
-    """
-  (zeroed, line) = each(
-    (whole.replace("sts\nmast M 500,500,3", "\u{0}".repeat(20)), 6),
-    (whole.replace("ground 0", "ground 0   # the sea\u{0}"), 3),
-  )
-
-  expect_refusal(zeroed, "line {line}: the line has a zero byte in it")
-}
-
-test "a command with no folder is refused" with scenarios {
-  with_tool(() => { expect run_command("scene").exit_code == 2 })
-}
-
-test "the scene is never overwritten" with scenarios {
-  with_tool(() => {
-    name = each("grid.txt", "picture.svg")
-    write_file("./{name}", sample)
-    expect run_command("{name} {each(".", "./.")}")
-      == refused(2, "the output would overwrite the scene")
-    expect read_file("./{name}") == sample
-  })
-}
-
-test "a folder may end in /. whether or not it exists yet" with scenarios {
-  text = """
-    grid 0,0 2x1 1000
-    step 100
-    ground 0
-    clearance terrain 1000
-    route R 0,500,1500 2000,500,1500
-    # masts
-    mast M 500,500,3000 margin=0 clearance=500
-
-    """
-  stdout =
-    "R: dip 1 on leg 1, from 0,500 to 1000,500, at worst 2000 below the floor of 3500 set by M\n"
-  folder = each("out", "a/b", ".")
-  with_tool(() => {
-    if each(false, true) { _ = run_command("scene {folder}") }
-    write_file("land", text)
-    ending = each("/.", "/./.", "//.", "/./")
-    expect run_command("land {folder}{ending}") == CommandResult { exit_code: 1, stdout }
-    _ = run_command("land plain")
-    expect read_file("{folder}/grid.txt") == read_file("plain/grid.txt")
-    expect read_file("{folder}/picture.svg") == read_file("plain/picture.svg")
-  })
-}
-
-test "a full disk is reported, and leaves earlier output as it was" with scenarios {
-  with_tool(() => {
-    _ = run_command("scene out")
-    picture_before = read_file("out/picture.svg")
-    write_file("other", sample.replace("ground 0", "ground 700"))
-    set_disk_fault(:full)
-    expect run_command("other out").exit_code == 3
-    expect read_file("out/grid.txt") == sample_grid
-    expect read_file("out/picture.svg") == picture_before
-  })
-}
-
-test "a folder that can't be made is reported" with scenarios {
-  with_tool(() => {
-    write_file("taken", "")
-    expect run_command("scene taken").exit_code == 3
-  })
-}
-
-test "two runs into one folder leave a grid and a picture that belong together" with scenarios {
-  with_tool(() => {
-    write_file("other", sample.replace("ground 0", "ground 700"))
-    check_concurrent("scene out", "other out")
-  })
-}
-
-// Changes one byte of the sample, or cuts it off there and ends the line, so that it's still
-// parsed.
-test "a damaged scene is read or refused, without a panic" (position: u16, new_byte: u8?) {
-  var input = (sample + sample_routes).into_bytes()
-  index = Int(position) % input.size
-  if new_byte is some(byte) { input[index] = byte } else { input = input[..index] + ['\n'] }
-  damaged = scene.read(input) catch _ { return }
-  floors = Floors(damaged.grid, damaged.step, damaged.obstacles) catch _ { return }
-  for route in damaged.routes { _ = routes.check(floors, route) }
-  expect floors.peak(damaged.grid.columns.count - 1, damaged.grid.rows.count - 1).source
-    < floors.obstacles.size
 }
