@@ -1,4 +1,5 @@
-// These tests run the real main on a simulated machine.
+// Helpers that run the real main on a simulated machine, and tests of all its output at once.
+// command/ has the other tests of the command, in a file for each subject.
 import random
 import server/scenarios { CommandResult, read_file, run_command, write_file }
 import ./model
@@ -32,7 +33,7 @@ pub const sample_routes = """
 
   """
 
-const sample_report = """
+pub const sample_report = """
   Climb: dip 1 on leg 1, from 500,500 to 1500,500, at worst 300 below the floor of 2300 set by Hill
   High: clear
   Low: dip 2 on leg 1, from 2000,1500 to 2500,1500, at worst 200 below the floor of 2000 set by Beacon
@@ -68,7 +69,7 @@ pub fn saved_in(folder: Str) -> Saved {
 }
 
 // Runs a scene, expects its report and exit code, and returns what it saved.
-fn expect_report(text: Str, report: Str, exit_code: u8 = 1) -> Saved {
+pub fn expect_report(text: Str, report: Str, exit_code: u8 = 1) -> Saved {
   var saved = Saved { grid: none, picture: none }
   with_tool(() => {
     write_file("land", text)
@@ -100,30 +101,6 @@ pub fn expect_refusal(text: Str, problem: Str, command: Str = "bad out") {
   })
 }
 
-test "exits with 1 unless every route is clear" with scenarios {
-  with_tool(() => {
-    write_file("all", sample + sample_routes)
-    expect run_command("all out") == CommandResult { exit_code: 1, stdout: sample_report }
-    expect read_file("out/grid.txt") == sample_grid
-
-    write_file("clear", sample + "route High 0,0,3000 5000,3000,3000\n")
-    expect run_command("clear out") == CommandResult { stdout: "High: clear\n" }
-
-    write_file("leaves", sample + "route High 0,0,3000 5001,3000,3000\n")
-    expect run_command("leaves out").exit_code == 1
-  })
-}
-
-test "one bad route gives exit code 1, wherever it comes in the report" with scenarios {
-  bad_name = each("a", "c", "e")
-  bad_end = each("9,9,0", "-1,9,9000")
-  clear = "route b 0,0,9000 9,9,9000\nroute d 0,0,9000 9,9,9000"
-  with_tool(() => {
-    write_file("mixed", "{sample}{clear}\nroute {bad_name} 0,0,9000 {bad_end}\n")
-    expect run_command("mixed out").exit_code == 1
-  })
-}
-
 test "the largest floors and long names reach the grid and the report whole" with scenarios {
   name = "Öl:berg-".repeat(40)
   heading = "grid -1000000000,0 2x1 1000000000\nstep 999999999\n"
@@ -149,18 +126,6 @@ test "the largest floors and long names reach the grid and the report whole" wit
   })
 }
 
-test "a route that starts or ends just past any side of the grid isn't clear" with scenarios {
-  outside = each("-1,1500", "5001,1500", "2500,-1", "2500,3001")
-  (route, number) = each(("{outside},9000 9,9,9000", 1), ("9,9,9000 {outside},9000", 2))
-  with_tool(() => {
-    write_file("leaves", sample + "route r {route}\n")
-    expect run_command("leaves out") == CommandResult {
-      exit_code: 1,
-      stdout: "r: waypoint {number} is off the grid, where no floor is known\n",
-    }
-  })
-}
-
 test "reordering the lines changes nothing" (seed: u64) with scenarios {
   text = sample + sample_routes
   var lines = text.lines(), rng = random.new(seed)
@@ -180,107 +145,6 @@ test "reordering the lines changes nothing" (seed: u64) with scenarios {
 pub fn expect_bare(text: Str, share: Str, corner: Str) {
   problem = "no terrain reaches {share} cells, the first with its southwest corner at {corner}"
   expect_refusal(text, "{problem}; add terrain or a \"ground\" line")
-}
-
-test "in kilometers, a dip is drawn on its own route, and the report rounds down" with scenarios {
-  svg = expect_report(
-    """
-      grid 0,0 10x4 1
-      step 100
-      ground 0
-      clearance terrain 1000
-      zone Z 3000 5,0 6,0 6,4 5,4 margin=0 clearance=0
-      route High 0,1,4000 10,1,4000
-      route Low 0,1,2000 10,2,2000
-
-      """,
-    """
-      High: clear
-      Low: dip 1 on leg 1, from 4,1 to 7,1, at worst 1000 below the floor of 3000 set by Z
-      """,
-  ).picture else panic("it was saved")
-
-  expect svg.contains("<polyline points='400.0,260.0 700.0,230.0' stroke='#e0102f'")
-  expect svg.contains("<g transform='translate(550.0,245.0)'><circle")
-}
-
-test "a zone and a route that start far off the map aren't named in another zone" with scenarios {
-  svg = expect_report(
-    """
-      grid 0,0 40x40 1000
-      step 100
-      ground 0
-      clearance terrain 1000
-      margin zone 0
-      clearance zone 0
-      zone Corridor 9000 2000,2000 8000,2000 -40000,60000 -46000,60000
-      zone Park 2000 0,30000 12000,30000 12000,40000 0,40000
-      route Arrival -60000,40000,3000 20000,0,3000
-
-      """,
-    """
-      Arrival: dip 1 on leg 1, from 0,10000 to 4000,8000, at worst 6000 below the floor of 9000 set by Corridor
-      Arrival: waypoint 1 is off the grid, where no floor is known
-      """,
-  ).picture else panic("it was saved")
-
-  // Corridor leaves the map at pixel 0,708.3, and Arrival enters it at 0,750.
-  for (name, place) in [
-    ("Corridor", "6.0,696.3"),
-    ("Arrival", "6.0,738.0"),
-    ("Park", "300.0,16.0"),
-  ] {
-    expect svg.lines().any(line => line.contains("({place})") and line.contains(">{name}<"))
-  }
-}
-
-test "the zone that a dip blames is outlined and named, even below 30 higher masts" with scenarios {
-  masts =
-    List.filled_by(30, i => "mast T{i + 1} {i % 6 * 3000 + 1500},{i / 6 * 3000 + 1500},3000\n")
-  svg = expect_report(
-    """
-      grid 0,0 40x40 1000
-      step 100
-      ground 0
-      clearance terrain 1000
-      margin mast 0
-      clearance mast 500
-      {masts.join("")}zone Range 3000 25000,25000 30000,25000 30000,30000 25000,30000 margin=0 clearance=0
-      route R 20000,27500,2000 35000,27500,2000
-
-      """,
-    "R: dip 1 on leg 1, from 24000,27500 to 31000,27500, at worst 1000 below the floor of 3000 set by Range",
-  ).picture else panic("it was saved")
-
-  expect svg.contains("<polygon points='625.0,375.0 750.0,375.0 750.0,250.0 625.0,250.0'")
-  expect svg.contains(">Range</text>")
-  for number in 1..=30 { expect svg.contains(">T{number}</text>") }
-}
-
-test "a zone's loops cancel where they run opposite ways, which makes a hole" with scenarios {
-  expect_floors(
-    """
-      grid 0,0 5x5 100
-      step 100
-      ground 0
-      clearance terrain 0
-      zone Ring 3000 10,10 490,10 490,490 10,490 10,10 90,90 90,410 410,410 410,90 90,90 margin=0 clearance=0
-      route Inside 150,250,100 350,250,100
-      route Leaving 250,250,100 450,250,100
-
-      """,
-    """
-      Inside: clear
-      Leaving: dip 1 on leg 1, from 400,250 to 450,250, at worst 2900 below the floor of 3000 set by Ring
-      """,
-    """
-      3000:Ring 3000:Ring 3000:Ring 3000:Ring 3000:Ring
-      3000:Ring 0:ground 0:ground 0:ground 3000:Ring
-      3000:Ring 0:ground 0:ground 0:ground 3000:Ring
-      3000:Ring 0:ground 0:ground 0:ground 3000:Ring
-      3000:Ring 3000:Ring 3000:Ring 3000:Ring 3000:Ring
-      """,
-  )
 }
 
 // What --legs says of a leg or a whole route, from the plain version of the rules.
