@@ -10,6 +10,38 @@ test "a bad scene saves nothing, and leaves earlier output as it was" with scena
   expect_refusal(text, "line 12: expected X,Y,HEIGHT, but found \"1,2\"")
 }
 
+test "a mast and a zone can't share a name" with scenarios {
+  expect_refusal(
+    """
+      grid 0,0 2x1 1000
+      step 100
+      ground 0
+      clearance terrain 1000
+      mast Twin 500,500,900 margin=0 clearance=0
+      zone Twin 900 0,0 100,0 0,100 margin=0 clearance=0
+      route R 100,500,1500 1900,500,1500
+
+      """,
+    "line 6: the name \"Twin\" was already given on line 5",
+  )
+}
+
+test "a mast doesn't borrow the zones' margin" with scenarios {
+  expect_refusal(
+    """
+      grid 0,0 2x1 1000
+      step 100
+      ground 0
+      clearance terrain 1000
+      margin zone 0
+      mast M 500,500,900 clearance=0
+      route R 100,500,1500 1900,500,1500
+
+      """,
+    "the scene needs a line \"margin mast DISTANCE\" for \"M\"",
+  )
+}
+
 test "a scene that isn't there saves nothing" with scenarios {
   with_tool(() => {
     expect run_command("absent out") == refused(2, "\"absent\": no such file or folder")

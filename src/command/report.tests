@@ -1,6 +1,6 @@
 // What the report and the exit code say of routes.
 import server/scenarios { CommandResult, read_file, run_command, write_file }
-import ../main { sample, sample_grid, sample_report, sample_routes, with_tool }
+import ../main { expect_floors, sample, sample_grid, sample_report, sample_routes, with_tool }
 
 test "exits with 1 unless every route is clear" with scenarios {
   with_tool(() => {
@@ -36,4 +36,37 @@ test "a route that starts or ends just past any side of the grid isn't clear" wi
       stdout: "r: waypoint {number} is off the grid, where no floor is known\n",
     }
   })
+}
+
+test "a dip past a waypoint is reported for each leg, with its ends rounded down" with scenarios {
+  expect_floors(
+    """
+      grid -2000,-1000 4x1 1000
+      step 100
+      ground 0
+      clearance terrain 1000
+      mast M -500,-500,1450 margin=0 clearance=500
+      route R -1900,-900,1500 -500,-600,1500 1900,-100,1800
+
+      """,
+    """
+      R: dip 1 on leg 1, from -1000,-708 to -500,-600, at worst 500 below the floor of 2000 set by M
+      R: dip 2 on leg 2, from -500,-600 to 0,-496, at worst 500 below the floor of 2000 set by M
+      """,
+    "1000:ground 2000:M 1000:ground 1000:ground",
+  )
+}
+
+test "a route may have a shape's name, in a scene with a byte-order mark and CR LF" with scenarios {
+  text = """
+    grid 0,0 2x1 1000
+    step 100
+    ground 0
+    clearance terrain 1000
+    mast Beacon 500,500,1410 margin=0 clearance=500
+    route Beacon 100,500,2000 1900,500,2000
+
+    """
+  marked = "\u{feff}" + text.replace("\n", "\r\n")
+  expect_floors(marked, "Beacon: clear", "2000:Beacon 1000:ground", exit_code: 0)
 }

@@ -4,6 +4,15 @@ import server/scenarios {
 }
 import ../main { refused, sample, sample_grid, saved_in, with_tool }
 
+const flat = """
+  grid 0,0 2x1 1000
+  step 100
+  ground 0
+  clearance terrain 1000
+  route R 100,500,1500 1900,500,1500
+
+  """
+
 test "saves the grid and the picture" with scenarios {
   with_tool(() => {
     expect run_command("scene out") == CommandResult {}
@@ -13,12 +22,13 @@ test "saves the grid and the picture" with scenarios {
 }
 
 test "the scene is never overwritten" with scenarios {
+  name = each("grid.txt", "picture.svg")
+  (path, folder, text) =
+    each((name, ".", sample), (name, "./.", sample), ("out/{name}", "out", flat))
   with_tool(() => {
-    name = each("grid.txt", "picture.svg")
-    write_file("./{name}", sample)
-    expect run_command("{name} {each(".", "./.")}")
-      == refused(2, "the output would overwrite the scene")
-    expect read_file("./{name}") == sample
+    write_file(path, text)
+    expect run_command("{path} {folder}") == refused(2, "the output would overwrite the scene")
+    expect read_file(path) == text
   })
 }
 
@@ -60,8 +70,11 @@ test "a full disk is reported, and leaves earlier output as it was" with scenari
 
 test "a folder that can't be made is reported" with scenarios {
   with_tool(() => {
-    write_file("taken", "")
-    expect run_command("scene taken").exit_code == 3
+    (text, in_the_way) = each((sample, ""), (flat, "a file, not a folder\n"))
+    write_file("land", text)
+    write_file("taken", in_the_way)
+    outcome = run_command("land taken")
+    expect outcome.exit_code == 3 and outcome.stdout == "" and outcome.stderr.contains("taken")
   })
 }
 
