@@ -1,12 +1,7 @@
 import random
 import ./grid { Axis, Grid }
 import ./model
-import ./samples { far_number, far_spot, random_grid, random_spot }
-import ./space { Point }
-
-const below_all = -2_000_000_000
-
-fn spot(x: Int, y: Int, height: Int) -> Spot { Spot { point: Point { x, y }, height } }
+import ./samples { below_all, far_number, far_spot, random_grid, random_spot, spot }
 
 // The edge rises from 0 to 1000, and the cell reaches from 0,0 to 10,10.
 fn height_of(from: (Int, Int), to: (Int, Int), margin: Margin) -> Int {

@@ -1,7 +1,7 @@
-fn spot(height: Height) -> Spot { Spot { point: Point { x: 0, y: 0 }, height } }
+import ./samples { spot }
 
 fn mast(name: Str, height: Height, clearance: Clearance) -> Obstacle {
-  Obstacle { name, shape: :mast(spot(height)), margin: 0, clearance }
+  Obstacle { name, shape: :mast(spot(0, 0, height)), margin: 0, clearance }
 }
 
 fn mast_floor(height: Height, clearance: Clearance, step: Step) -> Int {
@@ -18,8 +18,8 @@ test mast_floor {
 }
 
 test "a triangle is as high as its highest corner" {
-  var corners = [spot(10), spot(10), spot(10)]
-  corners[each(0..3)] = spot(901)
+  var corners = [spot(0, 0, 10), spot(0, 0, 10), spot(0, 0, 10)]
+  corners[each(0..3)] = spot(0, 0, 901)
   hill = Obstacle { name: "hill", shape: :terrain(corners), margin: 0, clearance: 1000 }
   expect hill.floor(100) == 2000
 }

@@ -2,9 +2,7 @@ import random
 import ./grid { Axis, Grid }
 import ./model
 import ./obstacles { Obstacle }
-import ./samples { random_grid, random_obstacles, random_sloped_obstacles, random_spot }
-
-fn spot(x: Int, y: Int, height: Int) -> Spot { Spot { point: Point { x, y }, height } }
+import ./samples { random_grid, random_land, random_spot, spot }
 
 // The middle one of 3 by 3 cells has a floor of 1000, and the others have 0.
 fn one_high_cell(cell_size: Int) -> Floors {
@@ -161,14 +159,6 @@ fn dips_by_hopping(floors: Floors, from: Spot, to: Spot) -> List<Dip> {
   }
 
   dips
-}
-
-fn random_land(edit rng: random.Rng, grid: Grid, has_slopes: Bool) -> List<Obstacle> {
-  if has_slopes {
-    random_sloped_obstacles(edit rng, grid)
-  } else {
-    random_obstacles(edit rng, grid)
-  }
 }
 
 test "a leg's dips are those found by flying it in small hops" (seed: u64) {

@@ -1,10 +1,16 @@
-// Random scenes for tests. They're small and crowded, so that grazes and ties are common.
+// What tests build their scenes from. The random ones are small and crowded, so that grazes and
+// ties are common.
 import random
 import ./grid { Axis, Grid }
 import ./obstacles { Obstacle, Shape, Top }
 import ./space { Point, Spot }
 
 pub const ground_clearance = 2
+
+// Lower than any height in a scene.
+pub const below_all = -2_000_000_000
+
+pub fn spot(x: Int, y: Int, height: Int) -> Spot { Spot { point: Point { x, y }, height } }
 
 pub fn random_grid(edit rng: random.Rng, max_columns: Int, max_rows: Int) -> Grid {
   cell_size = rng.between(1, 5)
@@ -126,6 +132,14 @@ pub fn random_sloped_obstacles(edit rng: random.Rng, grid: Grid) -> List<Obstacl
 
   rng.shuffle(edit obstacles)
   with_slopes(edit rng, obstacles)
+}
+
+pub fn random_land(edit rng: random.Rng, grid: Grid, has_slopes: Bool) -> List<Obstacle> {
+  if has_slopes {
+    random_sloped_obstacles(edit rng, grid)
+  } else {
+    random_obstacles(edit rng, grid)
+  }
 }
 
 fn written(spot: Spot) -> Text { "{spot.point.x},{spot.point.y},{spot.height}" }

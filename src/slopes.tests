@@ -1,12 +1,7 @@
 import random
 import ./grid { Axis, Grid }
 import ./model
-import ./samples { far_number, far_spot, random_grid, random_spot }
-import ./space { Point }
-
-const below_all = -2_000_000_000
-
-fn spot(x: Int, y: Int, height: Int) -> Spot { Spot { point: Point { x, y }, height } }
+import ./samples { below_all, far_number, far_spot, random_grid, random_spot, spot }
 
 fn square(west: Int, south: Int, size: Int) -> Square {
   Square { west, east: west + size, south, north: south + size }

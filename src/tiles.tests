@@ -1,16 +1,10 @@
 import random
-import ./samples { random_grid, random_obstacles, random_sloped_obstacles }
+import ./samples { random_grid, random_land }
 
 test "a tile shows the highest floor of its cells" (seed: u64) {
   var rng = random.new(seed)
   grid = random_grid(edit rng, 30, 30)
-  obstacles = if each(false, true) {
-    random_sloped_obstacles(edit rng, grid)
-  } else {
-    random_obstacles(edit rng, grid)
-  }
-
-  floors = Floors(grid, 1, obstacles)
+  floors = Floors(grid, 1, random_land(edit rng, grid, each(false, true)))
   limit = rng.between(1, 12)
   tiles = Tiles(floors, limit)
   expect tiles.rows.size <= limit and tiles.rows[0].size <= limit
