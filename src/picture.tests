@@ -7,6 +7,10 @@ import ./routes { Route }
 import ./samples { random_grid, random_obstacles, random_sloped_obstacles, random_spot }
 import ./scene { Scene }
 import ./space { Point, Spot }
+import ./svg_reader {
+  Extent, Pixel, between, legible_captions, read_badges, read_dip_lines, read_legend,
+  read_map_extent, read_mast_symbols, read_names, read_squares, read_zone_outlines,
+}
 
 const settings = "step 100\nground 0\nclearance terrain 0\nmargin mast 0\nclearance mast 0\n"
 
@@ -52,7 +56,7 @@ test "a pixel shows a mast only if it's higher than the slope's cells there, or 
     mast {name} 5,5,{height}
     """)
 
-  expect picture.contains(">{name}</text>") == is_shown
+  expect read_names(picture).has(name) == is_shown
 }
 
 test "a dip is marked where it is, with its number" {
@@ -64,14 +68,15 @@ test "a dip is marked where it is, with its number" {
 
 test "a mast is named only if it sets a floor, and its name can't add markup" {
   picture = picture_of("grid 0,0 2x2 10\nmast <b>&x 15,15,250\nmast hidden 16,16,100")
-  expect picture.contains(">&lt;b&gt;&amp;x</text>")
+  expect read_names(picture).has("&lt;b&gt;&amp;x")
   expect not picture.contains("hidden")
 }
 
 test "a crowded picture names only the highest masts, and groups their floors" {
   masts = List.filled_by(40, i => "mast m{i} {i * 10 + 5},5,{i * 100 + 100}\n")
   picture = picture_of("grid 0,0 40x1 10\n" + masts.join(""))
-  expect picture.contains(">m39<") and picture.contains(">m10<") and not picture.contains(">m9<")
+  names = read_names(picture)
+  expect names.has("m39") and names.has("m10") and not names.has("m9")
   expect picture.contains(">100 to 300<") and picture.contains(">3700 to 4000<")
 }
 
@@ -82,11 +87,6 @@ fn expect_marks(picture: Str, mast: Str, zone: Str, route: Str, dip: Str, badge:
   expect picture.contains("<polyline points='{route}' fill='none'")
   expect picture.contains("<polyline points='{dip}' stroke='#e0102f'")
   expect picture.contains("<g transform='translate({badge})'><circle")
-}
-
-// The name that's written at a place.
-fn label_at(picture: Str, place: Str) -> Text {
-  between(between(picture, "<text transform='translate({place})'", "/text>"), ">", "<")
 }
 
 test "marks are placed from the grid's own corner" {
@@ -108,9 +108,9 @@ test "marks are placed from the grid's own corner" {
     badge: "350.0,200.0",
   )
 
-  expect label_at(picture, "375.0,113.0") == "m"
-  expect label_at(picture, "900.0,288.0") == "z"
-  expect label_at(picture, "50.0,188.0") == "r"
+  expect read_names(picture).get("m") == Pixel { x: 375.0, y: 113.0 }
+  expect read_names(picture).get("z") == Pixel { x: 900.0, y: 288.0 }
+  expect read_names(picture).get("r") == Pixel { x: 50.0, y: 188.0 }
 }
 
 test "marks stay on their cells when a pixel stands for several" {
@@ -141,50 +141,8 @@ test "dips are numbered through all the routes, as in the report" {
     route a 18,18,100 18,16,100
     """)
 
-  numbers = ["900.0,150.0", "600.0,350.0", "650.0,300.0"].map(
-    place => between(between(picture, "translate({place})'><circle", "/text>"), "0102f'>", "<")
-  )
-  expect numbers.join(" ") == "1 2 3"
-}
-
-// What's after the first `start`, up to the next `end`.
-fn between(text: Str, start: Str, end: Str) -> Text {
-  rest = text.cut_text(start).1 else panic("there's no {start}")
-  rest.cut_text(end).0
-}
-
-fn number(text: Str) -> Int { text.to_int() else panic("{text} isn't a number") }
-
-// The floors that the legend gives for each color.
-fn read_legend(picture: Str) -> Map<Text, Band> {
-  var legend = Map<Text, Band>()
-  for line in picture.lines().filter(line => line.contains("<rect width='24'")) {
-    (low, high) = between(line, "y='14'>", "<").cut_text(" to ")
-    fill = between(line, "fill='", "'")
-    expect not legend.has(fill)
-    legend[fill] = Band { low: number(low), high: number(high else low) }
-  }
-
-  legend
-}
-
-// The color of each square of the map, by its column and its row from the top.
-fn read_squares(picture: Str, side: Int) -> Map<(Int, Int), Text> {
-  var squares = Map<(Int, Int), Text>()
-  for line in picture.lines().filter(line => line.starts_with("<path fill=")) {
-    for rectangle in between(line, " d='M", "'").split('M') {
-      x = number(rectangle.cut(' ').0)
-      y = number(between(rectangle, " ", "h"))
-      width = number(between(rectangle, "h", "v"))
-      expect rectangle == "{x} {y}h{width}v{side}h-{width}z"
-      expect [x, y, width].all(pixels => pixels % side == 0)
-      for column in x / side..(x + width) / side {
-        expect squares.put((column, y / side), between(line, "fill='", "'")) is none
-      }
-    }
-  }
-
-  squares
+  badges = read_badges(picture).map(badge => "{badge.words} at {badge.place.x},{badge.place.y}")
+  expect badges == ["1 at 900,150", "2 at 600,350", "3 at 650,300"]
 }
 
 // Reads the picture as a person would, by looking up each cell's color in the legend.
@@ -241,68 +199,30 @@ test "a route that only grazes a corner is named there, and one that just misses
     route Misses -1000000000,999999999,0 1000000000,-1000000000,0
     """)
 
-  expect label_at(picture, "6.0,988.0") == "Grazes"
+  expect read_names(picture).get("Grazes") == Pixel { x: 6.0, y: 988.0 }
   expect not picture.contains("Misses")
 }
 
 test "a zone whose outline is off the map is named at the map's nearest point" {
-  (zone, place) = each(
+  (zone, x, y) = each(
     // A corner's margin just reaches the south side, and an edge's the southwest corner.
-    ("5,-3 900,-900 800,-900 margin=3", "250.0,988.0"),
-    ("-403,296 397,-304 -900,-900 margin=5", "6.0,988.0"),
+    ("5,-3 900,-900 800,-900 margin=3", 250.0, 988.0),
+    ("-403,296 397,-304 -900,-900 margin=5", 6.0, 988.0),
     // These reach all of the map, by the margin or by lying around it.
-    ("5,-3 900,-900 800,-900 margin=1000000000", "250.0,988.0"),
-    ("-900,-900 900,-900 900,900 -900,900 -1,10 margin=0", "6.0,488.0"),
+    ("5,-3 900,-900 800,-900 margin=1000000000", 250.0, 988.0),
+    ("-900,-900 900,-900 900,900 -900,900 -1,10 margin=0", 6.0, 488.0),
     // The longest edge passes the northeast corner.
-    ("-1000000000,1000000000 1000000000,-999999900 1000000000,1000000000 margin=8", "994.0,16.0"),
+    ("-1000000000,1000000000 1000000000,-999999900 1000000000,1000000000 margin=8", 994.0, 16.0),
   )
 
-  expect label_at(picture_of("grid 0,0 2x2 10\nzone z 50 {zone} clearance=0"), place) == "z"
+  picture = picture_of("grid 0,0 2x2 10\nzone z 50 {zone} clearance=0")
+  expect read_names(picture).get("z") == Pixel { x, y }
 }
 
 test "a dip is drawn over its route, and not under it" {
   picture = picture_of("grid 0,0 2x2 10\nmast m 15,15,250\nroute r 2,12,100 18,12,100")
   after_the_dip = between(picture, "points='500.0,400.0 900.0,400.0'", "</svg>")
   expect not after_the_dip.contains("<polyline")
-}
-
-// A name or a dip's number, and the room that it takes, in pixels from the map's top left corner.
-type Caption { words: Text, left: F64, right: F64, top: F64, bottom: F64 }
-
-fn read_caption(line: Str) -> Caption? {
-  if not line.contains("text-anchor") { return none }
-  place = between(line, "translate(", ")").split(',').filter_map(part => part.to_float())
-  [x, y] = place else panic("a place has two numbers")
-  words = between(between(line, "text-anchor", "/text>"), ">", "<")
-  if line.contains("<circle") {
-    return Caption { words, left: x - 11.0, right: x + 11.0, top: y - 11.0, bottom: y + 11.0 }
-  }
-
-  // No letter is wider than the font is tall.
-  width = F64(13 * words.char_count())
-  left = if line.contains("text-anchor='end'") { x - width } else { x }
-  Caption { words, left, right: left + width, top: y - 13.0, bottom: y + 4.0 }
-}
-
-// The captions that can be read whole. The inner svg cuts off what it holds at the map's edges, and
-// anything else has to be on the page and to the left of the legend.
-fn legible_captions(picture: Str) -> Text {
-  page = between(picture, "<svg xmlns", ">")
-  map = between(picture, "<svg x=", ">")
-  var found = List<Text>(), is_in_map = false
-  for line in picture.lines() {
-    if line.contains("<svg x=") { is_in_map = true }
-    if line.contains("</svg>") { is_in_map = false }
-    caption = read_caption(line) else continue
-    (tag, inset, beside) = if is_in_map { (map, 0, 0) } else { (page, 24, 224) }
-    if min(caption.left, caption.top) >= F64(-inset)
-        and caption.right <= F64(number(between(tag, `width="`, `"`)) - inset - beside)
-        and caption.bottom <= F64(number(between(tag, `height="`, `"`)) - inset) {
-      found.push(caption.words)
-    }
-  }
-
-  found.sorted().join(" ")
 }
 
 test "names and dip numbers can be read on the map of a narrow corridor" {
@@ -383,25 +303,11 @@ fn drawn_in_any_unit(edit rng: random.Rng, input: Scene) -> Text {
   drawn(converted(input, [1, 3, 1000][rng.below(3)], rng.between(-1, 1) * 980_000_000))
 }
 
-// From the map's northwest corner.
-type Pixel { x: F64, y: F64 }
-
-fn read_pixel(pair: Str) -> Pixel {
-  [x, y] = pair.split(',').filter_map(part => part.to_float()) else panic("{pair} isn't a pair")
-  Pixel { x, y }
-}
-
-// The picture gives places to a tenth of a pixel.
-fn Pixel.is_at(self, other: Pixel) -> Bool {
-  (@x - other.x).abs() <= 0.1 and (@y - other.y).abs() <= 0.1
-}
-
 // How a grid lies on its map.
 type Scale { grid: Grid, pixels_per_unit: F64, width: F64, height: F64 }
 
 fn read_scale(picture: Str, grid: Grid) -> Scale {
-  map = between(picture, "<svg x=", ">")
-  (width, height) = (number(between(map, `width="`, `"`)), number(between(map, `height="`, `"`)))
+  Extent { width, height } = read_map_extent(picture)
   cells = grid.columns.count.round_up(max(grid.columns.count, grid.rows.count).ceil_div(1000))
   pixels_per_unit = F64(width) / F64(cells * grid.columns.cell_size)
   Scale { grid, pixels_per_unit, width: F64(width), height: F64(height) }
@@ -414,22 +320,12 @@ fn Scale.pixel(self, point: Point) -> Pixel {
   }
 }
 
-fn Pixel.distance_to_line(self, a: Pixel, b: Pixel) -> F64 {
-  (dx, dy) = (b.x - a.x, b.y - a.y)
-  along = ((@x - a.x) * dx + (@y - a.y) * dy) / max(dx * dx + dy * dy, 1e-9)
-  share = along.clamp(0.0, 1.0)
-  ((a.x + share * dx - @x).powi(2) + (a.y + share * dy - @y).powi(2)).sqrt()
-}
-
 // The true ends are taken from the same scene in a unit so fine that rounding them does no harm.
 test "in any unit, a dip is drawn on its leg between its ends, and numbered halfway" (seed: u64) {
   var rng = random.new(seed)
   input = random_scene(edit rng)
   picture = drawn_in_any_unit(edit rng, input)
-  captions =
-    between(picture, `<g transform="translate(24 24)">`, "</svg>").lines().map(line => "{line}")
-  lines = captions.filter(line => line.starts_with("<polyline"))
-  badges = captions.filter(line => line.contains("<circle"))
+  (lines, badges) = (read_dip_lines(picture), read_badges(picture))
 
   (floors, verdicts) = checked(converted(input, fine))
   scale = read_scale(picture, floors.grid)
@@ -437,8 +333,7 @@ test "in any unit, a dip is drawn on its leg between its ends, and numbered half
   for verdict in verdicts {
     waypoints = verdict.route.waypoints.map(waypoint => scale.pixel(waypoint.point))
     for dip in verdict.dips {
-      ends = between(lines[count], "points='", "'").words().map(pair => read_pixel(pair))
-      badge = read_pixel(between(badges[count], "translate(", ")"))
+      (ends, badge) = (lines[count], badges[count].place)
       for mark in ends + [badge] {
         expect mark.distance_to_line(waypoints[dip.leg - 1], waypoints[dip.leg]) <= 0.1
       }
@@ -446,19 +341,12 @@ test "in any unit, a dip is drawn on its leg between its ends, and numbered half
       (from, to) = (scale.pixel(dip.from.rounded_down()), scale.pixel(dip.to.rounded_down()))
       expect ends.size == 2 and ends[0].is_at(from) and ends[1].is_at(to)
       expect badge.is_at(Pixel { x: (from.x + to.x) / 2.0, y: (from.y + to.y) / 2.0 })
-      expect badges[count].contains(">{count + 1}</text>")
+      expect badges[count].words == "{count + 1}"
       count += 1
     }
   }
 
   expect lines.size == count and badges.size == count
-}
-
-// Where a name is written, if it is. It's never written twice.
-fn read_name(picture: Str, name: Str) -> Pixel? {
-  lines = picture.lines().filter(line => line.ends_with("paint-order='stroke'>{name}</text>"))
-  expect lines.size <= 1
-  read_pixel(between(try lines.first(), "translate(", ")"))
 }
 
 // A name goes 12 pixels above its point, unless it would be cut off there.
@@ -499,8 +387,9 @@ test "a mast or a zone is named beside itself, or its margin if it's off the map
   picture = drawn_in_any_unit(edit rng, input)
   Scene { grid, obstacles, .. } = converted(input, fine)
   scale = read_scale(picture, grid)
+  names = read_names(picture)
   for obstacle in obstacles {
-    name = read_name(picture, obstacle.name) else continue
+    name = names.get(obstacle.name) else continue
     shape: List<Point> = match obstacle.shape {
       :mast(tip) => [tip.point]
       :zone(outline, _) => outline
@@ -539,6 +428,7 @@ test "a route is named beside where it's first on the map, and only if it ever i
   input = random_scene(edit rng)
   picture = drawn_in_any_unit(edit rng, input)
   scale = read_scale(picture, input.grid)
+  names = read_names(picture)
   for Route { name, waypoints } in input.routes {
     entries = List.filled_by(
       waypoints.size - 1,
@@ -546,9 +436,9 @@ test "a route is named beside where it's first on the map, and only if it ever i
     )
 
     if entries.filter_map(entry => entry).first() is some(first) {
-      expect read_name(picture, name) is some(place) and place.is_at(scale.beside(first))
+      expect names.get(name) is some(place) and place.is_at(scale.beside(first))
     } else {
-      expect read_name(picture, name) is none
+      expect not names.has(name)
     }
   }
 }
@@ -593,13 +483,8 @@ test "each shown zone is outlined, and the highest and the blamed are named, onc
   (floors, verdicts) = checked(crowded_scene(edit rng, each(300, 4000)))
   picture = svg(floors, verdicts)
   scale = read_scale(picture, floors.grid)
-  shapes = between(picture, "<svg x=", "</svg>").lines().map(line => "{line}")
-  symbols = shapes
-    .filter(line => line.starts_with("<path transform="))
-    .map(line => read_pixel(between(line, "translate(", ")")))
-  outlines = shapes
-    .filter(line => line.starts_with("<polygon"))
-    .map(line => between(line, "points='", "'").words().map(pair => read_pixel(pair)))
+  (symbols, outlines) = (read_mast_symbols(picture), read_zone_outlines(picture))
+  names = read_names(picture)
 
   blames = report.text(floors, verdicts, none)
   shown = shown_sources(floors)
@@ -609,7 +494,7 @@ test "each shown zone is outlined, and the highest and the blamed are named, onc
     is_shown = shown.has(u32(source))
     is_named = (is_shown and higher < 30) or blames.contains("set by {obstacle.name}\n")
     if is_shown { higher += 1 }
-    expect (read_name(picture, obstacle.name) is not none) == is_named
+    expect names.has(obstacle.name) == is_named
     if obstacle.shape is :mast(tip) and is_named { marked.push(tip.point) }
     if obstacle.shape is :zone(corners, _) and (is_shown or is_named) {
       expect outlines.any(found => [0, 1, 2].all(i => found[i].is_at(scale.pixel(corners[i]))))

@@ -1,6 +1,7 @@
 // The picture that's saved beside a report. ../picture.tests looks at pictures more closely.
 import server/scenarios
 import ../main { expect_report }
+import ../svg_reader { Pixel, read_names }
 
 test "in kilometers, a dip is drawn on its own route, and the report rounds down" with scenarios {
   svg = expect_report(
@@ -45,13 +46,10 @@ test "a zone and a route that start far off the map aren't named in another zone
   ).picture else panic("it was saved")
 
   // Corridor leaves the map at pixel 0,708.3, and Arrival enters it at 0,750.
-  for (name, place) in [
-    ("Corridor", "6.0,696.3"),
-    ("Arrival", "6.0,738.0"),
-    ("Park", "300.0,16.0"),
-  ] {
-    expect svg.lines().any(line => line.contains("({place})") and line.contains(">{name}<"))
-  }
+  names = read_names(svg)
+  expect names.get("Corridor") == Pixel { x: 6.0, y: 696.3 }
+  expect names.get("Arrival") == Pixel { x: 6.0, y: 738.0 }
+  expect names.get("Park") == Pixel { x: 300.0, y: 16.0 }
 }
 
 test "the zone that a dip blames is outlined and named, even below 30 higher masts" with scenarios {
@@ -73,6 +71,7 @@ test "the zone that a dip blames is outlined and named, even below 30 higher mas
   ).picture else panic("it was saved")
 
   expect svg.contains("<polygon points='625.0,375.0 750.0,375.0 750.0,250.0 625.0,250.0'")
-  expect svg.contains(">Range</text>")
-  for number in 1..=30 { expect svg.contains(">T{number}</text>") }
+  names = read_names(svg)
+  expect names.has("Range")
+  for number in 1..=30 { expect names.has("T{number}") }
 }
