@@ -1,22 +1,7 @@
 #!/bin/sh
 # Tests the output and exit codes of the built program, $PROGRAM. It runs in an empty folder.
 set -eu
-
-# Runs a command, saves what it prints in the files out and err, and checks its exit code.
-expect_exit() {
-  expected_code=$1
-  shift
-  code=0
-  "$@" > out 2> err || code=$?
-  if [ "$code" != "$expected_code" ]; then
-    echo "$*: expected exit code $expected_code, but got $code: $(cat err)"
-    exit 1
-  fi
-}
-
-expect_text() {
-  grep -qF -- "$2" "$1" || { echo "expected '$2' in $1, but got: $(cat "$1")"; exit 1; }
-}
+. "$(dirname "$0")/helpers.sh"
 
 printf 'grid 0,0 2x1 10\nstep 100\nground 0\nclearance terrain 1000\nmast M 1,1,1001 margin=0 clearance=0\n' > scene
 printf 'grid 0,0 2x1 10\nstep 100\n1100:M 1000:ground\n' > expected
@@ -27,7 +12,7 @@ diff expected floors/new/grid.txt
 { cat scene; echo 'route R 1,1,2000 19,1,2000'; } > flown
 for arguments in '--legs flown before' 'flown --legs between' 'flown after --legs'; do
   expect_exit 0 "$PROGRAM" $arguments
-  expect_text out 'R: leg 1 would be clear at 1100 or above, set by M'
+  expect_text report 'R: leg 1 would be clear at 1100 or above, set by M'
 done
 
 # A folder may end in /. whether it's new, already there or a link, but the scene is still kept.
@@ -69,5 +54,5 @@ expect_text code 'exit 3'
 expect_text err 'the report is incomplete'
 
 expect_exit 0 "$PROGRAM" --help
-expect_text out usage
-expect_text out --legs
+expect_text report usage
+expect_text report --legs
