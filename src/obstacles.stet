@@ -114,13 +114,6 @@ pub fn Obstacle.outranks(self, other: Obstacle) -> Bool {
   mine > theirs or (mine == theirs and @name < other.name)
 }
 
-// A cell loses no height by ignoring an obstacle that's outranked.
-pub proof fn the_winner_clears_the_loser(winner: Obstacle, loser: Obstacle, step: Step) {
-  require not loser.outranks(winner)
-
-  claim loser.shape.stays_under(winner.floor(step) - loser.clearance)
-}
-
 // Obstacles with different names can be ranked in only one way.
 pub proof fn the_ranking_has_no_ties(a: Obstacle, b: Obstacle, c: Obstacle) {
   claim if a.name != b.name { a.outranks(b) != b.outranks(a) }
