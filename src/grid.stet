@@ -1,7 +1,8 @@
 // Where the cells are. A cell includes its edges and corners, so neighbors share them.
 import ./space { Coordinate, Point, max_number }
 
-// A cell takes four bytes of memory, and about a dozen in the grid's file.
+// A cell takes four bytes of memory, or eight in a scene with slopes, and about a dozen in the
+// grid's file.
 pub const max_cells = 1_000_000_000
 
 pub type CellCount = Int where 1 <= it <= max_cells

@@ -138,8 +138,9 @@ fn entry(of_kind: Kind, words: [Str]) -> Entry {
     end -= 1
   }
 
-  outline = shape(of_kind, words[..end])
-  Entry { name: name(words[0]), kind: of_kind, shape: outline, margin, clearance, top: own_top }
+  // The shape is read first, since that's what makes sure that there's a word for the name.
+  geometry = shape(of_kind, words[..end])
+  Entry { name: name(words[0]), kind: of_kind, shape: geometry, margin, clearance, top: own_top }
 }
 
 // Whether an editor may start a new line at this character, as it does at LF and CR.

@@ -1,4 +1,5 @@
-// Tracks which cells have no source yet, 64 to a word.
+// Tracks which cells are vacant, 64 to a word. A cell is vacant while what's drawn next may still
+// change it. That ends when it's filled with a source, or when it's closed and keeps what it has.
 
 pub type Vacancies {
   words: List<u64>,
@@ -10,7 +11,7 @@ pub type Vacancies {
   claim every cell, is_vacant in @is_vacant { is_vacant == has_bit(@words[cell / 64], cell % 64) }
   claim @count == @is_vacant.count(is_vacant => is_vacant)
 
-// A cell's source so far.
+// The source that a cell has been filled with, if it's no longer vacant.
 pub spec fn Vacancies.source(self, cells: [u32], cell: Int) -> u32? {
   if 0 <= cell < min(cells.size, @is_vacant.size) and not @is_vacant[cell] {
     cells[cell]
@@ -81,7 +82,7 @@ pub inline fn Vacancies.first_in(self, first: Int, end: Int) -> Int? {
   none
 }
 
-// Stops a vacant cell from being vacant, without giving it a source.
+// Ends a cell's vacancy, and leaves what it holds as it is.
 pub inline fn Vacancies.close(edit self, cell: Int) {
   proved require 0 <= cell < @is_vacant.size and @is_vacant[cell]
 
