@@ -4,14 +4,13 @@
 // routes dip below them.
 import cli
 import io
-import parallel
 import system
+import ./flights { Flight }
 import ./floors { BareCells, Floors }
 import ./grid { Grid }
 import ./grid_file
 import ./picture
 import ./report
-import ./routes { Figures, Verdict }
 import ./scene
 
 // Works out the lowest acceptable altitude over each cell of a scene.
@@ -32,7 +31,7 @@ claim never uses files except [files.read, save]
 
 // The folder stays a Setting until each path is whole. A Path that ends in /. can't be added to,
 // because /./ is a marker there.
-fn save(floors: Floors, verdicts: [Verdict], scene_path: Path, folder: system.Setting) {
+fn save(floors: Floors, flown: [Flight], scene_path: Path, folder: system.Setting) {
   claim never uses files except [files.read, io.make_folders, io.lock, io.save, io.save_with]
 
   grid_path: Path = "{folder}/grid.txt"
@@ -45,7 +44,7 @@ fn save(floors: Floors, verdicts: [Verdict], scene_path: Path, folder: system.Se
   // Without the lock, two runs could leave the grid of one beside the picture of the other.
   _lock = io.lock("{folder}/")
   io.save_with(grid_path, add => grid_file.write(floors, add))
-  io.save(picture_path, picture.svg(floors, verdicts))
+  io.save(picture_path, picture.svg(floors, flown))
 }
 
 fn describe_bare_cells(bare: BareCells, grid: Grid) -> Text {
@@ -67,22 +66,17 @@ fn run(options: Options) -> Bool {
     fail Failure.bad_input("{options.scene.text()}: {describe_bare_cells(bare, input.grid)}")
   }
 
-  verdicts = parallel.map(input.routes, route => routes.check(floors, route))
-  save(floors, verdicts, options.scene.path(), options.folder.setting()) catch io.Error(e) {
+  var flown = flights.fly(floors, input.routes)
+  save(floors, flown, options.scene.path(), options.folder.setting()) catch io.Error(e) {
     fail Failure.write_failed("{e}")
   }
 
-  figures: List<Figures>? = if options.legs {
-    parallel.map(input.routes, route => routes.figures(floors, route.waypoints))
-  } else {
-    none
-  }
-
-  io.write_stdout(report.text(floors, verdicts, figures)) catch e {
+  if options.legs { flights.add_figures(floors, edit flown) }
+  io.write_stdout(report.text(floors, flown)) catch e {
     fail Failure.write_failed("the report is incomplete: {e}")
   }
 
-  verdicts.all(verdict => verdict.is_clear())
+  flown.all(flight => flight.verdict.is_clear())
 }
 
 fn report_error(exit_code: u8, message: Str) -> u8 {

@@ -3,7 +3,7 @@
 import random
 import server/scenarios { CommandResult, read_file, run_command, write_file }
 import ./model
-import ./routes { Dip, Route }
+import ./routes { Dip, Route, Verdict }
 import ./samples {
   obstacle_lines, random_grid, random_groundless_obstacles, random_obstacles,
   random_sloped_obstacles, random_spot, route_line,
@@ -213,13 +213,14 @@ test "a random scene gives the right output, in any order of its lines" (seed: u
   }
 
   floors = Floors(grid, step, obstacles)
-  var verdicts = List<Verdict>()
+  var planned = List<Route>()
   for name in ["p", "q", "r"] {
     waypoints = List.filled_by(rng.between(2, 12), _ => random_spot(edit rng, grid))
     lines.push(route_line(name, waypoints))
-    verdicts.push(routes.check(floors, Route { name, waypoints }))
+    planned.push(Route { name, waypoints })
   }
 
+  verdicts = planned.map(route => routes.check(floors, route))
   var expected = "{heading}\n"
   for row in reverse 0..up.count {
     cells = List.filled_by(across.count, column => model.cell(obstacles, step, grid, column, row))
@@ -234,7 +235,7 @@ test "a random scene gives the right output, in any order of its lines" (seed: u
     outcome = run_command("in-order a")
     expect outcome == run_command("shuffled b")
     expect outcome.stdout == plain_report(floors, verdicts)
-    expect read_file("a/picture.svg") == picture.svg(floors, verdicts)
+    expect read_file("a/picture.svg") == picture.svg(floors, flights.fly(floors, planned))
     expect read_file("a/grid.txt") == expected
     expect read_file("b/grid.txt") == expected
     expect read_file("a/picture.svg") == read_file("b/picture.svg")

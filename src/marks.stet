@@ -2,9 +2,9 @@
 import markup
 import parallel
 import ./anchors
+import ./flights { Flight }
 import ./grid { Grid }
 import ./obstacles { Obstacle, Shape }
-import ./routes { Verdict }
 import ./space { ExactPoint, Point }
 
 // More names than this would hide the map, so any others have to be quoted by a dip.
@@ -86,12 +86,12 @@ fn Marks.add_landmarks(
   map: Projection,
   obstacles: [Obstacle],
   shown: [u32],
-  verdicts: [Verdict],
+  flown: [Flight],
 ) {
   landmarks = shown.filter(source => obstacles[source].shape is :mast(_) | :zone(_, _))
   var named = Set.of(landmarks.first_items(max_landmarks))
-  for verdict in verdicts {
-    for dip in verdict.dips { named.add(dip.worst.peak.source) }
+  for flight in flown {
+    for dip in flight.verdict.dips { named.add(dip.worst.peak.source) }
   }
 
   zones = landmarks.filter(source => obstacles[source].shape is :zone(_, _))
@@ -109,30 +109,26 @@ fn Marks.add_landmarks(
   }
 }
 
-// Draws and names a route. Dips have the same numbers as in the report.
-fn Marks.add_flight(edit self, map: Projection, verdict: Verdict) {
+// Draws and names a route, and draws and numbers its dips.
+fn Marks.add_flight(edit self, map: Projection, flight: Flight) {
+  verdict = flight.verdict
   points = verdict.route.waypoints.map(waypoint => waypoint.point)
   @shapes.push(route_line(map.points(points)))
   if anchors.of_route(map.grid, verdict.route.waypoints) is some(point) {
     @labels.push(Label { point, name: verdict.route.name })
   }
 
-  for dip in verdict.dips {
+  for index, dip in verdict.dips {
     ((x1, y1), (x2, y2)) = (map.pixel(dip.from), map.pixel(dip.to))
     @dips.push(dip_line("{pair(x1, y1)} {pair(x2, y2)}"))
-    @badges.push(dip_badge(pair((x1 + x2) / 2.0, (y1 + y2) / 2.0), @dips.size))
+    @badges.push(dip_badge(pair((x1 + x2) / 2.0, (y1 + y2) / 2.0), flight.dip_number(index)))
   }
 }
 
-pub fn Marks.new(
-  map: Projection,
-  obstacles: [Obstacle],
-  sources: [u32],
-  verdicts: [Verdict],
-) -> Marks {
+pub fn Marks.new(map: Projection, obstacles: [Obstacle], sources: [u32], flown: [Flight]) -> Marks {
   var marks = Marks {}
-  marks.add_landmarks(map, obstacles, sources, verdicts)
-  for verdict in verdicts { marks.add_flight(map, verdict) }
+  marks.add_landmarks(map, obstacles, sources, flown)
+  for flight in flown { marks.add_flight(map, flight) }
   marks
 }
 

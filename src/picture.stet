@@ -1,8 +1,8 @@
 // Draws the floors as an SVG map, with north at the top and a legend on the right.
 import markup
+import ./flights { Flight }
 import ./floors { Floors }
 import ./marks { Marks, Projection }
-import ./routes { Verdict }
 import ./tiles { Band, Tiles }
 
 // Sizes are in pixels.
@@ -82,14 +82,14 @@ fn projection(floors: Floors, tiled: Tiles, frame: Frame) -> Projection {
   }
 }
 
-pub fn svg(floors: Floors, verdicts: [Verdict]) -> Text {
+pub fn svg(floors: Floors, flown: [Flight]) -> Text {
   tiled = Tiles(floors, max_map_side)
   frame = Frame(tiled)
   map = projection(floors, tiled, frame)
   peaks = tiled.peaks()
   bands = tiles.bands(peaks.map(peak => floors.floor_of(peak)), colors.size)
   entries = legend(bands)
-  marked = Marks(map, floors.obstacles, peaks.map(peak => peak.source), verdicts)
+  marked = Marks(map, floors.obstacles, peaks.map(peak => peak.source), flown)
   room = marked.room(map)
   width = room + legend_width + 3 * border
   height = max(frame.height, entries.size * legend_line) + 2 * border

@@ -14,15 +14,15 @@ import ./svg_reader {
 
 const settings = "step 100\nground 0\nclearance terrain 0\nmargin mast 0\nclearance mast 0\n"
 
-fn checked(input: Scene) -> (Floors, List<Verdict>) {
+fn checked(input: Scene) -> (Floors, List<Flight>) {
   floors = Floors(input.grid, input.step, input.obstacles)
-  verdicts = input.routes.map(route => routes.check(floors, route))
-  (floors, verdicts)
+  flown = flights.fly(floors, input.routes)
+  (floors, flown)
 }
 
 fn drawn(input: Scene) -> Text {
-  (floors, verdicts) = checked(input)
-  svg(floors, verdicts)
+  (floors, flown) = checked(input)
+  svg(floors, flown)
 }
 
 fn picture_of(lines: Str) -> Text { drawn(scene.read("{settings}{lines}\n")) }
@@ -327,10 +327,11 @@ test "in any unit, a dip is drawn on its leg between its ends, and numbered half
   picture = drawn_in_any_unit(edit rng, input)
   (lines, badges) = (read_dip_lines(picture), read_badges(picture))
 
-  (floors, verdicts) = checked(converted(input, fine))
+  (floors, flown) = checked(converted(input, fine))
   scale = read_scale(picture, floors.grid)
   var count = 0
-  for verdict in verdicts {
+  for flight in flown {
+    verdict = flight.verdict
     waypoints = verdict.route.waypoints.map(waypoint => scale.pixel(waypoint.point))
     for dip in verdict.dips {
       (ends, badge) = (lines[count], badges[count].place)
@@ -480,13 +481,13 @@ fn shown_sources(floors: Floors) -> Set<u32> {
 // On the wider grid, a pixel may hide the very mast or zone that a dip quotes.
 test "each shown zone is outlined, and the highest and the blamed are named, once" (seed: u64) {
   var rng = random.new(seed)
-  (floors, verdicts) = checked(crowded_scene(edit rng, each(300, 4000)))
-  picture = svg(floors, verdicts)
+  (floors, flown) = checked(crowded_scene(edit rng, each(300, 4000)))
+  picture = svg(floors, flown)
   scale = read_scale(picture, floors.grid)
   (symbols, outlines) = (read_mast_symbols(picture), read_zone_outlines(picture))
   names = read_names(picture)
 
-  blames = report.text(floors, verdicts, none)
+  blames = report.text(floors, flown)
   shown = shown_sources(floors)
   var higher = 0, marked = List<Point>(), outlined = 0
   for source, obstacle in floors.obstacles {

@@ -1,6 +1,7 @@
-// Says in words how each route fared. Dips are numbered through the whole report.
+// Says in words how each route fared.
+import ./flights { Flight }
 import ./floors { Floors, Peak }
-import ./routes { Dip, Figure, Figures, Verdict }
+import ./routes { Dip, Figure }
 
 fn source_name(floors: Floors, peak: Peak) -> Str { floors.obstacles[peak.source].name }
 
@@ -24,27 +25,26 @@ fn describe_figure(floors: Floors, figure: Figure) -> Text {
   }
 }
 
-// If there are `figures`, they're for the same routes as the verdicts, in the same order.
-pub fn text(floors: Floors, verdicts: [Verdict], figures: List<Figures>?) -> Text {
-  var report = "", dip_number = 0
-  for index, verdict in verdicts {
+pub fn text(floors: Floors, flown: [Flight]) -> Text {
+  var report = ""
+  for flight in flown {
+    verdict = flight.verdict
     name = verdict.route.name
     if verdict.is_clear() { report.add("{name}: clear\n") }
-    for dip in verdict.dips {
-      dip_number += 1
-      report.add("{name}: dip {dip_number} {describe(floors, dip)}\n")
+    for index, dip in verdict.dips {
+      report.add("{name}: dip {flight.dip_number(index)} {describe(floors, dip)}\n")
     }
 
     for waypoint in verdict.off_grid {
       report.add("{name}: waypoint {waypoint} is off the grid, where no floor is known\n")
     }
 
-    if figures is some(by_route) {
-      for at, leg in by_route[index].legs {
-        report.add("{name}: leg {at + 1} {describe_figure(floors, leg)}\n")
+    if flight.figures is some(figures) {
+      for index, leg in figures.legs {
+        report.add("{name}: leg {index + 1} {describe_figure(floors, leg)}\n")
       }
 
-      report.add("{name}: the whole route {describe_figure(floors, by_route[index].whole)}\n")
+      report.add("{name}: the whole route {describe_figure(floors, figures.whole)}\n")
     }
   }
 
