@@ -4,11 +4,9 @@ import parallel
 import ./anchors
 import ./flights { Flight }
 import ./grid { Grid }
+import ./landmarks { Landmarks }
 import ./obstacles { Obstacle, Shape }
 import ./space { ExactPoint, Point }
-
-// More names than this would hide the map, so any others have to be quoted by a dip.
-const max_landmarks = 30
 
 // In pixels. No letter is taken to be wider than this.
 pub const font_size = 13
@@ -73,34 +71,17 @@ fn dip_badge(place: Str, number: Int) -> Html {
 
 fn Projection.landmark(self, shape: Shape) -> Html {
   match shape {
-    :ground(_) | :terrain(_) => ""
+    :ground(_) | :terrain(_) => panic("land isn't a landmark")
     :mast(tip) => mast_symbol(@points([tip.point]))
     :zone(outline, _) => zone_line(@points(outline))
   }
 }
 
-// Outlines each zone among the sources that the picture shows. Marks and names the highest masts
-// and zones among them, and each that a dip quotes, even if its pixel shows a higher cell.
-fn Marks.add_landmarks(
-  edit self,
-  map: Projection,
-  obstacles: [Obstacle],
-  shown: [u32],
-  flown: [Flight],
-) {
-  landmarks = shown.filter(source => obstacles[source].shape is :mast(_) | :zone(_, _))
-  var named = Set.of(landmarks.first_items(max_landmarks))
-  for flight in flown {
-    for dip in flight.verdict.dips { named.add(dip.worst.peak.source) }
-  }
-
-  zones = landmarks.filter(source => obstacles[source].shape is :zone(_, _))
-  var drawn = (zones + named.keys()).sorted()
-  drawn.dedup()
-  @shapes.append(parallel.map(drawn, source => map.landmark(obstacles[source].shape)))
-  for source in named.keys().sorted() {
+fn Marks.add_landmarks(edit self, map: Projection, obstacles: [Obstacle], chosen: Landmarks) {
+  @shapes.append(parallel.map(chosen.drawn, source => map.landmark(obstacles[source].shape)))
+  for source in chosen.named {
     point = match obstacles[source].shape {
-      :ground(_) | :terrain(_) => continue
+      :ground(_) | :terrain(_) => panic("land isn't a landmark")
       :mast(tip) => tip.point.exact()
       :zone(outline, _) => anchors.of_zone(map.grid, outline)
     }
@@ -125,9 +106,14 @@ fn Marks.add_flight(edit self, map: Projection, flight: Flight) {
   }
 }
 
-pub fn Marks.new(map: Projection, obstacles: [Obstacle], sources: [u32], flown: [Flight]) -> Marks {
+pub fn Marks.new(
+  map: Projection,
+  obstacles: [Obstacle],
+  chosen: Landmarks,
+  flown: [Flight],
+) -> Marks {
   var marks = Marks {}
-  marks.add_landmarks(map, obstacles, sources, flown)
+  marks.add_landmarks(map, obstacles, chosen)
   for flight in flown { marks.add_flight(map, flight) }
   marks
 }

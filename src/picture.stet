@@ -2,6 +2,7 @@
 import markup
 import ./flights { Flight }
 import ./floors { Floors }
+import ./landmarks { Landmarks }
 import ./marks { Marks, Projection }
 import ./tiles { Band, Tiles }
 
@@ -89,7 +90,8 @@ pub fn svg(floors: Floors, flown: [Flight]) -> Text {
   peaks = tiled.peaks()
   bands = tiles.bands(peaks.map(peak => floors.floor_of(peak)), colors.size)
   entries = legend(bands)
-  marked = Marks(map, floors.obstacles, peaks.map(peak => peak.source), flown)
+  shown = peaks.map(peak => peak.source)
+  marked = Marks(map, floors.obstacles, Landmarks(floors.obstacles, shown, flown), flown)
   room = marked.room(map)
   width = room + legend_width + 3 * border
   height = max(frame.height, entries.size * legend_line) + 2 * border
