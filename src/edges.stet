@@ -37,7 +37,7 @@ pub fn Edge.new(one: Spot, other: Spot, margin: Margin) -> Edge {
   claim result.face().is_like(faces.edge(one, other, margin))
 
   (low, high) = if one.height <= other.height { (one, other) } else { (other, one) }
-  Edge { low, high, margin, outline: Widened([low.point, high.point, high.point], margin) }
+  Edge { low, high, margin, outline: Widened.segment(low.point, high.point, margin) }
 }
 
 // The gap along one axis where the edge passes a height, times the edge's whole rise.

@@ -14,7 +14,7 @@ fn higher_of(floors: Floors, one: Peak?, other: Peak?) -> Peak? {
 fn highest_under(floors: Floors, from: Spot, to: Spot) -> Peak? {
   claim is_highest_under(floors, from, to, result)
 
-  track = Widened([from.point, to.point, to.point], 0)
+  track = Widened.segment(from.point, to.point, 0)
   rows = track.rows(floors.grid)
   var found: Peak? = none
   for row in rows.first..rows.end {

@@ -14,7 +14,7 @@ import ./slopes { Slope }
 import ./space { Margin, Outline, Point, Spot, Step, max_number }
 import ./touching { Area, Walk, cell, polygon_touches, wide_edge, wide_triangle }
 import ./vacancies { Vacancies, drawn }
-import ./widened { Widened }
+import ./widened { Widened, segment_corners }
 
 // Each strip looks through all the obstacles, so there shouldn't be more than the cores need.
 const max_strips = 64
@@ -238,7 +238,7 @@ fn Strip.draw_polygon(edit self, edit cells: [u32], outline: Outline, margin: Ma
       (x, y) => first_edges_touch(outline, index, margin, cell(@grid, x, y)),
     )
 
-    @draw_triangle(edit cells, [from, to, to], margin, source)
+    @draw_triangle(edit cells, segment_corners(from, to), margin, source)
     from = to
   }
 

@@ -9,7 +9,7 @@ import ./floors { Floors, Peak, no_cell_is_too_low }
 import ./grid { Axis, Grid, Span }
 import ./obstacles { Obstacle }
 import ./space { ExactPoint, Height, Point, Spot }
-import ./touching { Area, Place, Walk, WideTriangle, cell }
+import ./touching { Area, Place, Walk, WideTriangle, cell, wide_segment }
 import ./widened { Widened }
 
 pub type Waypoints = List<Spot> where it.size >= 2
@@ -127,7 +127,7 @@ pub fn ends_on_grid(grid: Grid, from: Point, to: Point) -> (ExactPoint, ExactPoi
 
   square = grid.whole()
   proof track_is_where_the_leg_goes(start, end, whole_area(grid))
-  if not Widened([from, to, to], 0).touches(square) { return none }
+  if not Widened.segment(from, to, 0).touches(square) { return none }
 
   leg = Leg(Spot { point: from, height: 0 }, Spot { point: to, height: 0 })
   in_rows = leg.y.narrow(leg.whole, square.south, square.north)
@@ -202,7 +202,7 @@ fn leg_dips(floors: Floors, number: Int, from: Spot, to: Spot) -> List<Dip> {
 
   proof dips_only_on_the_track(floors, from, to)
   leg = Leg(from, to)
-  track = Widened([from.point, to.point, to.point], 0)
+  track = Widened.segment(from.point, to.point, 0)
   rows = track.rows(floors.grid)
   var pieces = List<Stretch>()
   for row in rows.first..rows.end {

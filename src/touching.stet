@@ -32,11 +32,15 @@ pub spec fn Area.holds(self, place: Place) -> Bool {
     and @south * place.scale <= place.y <= @north * place.scale
 }
 
-// A triangle and its margin. The corners may coincide, to make a line or a point.
+// A triangle and its margin. The corners may coincide, to make a segment or a point.
 pub spec data WideTriangle { a: Point, b: Point, c: Point, margin: Margin }
 
 pub spec fn wide_triangle(corners: [Point; 3], margin: Margin) -> WideTriangle {
   WideTriangle { a: corners[0], b: corners[1], c: corners[2], margin }
+}
+
+pub spec fn wide_segment(from: Point, to: Point, margin: Margin) -> WideTriangle {
+  WideTriangle { a: from, b: to, c: to, margin }
 }
 
 // A way to get to a place: start from a weighted average of a triangle's corners, and move by dx

@@ -1,5 +1,5 @@
 // Finds exactly which cells of a row come within a margin of a triangle. The corners may coincide,
-// so this serves for a line or a point too.
+// so this serves for a segment or a point too.
 //
 // A widened triangle is convex, so it touches one run of cells in each row. The run ends where the
 // outline reaches furthest east in that row, which is as near as the row comes to the eastmost
@@ -10,7 +10,7 @@ part proofs/widened, proofs/widened_reach
 
 import ./grid { Axis, Grid, Span, Square }
 import ./space { Coordinate, Margin, Point }
-import ./touching { Area, Walk, WideTriangle, area_of, cell, exceeds, wide_triangle }
+import ./touching { Area, Walk, WideTriangle, area_of, cell, exceeds, wide_segment, wide_triangle }
 
 // The east side of a widened edge that doesn't run southward: an arc around `from`, a straight
 // part, and an arc around `to`.
@@ -140,6 +140,17 @@ pub fn Widened.new(corners: [Point; 3], margin: Margin) -> Widened {
     margin,
     shape: proof_only(shape),
   }
+}
+
+// A segment needs no code of its own, since it's the triangle whose last two corners coincide.
+pub fn segment_corners(from: Point, to: Point) -> [Point; 3] { [from, to, to] }
+
+pub inline fn Widened.segment(from: Point, to: Point, margin: Margin) -> Widened {
+  claim every area: Area {
+    result.shape.touches(area) == wide_segment(from, to, margin).touches(area)
+  }
+
+  Widened(segment_corners(from, to), margin)
 }
 
 // The rows that the shape lies in, though it may be east or west of all their cells.

@@ -144,9 +144,7 @@ proof fn altitude_at_the_lower_end(
   scaling_keeps_order(now.between(from.height, to.height), lowest * now.scale(), per_unit)
 }
 
-spec fn track_of(from: Spot, to: Spot) -> WideTriangle {
-  WideTriangle { a: from.point, b: to.point, c: to.point, margin: 0 }
-}
+spec fn track_of(from: Spot, to: Spot) -> WideTriangle { wide_segment(from.point, to.point, 0) }
 
 proof fn track_is_where_the_leg_goes(from: Spot, to: Spot, area: Area) {
   claim track_of(from, to).touches(area) == any now: Progress { now.is_over(from, to, area) }
