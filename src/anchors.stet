@@ -1,7 +1,29 @@
 // Finds the place on the map that a zone's or a route's name goes beside.
 import ./grid { Grid, Square }
-import ./routes { Waypoints, ends_on_grid }
+import ./routes { Waypoints }
+import ./segments { Progress, Segment, passes, place_of }
 import ./space { ExactPoint, Outline, Point }
+import ./touching { whole_area }
+import ./widened { Widened }
+
+// Where the segment from one point to another is first and last on the grid, if it ever is.
+fn ends_on_grid(grid: Grid, from: Point, to: Point) -> (ExactPoint, ExactPoint)? {
+  claim (result is not none) == any now: Progress { now.is_over(from, to, whole_area(grid)) }
+  claim if result is some((first, last)) {
+    passes(from, to, first)
+      and whole_area(grid).holds(place_of(first))
+      and passes(from, to, last)
+      and whole_area(grid).holds(place_of(last))
+  }
+
+  square = grid.whole()
+  proof segments.touches_what_it_passes_over(from, to, whole_area(grid))
+  if not Widened.segment(from, to, 0).touches(square) { return none }
+
+  segment = Segment(from, to)
+  on_grid = segment.ticks_over(square)
+  (segment.point_at(on_grid.first), segment.point_at(on_grid.last))
+}
 
 // Where the route is first on the grid, if it ever is.
 pub fn of_route(grid: Grid, waypoints: Waypoints) -> ExactPoint? {

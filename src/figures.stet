@@ -14,13 +14,13 @@ fn higher_of(floors: Floors, one: Peak?, other: Peak?) -> Peak? {
 fn highest_under(floors: Floors, from: Spot, to: Spot) -> Peak? {
   claim is_highest_under(floors, from, to, result)
 
-  track = Widened.segment(from.point, to.point, 0)
-  rows = track.rows(floors.grid)
+  path = Widened.segment(from.point, to.point, 0)
+  rows = path.rows(floors.grid)
   var found: Peak? = none
   for row in rows.first..rows.end {
     invariant is_under(floors, from, to, found) and tops_rows(floors, from, to, found, row)
 
-    columns = track.columns(floors.grid, row)
+    columns = path.columns(floors.grid, row)
     if not columns.is_empty() {
       found = higher_of(floors, found, floors.highest(columns, Span { first: row, end: row + 1 }))
     }

@@ -1,50 +1,15 @@
 // What it means for a route to be clear, at every place along it.
 part of routes
 
-// A moment on a leg, at which `flown` parts of it are behind and `left` are ahead.
-pub spec data Progress { flown: Int, left: Int }
-
-spec fn Progress.scale(self) -> Int { @flown + @left }
-
-spec fn Progress.is_on_the_leg(self) -> Bool { @flown >= 0 and @left >= 0 and @scale() > 0 }
-
-// A value that changes steadily along the leg, times the scale.
-spec fn Progress.between(self, start: Int, end: Int) -> Int { @left * start + @flown * end }
-
-spec fn Progress.place(self, from: Spot, to: Spot) -> Place {
-  Place {
-    x: @between(from.point.x, to.point.x),
-    y: @between(from.point.y, to.point.y),
-    scale: @scale(),
-  }
-}
-
-spec fn Progress.is_over(self, from: Spot, to: Spot, area: Area) -> Bool {
-  @is_on_the_leg() and area.holds(@place(from, to))
-}
-
-spec fn Progress.is_below(self, from: Spot, to: Spot, altitude: Int) -> Bool {
-  @between(from.height, to.height) < altitude * @scale()
-}
-
-spec fn place_of(point: ExactPoint) -> Place {
-  Place { x: point.x, y: point.y, scale: point.scale }
-}
-
-// Whether the leg is at the point at some moment.
-spec fn passes(from: Spot, to: Spot, point: ExactPoint) -> Bool {
-  opaque
-
-  any now: Progress {
-    now.is_on_the_leg() and now.place(from, to) == place_of(point)
-  }
+spec fn is_below(now: Progress, from: Spot, to: Spot, altitude: Int) -> Bool {
+  now.between(from.height, to.height) < altitude * now.scale()
 }
 
 // Whether both ends of the dip are on the leg that it names.
 spec fn Dip.is_on_its_leg(self, waypoints: [Spot]) -> Bool {
   1 <= @leg < waypoints.size
-    and passes(waypoints[@leg - 1], waypoints[@leg], @from)
-    and passes(waypoints[@leg - 1], waypoints[@leg], @to)
+    and passes(waypoints[@leg - 1].point, waypoints[@leg].point, @from)
+    and passes(waypoints[@leg - 1].point, waypoints[@leg].point, @to)
 }
 
 // Whether the leg is ever over the area while it's below the floor.
@@ -52,7 +17,7 @@ spec fn dips_over(from: Spot, to: Spot, area: Area, floor: Int) -> Bool {
   opaque
 
   any now: Progress {
-    now.is_over(from, to, area) and now.is_below(from, to, floor)
+    now.is_over(from.point, to.point, area) and is_below(now, from, to, floor)
   }
 }
 
@@ -64,11 +29,6 @@ spec fn never_dips(floors: Floors, from: Spot, to: Spot) -> Bool {
   every row in 0..floors.grid.rows.count {
     every column in 0..floors.grid.columns.count { not dips_in_cell(floors, from, to, column, row) }
   }
-}
-
-spec fn whole_area(grid: Grid) -> Area {
-  last = cell(grid, grid.columns.count - 1, grid.rows.count - 1)
-  Area { ..last, west: grid.columns.start, south: grid.rows.start }
 }
 
 spec fn is_on_the_grid(grid: Grid, waypoint: Spot) -> Bool {
@@ -90,11 +50,11 @@ pub proof fn a_safe_route_keeps_its_distance(
 ) {
   spec (from, to) = (waypoints[leg - 1], waypoints[leg])
 
-  require 1 <= leg < waypoints.size, is_safe(floors, waypoints), now.is_on_the_leg()
+  require 1 <= leg < waypoints.size, is_safe(floors, waypoints), now.is_on_the_way()
 
   claim any row in 0..floors.grid.rows.count {
     any column in 0..floors.grid.columns.count {
-      now.is_over(from, to, cell(floors.grid, column, row))
+      now.is_over(from.point, to.point, cell(floors.grid, column, row))
     }
   }
 
@@ -102,7 +62,7 @@ pub proof fn a_safe_route_keeps_its_distance(
     every column in 0..floors.grid.columns.count {
       every obstacle in floors.obstacles {
         area = cell(floors.grid, column, row)
-        if now.is_over(from, to, area) and obstacle.touches(area) {
+        if now.is_over(from.point, to.point, area) and obstacle.touches(area) {
           obstacle.stays_under(
             area,
             now.between(from.height, to.height).floor_div(now.scale()) - obstacle.clearance,
@@ -118,5 +78,5 @@ pub proof fn a_safe_route_keeps_its_distance(
   row = index_under(floors.grid.rows, from.point.y, to.point.y, now)
   index_is_under(floors.grid.columns, from.point.x, to.point.x, now)
   index_is_under(floors.grid.rows, from.point.y, to.point.y, now)
-  prove now.is_over(from, to, cell(floors.grid, column, row))
+  prove now.is_over(from.point, to.point, cell(floors.grid, column, row))
 }

@@ -1,15 +1,16 @@
 // Finds where a practice route is below the floor.
 //
-// A leg is a straight line in all three dimensions. Progress along it is counted in ticks, which
-// are so short that the leg passes every whole x, y and altitude on a whole tick. So no sampling is
-// needed, and no rounding.
+// A leg is a straight line in all three dimensions: a segment of the map, and an altitude that
+// changes steadily along it. Its ticks are so short that it passes every whole altitude on a whole
+// tick too.
 part figure_rules, figures, route_rules, proofs/figures, proofs/routes
 
 import ./floors { Floors, Peak, no_cell_is_too_low }
 import ./grid { Axis, Grid, Span }
 import ./obstacles { Obstacle }
-import ./space { ExactPoint, Height, Point, Spot }
-import ./touching { Area, Place, Walk, WideTriangle, cell, wide_segment }
+import ./segments { Motion, Progress, Segment, Ticks, passes, units_between }
+import ./space { ExactPoint, Height, Spot }
+import ./touching { Area, Place, WideTriangle, cell, whole_area, wide_segment }
 import ./widened { Widened }
 
 pub type Waypoints = List<Spot> where it.size >= 2
@@ -27,113 +28,25 @@ pub data Verdict { route: Route, dips: List<Dip>, off_grid: List<Int> }
 
 pub fn Verdict.is_clear(self) -> Bool { @dips.is_empty() and @off_grid.is_empty() }
 
-// Both ends are included.
-type Ticks { first: i128, last: i128 }
-
-// How one of x, y and the altitude changes along a leg. `direction` is -1, 0 or 1.
-type Motion { start: Int, direction: Int, ticks_per_unit: i128 }
-
-type Leg {
-  x: Motion,
-  y: Motion,
-  altitude: Motion,
-  lowest_altitude: Int,
-  whole: Ticks,
-  from: Spot,
-  to: Spot,
-}
-  claim @joins(@from, @to)
+// `track` is the leg as seen from above.
+type Leg { from: Spot, to: Spot, track: Segment, altitude: Motion, lowest_altitude: Int }
+  claim @track.from == @from.point and @track.to == @to.point
+  claim @altitude.spans(@from.height, @to.height, @track.whole.last)
+  claim @lowest_altitude == min(@from.height, @to.height)
 
 type Stretch { ticks: Ticks, worst: Shortfall }
-
-fn units_between(start: Int, end: Int) -> i128 { max((end - start).abs(), 1) }
-
-fn Motion.new(start: Int, end: Int, duration: i128) -> Motion {
-  proved require duration > 0 and duration % max(max(end - start, start - end), 1) == 0
-
-  claim result.spans(start, end, duration)
-
-  Motion {
-    start,
-    direction: (end - start).sign(),
-    ticks_per_unit: duration / units_between(start, end),
-  }
-}
-
-// The value at a tick, rounded down.
-fn Motion.at(self, tick: i128) -> Int {
-  claim if @ticks_per_unit > 0 { @rounds_to(tick, result) }
-
-  @start + Int((@direction * tick).floor_div(@ticks_per_unit))
-}
-
-// Narrows the ticks to those at which the value is from `low` to `high`. It has to be there at one
-// of them.
-fn Motion.narrow(self, ticks: Ticks, low: Int, high: Int) -> Ticks {
-  claim @narrows(ticks, low, high, result)
-
-  if @direction == 0 { return ticks }
-  at_low = @ticks_per_unit * (low - @start) * @direction
-  at_high = @ticks_per_unit * (high - @start) * @direction
-  Ticks {
-    first: max(ticks.first, min(at_low, at_high)),
-    last: min(ticks.last, max(at_low, at_high)),
-  }
-}
 
 fn Leg.new(from: Spot, to: Spot) -> Leg {
   claim result.from == from and result.to == to
 
-  duration = units_between(from.point.x, to.point.x) * units_between(from.point.y, to.point.y)
-    * units_between(from.height, to.height)
+  track = Segment(from.point, to.point, parts: units_between(from.height, to.height))
   Leg {
-    x: Motion(from.point.x, to.point.x, duration),
-    y: Motion(from.point.y, to.point.y, duration),
-    altitude: Motion(from.height, to.height, duration),
-    lowest_altitude: min(from.height, to.height),
-    whole: Ticks { first: 0, last: duration },
     from,
     to,
+    track,
+    altitude: Motion(from.height, to.height, track.whole.last),
+    lowest_altitude: min(from.height, to.height),
   }
-}
-
-fn Leg.point_at(self, tick: i128) -> ExactPoint {
-  spec now = Progress { flown: tick, left: @whole.last - tick }
-  proved require 0 <= tick <= @whole.last
-
-  claim place_of(result) == now.place(@from, @to)
-  claim passes(@from, @to, result)
-
-  left = @whole.last - tick
-  ExactPoint {
-    x: left * @from.point.x + tick * @to.point.x,
-    y: left * @from.point.y + tick * @to.point.y,
-    scale: @whole.last,
-  }
-}
-
-// Where the line from one point to another is first and last on the grid, if it ever is.
-pub fn ends_on_grid(grid: Grid, from: Point, to: Point) -> (ExactPoint, ExactPoint)? {
-  spec start = Spot { point: from, height: 0 }
-  spec end = Spot { point: to, height: 0 }
-
-  claim (result is not none) == any now: Progress { now.is_over(start, end, whole_area(grid)) }
-  claim if result is some((first, last)) {
-    passes(start, end, first)
-      and whole_area(grid).holds(place_of(first))
-      and passes(start, end, last)
-      and whole_area(grid).holds(place_of(last))
-  }
-
-  square = grid.whole()
-  proof track_is_where_the_leg_goes(start, end, whole_area(grid))
-  if not Widened.segment(from, to, 0).touches(square) { return none }
-
-  leg = Leg(Spot { point: from, height: 0 }, Spot { point: to, height: 0 })
-  in_rows = leg.y.narrow(leg.whole, square.south, square.north)
-  on_grid = leg.x.narrow(in_rows, square.west, square.east)
-  proof narrowed_ends_are_over_the_area(leg, whole_area(grid), in_rows, on_grid)
-  (leg.point_at(on_grid.first), leg.point_at(on_grid.last))
 }
 
 // The part of the leg that's below the floor of a cell that it touches.
@@ -142,7 +55,7 @@ fn Leg.stretch_below(self, floors: Floors, column: Int, row: Int) -> Stretch? {
   proved require track_of(@from, @to).touches(area)
 
   claim (result is not none) == dips_in_cell(floors, @from, @to, column, row)
-  claim if result is some(stretch) { stretch.ticks.are_within(@whole) }
+  claim if result is some(stretch) { stretch.ticks.are_within(@track.whole) }
 
   peak = floors.peak(column, row)
   floor = floors.floor_of(peak)
@@ -151,11 +64,9 @@ fn Leg.stretch_below(self, floors: Floors, column: Int, row: Int) -> Stretch? {
   proof high_legs_never_dip(@from, @to, area, floor)
   if @lowest_altitude >= floor { return none }
 
-  grid = floors.grid
-  in_row = @y.narrow(@whole, grid.rows.edge(row), grid.rows.edge(row + 1))
-  in_cell = @x.narrow(in_row, grid.columns.edge(column), grid.columns.edge(column + 1))
+  in_cell = @track.ticks_over(floors.grid.square(column, row))
   lowest = @altitude.at(if @altitude.direction < 0 { in_cell.last } else { in_cell.first })
-  proof lowest_tick_decides(self, @from, @to, area, in_row, in_cell, lowest, floor)
+  proof lowest_tick_decides(self, area, in_cell, lowest, floor)
   if lowest >= floor { return none }
 
   Stretch {
@@ -197,19 +108,21 @@ fn add_stretch(floors: Floors, edit stretches: List<Stretch>, next: Stretch) {
 fn leg_dips(floors: Floors, number: Int, from: Spot, to: Spot) -> List<Dip> {
   claim result.is_empty() == never_dips(floors, from, to)
   claim every dip in result {
-    dip.leg == number and passes(from, to, dip.from) and passes(from, to, dip.to)
+    dip.leg == number
+      and passes(from.point, to.point, dip.from)
+      and passes(from.point, to.point, dip.to)
   }
 
   proof dips_only_on_the_track(floors, from, to)
   leg = Leg(from, to)
-  track = Widened.segment(from.point, to.point, 0)
-  rows = track.rows(floors.grid)
+  path = Widened.segment(from.point, to.point, 0)
+  rows = path.rows(floors.grid)
   var pieces = List<Stretch>()
   for row in rows.first..rows.end {
     invariant pieces.is_empty() == no_dip_before(floors, from, to, 0, row)
-    invariant all_within(pieces, leg.whole)
+    invariant all_within(pieces, leg.track.whole)
 
-    columns = track.columns(floors.grid, row)
+    columns = path.columns(floors.grid, row)
     for column in columns.first..columns.end {
       invariant pieces.is_empty() == no_dip_before(floors, from, to, column, row)
 
@@ -223,15 +136,15 @@ fn leg_dips(floors: Floors, number: Int, from: Spot, to: Spot) -> List<Dip> {
   var stretches = List<Stretch>()
   for index, piece in pieces.sorted_by(each => each.ticks.first) {
     invariant stretches.is_empty() == (index == 0)
-    invariant all_within(stretches, leg.whole)
+    invariant all_within(stretches, leg.track.whole)
 
     add_stretch(floors, edit stretches, piece)
   }
 
   stretches.map(stretch => Dip {
     leg: number,
-    from: leg.point_at(stretch.ticks.first),
-    to: leg.point_at(stretch.ticks.last),
+    from: leg.track.point_at(stretch.ticks.first),
+    to: leg.track.point_at(stretch.ticks.last),
     worst: stretch.worst,
   })
 }

@@ -23,6 +23,11 @@ pub spec fn area_of(square: Square) -> Area {
   Area { west: square.west, east: square.east, south: square.south, north: square.north }
 }
 
+pub spec fn whole_area(grid: Grid) -> Area {
+  last = cell(grid, grid.columns.count - 1, grid.rows.count - 1)
+  Area { ..last, west: grid.columns.start, south: grid.rows.start }
+}
+
 // The place at x / scale, y / scale.
 pub spec data Place { x: Int, y: Int, scale: Int }
 

@@ -17,5 +17,5 @@ proof fn dips_by_its_ends(from: Spot, to: Spot, area: Area, floor: Int) {
     dips_over(from, to, area, floor)
   }
 
-  track_is_where_the_leg_goes(from, to, area)
+  segments.touches_what_it_passes_over(from.point, to.point, area)
 }
