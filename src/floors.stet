@@ -421,12 +421,10 @@ pub fn Floors.higher(self, one: Peak, other: Peak) -> Peak {
     return if other.drop < one.drop { other } else { one }
   }
 
-  rival = @obstacles[other.source]
-  if rival.shape.highest() - other.drop > height_to_beat(@obstacles, rival, one) {
-    other
-  } else {
-    one
-  }
+  (holder, rival) = (@obstacles[one.source], @obstacles[other.source])
+  held = holder.required_altitude() - one.drop
+  altitude = rival.required_altitude() - other.drop
+  if altitude > held or (altitude == held and rival.name < holder.name) { other } else { one }
 }
 
 // Whether the peak is that of a cell in the rectangle, and as high as each that comes before this

@@ -6,8 +6,12 @@
 // hidden slope still costs only a few tests of bits.
 part of floors
 
-// The greatest height at which the obstacle still wouldn't take a cell from its peak. A source
-// that's past the last obstacle means that the cell has none yet.
+// What a cell holds until some obstacle touches it. An optional Peak would take more memory for
+// every cell. Land touches them all, so none of these is left in a finished Floors.
+fn placeholder(obstacles: [Obstacle]) -> Peak { Peak { source: u32(obstacles.size) } }
+
+// The greatest height at which the obstacle still wouldn't take a cell from its peak. Any height
+// takes it from the placeholder.
 inline fn height_to_beat(obstacles: [Obstacle], obstacle: Obstacle, peak: Peak) -> Int {
   claim result == to_beat(obstacles, obstacle, peak)
 
@@ -106,10 +110,7 @@ fn draw_level_peaks(
   var cells = List.filled(peaks.size, u32(0))
   strip = draw_levels(grid, rows, obstacles, bounds, edit cells)
   for index, source in cells {
-    peaks[index] = Peak {
-      source: if strip.vacancies.has(index) { u32(obstacles.size) } else { source },
-    }
-
+    peaks[index] = if strip.vacancies.has(index) { placeholder(obstacles) } else { Peak { source } }
     proof the_first_level_one_leads(obstacles, peaks[index], area_at(grid, rows, index))
   }
 }
