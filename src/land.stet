@@ -99,18 +99,14 @@ fn survey(grid: Grid, obstacles: [Obstacle]) -> BareCells? {
   if obstacles.any(obstacle => obstacle.shape is :ground(_)) { return none }
 
   bounds = parallel.map(obstacles, obstacle => bounds_of(grid, obstacle))
-  height = grid.rows.count.ceil_div(max_strips)
-  strips = parallel.filled_by(grid.rows.count.ceil_div(height), index => {
-    rows = Span { first: index * height, end: min((index + 1) * height, grid.rows.count) }
-    survey_strip(grid, rows, obstacles, bounds)
-  })
+  strips = map_strips(grid, rows => survey_strip(grid, rows, obstacles, bounds))
 
   // Each strip is north of those before it, so its first bare cell comes ahead of theirs.
   var found: BareCells? = none
   for index, strip in strips {
     invariant is_survey_of(found, obstacles, grid, Span {
       first: 0,
-      end: min(index * height, grid.rows.count),
+      end: min(index * strip_height(grid), grid.rows.count),
     })
 
     if strip is some(bare) {

@@ -63,11 +63,8 @@ fn draw_sources(grid: Grid, obstacles: [Obstacle], bounds: [Bounds]) -> List<u32
   claim result.size == grid.columns.count * grid.rows.count
   claim every index, source in result { is_first_to_touch(obstacles, source, cell_at(grid, index)) }
 
-  width = grid.columns.count
-  height = grid.rows.count.ceil_div(max_strips)
   var sources = List.filled(grid.cell_count(), u32(0))
-  sources.parallel_chunks(height * width, (start, edit cells) => {
-    rows = Span { first: start / width, end: (start + cells.size) / width }
+  for_each_strip(grid, edit sources, (rows, edit cells) => {
     draw_strip(grid, rows, obstacles, bounds, edit cells)
   })
 

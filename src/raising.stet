@@ -152,15 +152,8 @@ fn draw_peaks(grid: Grid, obstacles: [Obstacle], bounds: [Bounds]) -> List<Peak>
   claim result.size == grid.columns.count * grid.rows.count
   claim every index, peak in result { leads(obstacles, peak, obstacles.size, cell_at(grid, index)) }
 
-  width = grid.columns.count
-  height = grid.rows.count.ceil_div(max_strips)
   var peaks = List.filled(grid.cell_count(), Peak { source: 0 })
-  peaks.parallel_chunks(height * width, (start, edit cells) => {
-    invariant every index in 0..min(start, peaks.size) {
-      leads(obstacles, peaks[index], obstacles.size, cell_at(grid, index))
-    }
-
-    rows = Span { first: start / width, end: (start + cells.size) / width }
+  for_each_strip(grid, edit peaks, (rows, edit cells) => {
     draw_sloped_strip(grid, rows, obstacles, bounds, edit cells)
   })
 

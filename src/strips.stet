@@ -1,4 +1,5 @@
-// A strip of rows, which one core draws, and the bounds that let it skip what's elsewhere.
+// Cuts the grid into strips of rows, which are drawn on all cores. Bounds let a strip skip the
+// shapes that are elsewhere.
 part of floors
 
 // Each strip looks through all the obstacles, so there shouldn't be more than the cores need.
@@ -9,6 +10,30 @@ type Strip { grid: Grid, rows: Span, vacancies: Vacancies }
 
 // A rectangle of cells that a shape stays within.
 type Bounds { columns: Span, rows: Span }
+
+// Every strip has this many rows, except that the northmost may have fewer.
+fn strip_height(grid: Grid) -> Int { grid.rows.count.ceil_div(max_strips) }
+
+// The rows of a strip. Strips are counted from the south.
+fn strip_rows(grid: Grid, index: Int) -> Span {
+  height = strip_height(grid)
+  Span { first: index * height, end: min((index + 1) * height, grid.rows.count) }
+}
+
+// Returns an answer for each strip.
+inline fn map_strips<T>(grid: Grid, answer: pure fn(Span) -> T) -> List<T> {
+  count = grid.rows.count.ceil_div(strip_height(grid))
+  parallel.filled_by(count, index => answer(strip_rows(grid, index)))
+}
+
+// Gives `draw` each strip's rows, and its share of the whole grid's cells.
+inline fn for_each_strip<T>(grid: Grid, edit cells: [T], draw: pure fn(Span, edit [T])) {
+  size = strip_height(grid) * grid.columns.count
+  cells.parallel_chunks(
+    size,
+    (start, edit share) => draw(strip_rows(grid, start / size), edit share),
+  )
+}
 
 fn bounds_around(grid: Grid, points: [Point], margin: Margin) -> Bounds {
   claim result.columns.first >= 0 and result.columns.end <= grid.columns.count
