@@ -63,14 +63,14 @@ pub fn Floors.new(grid: Grid, step: Step, take unranked: List<Obstacle>) -> Floo
   claim succeeds == has_land_in(old unranked, grid, grid.rows.all())
   claim if fails BareCells(bare) { bare.describes(old unranked, grid, grid.rows.all()) }
 
-  if survey(grid, unranked) is some(bare) { fail bare }
+  if survey_grid(grid, unranked) is some(bare) { fail bare }
 
   obstacles = ranked(unranked)
   bounds = parallel.map(obstacles, obstacle => bounds_of(grid, obstacle))
   cells: Cells = if obstacles.all(obstacle => obstacle.top is :level) {
-    :level(draw_sources(grid, obstacles, bounds))
+    :level(draw_level_grid(grid, obstacles, bounds))
   } else {
-    :sloped(draw_peaks(grid, obstacles, bounds))
+    :sloped(draw_sloped_grid(grid, obstacles, bounds))
   }
 
   proof every_cell_has_its_peak(cells, obstacles, grid)

@@ -270,7 +270,7 @@ fn cells_drawn_in_little_memory(outline: Outline, grid: Grid) -> List<u32> {
   tasks.isolated(limits: tasks.Limits { memory: 16 << 20 }, () => {
     var cells = List.filled(grid.cell_count(), u32(0))
     bounds = obstacles.map(obstacle => bounds_of(grid, obstacle))
-    draw_strip(grid, grid.rows.all(), obstacles, bounds, edit cells)
+    draw_level_strip(grid, grid.rows.all(), obstacles, bounds, edit cells)
     cells
   })
 }

@@ -92,7 +92,7 @@ fn survey_strip(grid: Grid, rows: Span, obstacles: [Obstacle], bounds: [Bounds])
   strip.vacant_cells()
 }
 
-fn survey(grid: Grid, obstacles: [Obstacle]) -> BareCells? {
+fn survey_grid(grid: Grid, obstacles: [Obstacle]) -> BareCells? {
   claim (result is none) == has_land_in(obstacles, grid, grid.rows.all())
   claim if result is some(bare) { bare.describes(obstacles, grid, grid.rows.all()) }
 

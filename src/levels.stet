@@ -15,8 +15,8 @@ spec fn is_first_to_touch(obstacles: [Obstacle], source: Int, area: Area) -> Boo
     and every earlier in 0..source { not is_level_at(obstacles[earlier], area) }
 }
 
-// Draws the level obstacles. The cells that none of them touches are left vacant.
-fn draw_levels(
+// The cells that no level obstacle touches are left vacant. A strip with slopes starts here too.
+fn fill_with_levels(
   grid: Grid,
   rows: Span,
   obstacles: [Obstacle],
@@ -43,7 +43,13 @@ fn draw_levels(
   strip
 }
 
-fn draw_strip(grid: Grid, rows: Span, obstacles: [Obstacle], bounds: [Bounds], edit cells: [u32]) {
+fn draw_level_strip(
+  grid: Grid,
+  rows: Span,
+  obstacles: [Obstacle],
+  bounds: [Bounds],
+  edit cells: [u32],
+) {
   proved require rows.is_part_of(grid.rows)
     and cells.size == (rows.end - rows.first) * grid.columns.count
   proved require are_bounds_of(bounds, obstacles, grid)
@@ -52,12 +58,13 @@ fn draw_strip(grid: Grid, rows: Span, obstacles: [Obstacle], bounds: [Bounds], e
     is_first_to_touch(obstacles, source, cell_at(grid, rows.first * grid.columns.count + index))
   }
 
-  strip = draw_levels(grid, rows, obstacles, bounds, edit cells)
+  strip = fill_with_levels(grid, rows, obstacles, bounds, edit cells)
   if strip.vacancies.count > 0 { panic("land touches every cell") }
   proof full_strip_is_done(strip, cells, obstacles, obstacles.size)
 }
 
-fn draw_sources(grid: Grid, obstacles: [Obstacle], bounds: [Bounds]) -> List<u32> {
+// Each cell's source, in a scene with no slopes.
+fn draw_level_grid(grid: Grid, obstacles: [Obstacle], bounds: [Bounds]) -> List<u32> {
   proved require are_bounds_of(bounds, obstacles, grid)
 
   claim result.size == grid.columns.count * grid.rows.count
@@ -65,7 +72,7 @@ fn draw_sources(grid: Grid, obstacles: [Obstacle], bounds: [Bounds]) -> List<u32
 
   var sources = List.filled(grid.cell_count(), u32(0))
   for_each_strip(grid, edit sources, (rows, edit cells) => {
-    draw_strip(grid, rows, obstacles, bounds, edit cells)
+    draw_level_strip(grid, rows, obstacles, bounds, edit cells)
   })
 
   sources

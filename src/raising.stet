@@ -1,4 +1,4 @@
-// Draws a strip of a scene that has sloped triangles.
+// Draws a scene that has sloped triangles.
 //
 // A slope's rank only says how high it can get, so the first to touch a cell needn't set it. The
 // level obstacles are drawn first, as usual. Then the slopes raise cells, from the highest rank
@@ -93,8 +93,8 @@ fn Strip.raise(edit self, edit peaks: [Peak], obstacles: [Obstacle], source: u32
   }
 }
 
-// Gives each cell the first level obstacle that touches it, if any does.
-fn draw_level_peaks(
+// Gives each cell the first level obstacle that touches it, or else the placeholder.
+fn start_from_levels(
   grid: Grid,
   rows: Span,
   obstacles: [Obstacle],
@@ -108,7 +108,7 @@ fn draw_level_peaks(
   claim every index, peak in peaks { leads(obstacles, peak, 0, area_at(grid, rows, index)) }
 
   var cells = List.filled(peaks.size, u32(0))
-  strip = draw_levels(grid, rows, obstacles, bounds, edit cells)
+  strip = fill_with_levels(grid, rows, obstacles, bounds, edit cells)
   for index, source in cells {
     peaks[index] = if strip.vacancies.has(index) { placeholder(obstacles) } else { Peak { source } }
     proof the_first_level_one_leads(obstacles, peaks[index], area_at(grid, rows, index))
@@ -130,7 +130,7 @@ fn draw_sloped_strip(
     leads(obstacles, peak, obstacles.size, cell_at(grid, rows.first * grid.columns.count + index))
   }
 
-  draw_level_peaks(grid, rows, obstacles, bounds, edit peaks)
+  start_from_levels(grid, rows, obstacles, bounds, edit peaks)
   var strip = Strip { grid, rows, vacancies: Vacancies(peaks.size) }
   for index, each in bounds {
     invariant strip.has_raised(peaks, obstacles, index, 0, rows.first)
@@ -146,7 +146,8 @@ fn draw_sloped_strip(
   proof raised_strip_is_done(strip, peaks, obstacles)
 }
 
-fn draw_peaks(grid: Grid, obstacles: [Obstacle], bounds: [Bounds]) -> List<Peak> {
+// Each cell's peak, in a scene with slopes.
+fn draw_sloped_grid(grid: Grid, obstacles: [Obstacle], bounds: [Bounds]) -> List<Peak> {
   proved require are_bounds_of(bounds, obstacles, grid) and is_ranked(obstacles)
 
   claim result.size == grid.columns.count * grid.rows.count
