@@ -4,7 +4,7 @@
 // looks for cells with no land. Then levels.stet draws the level obstacles, and raising.stet adds
 // any slopes. filling.stet draws one shape for land.stet and levels.stet.
 part filling, floor_rules, land, levels, raising, strips
-part proofs/floors, proofs/land, proofs/raising
+part proofs/filling, proofs/floors, proofs/land, proofs/levels, proofs/raising, proofs/strips
 
 import parallel
 import ./faces

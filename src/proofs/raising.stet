@@ -151,34 +151,3 @@ proof fn raised_strip_is_done(strip: Strip, peaks: [Peak], obstacles: [Obstacle]
     leads(obstacles, peak, obstacles.size, cell_at(grid, rows.first * grid.columns.count + index))
   }
 }
-
-proof fn every_cell_has_its_peak(cells: Cells, obstacles: [Obstacle], grid: Grid) {
-  require is_ranked(obstacles), has_land_in(obstacles, grid, grid.rows.all())
-  require cells.size() == grid.columns.count * grid.rows.count
-  require match cells {
-    :level(sources) => (every obstacle in obstacles { obstacle.top is :level })
-      and every index, source in sources {
-        is_first_to_touch(obstacles, source, cell_at(grid, index))
-      }
-    :sloped(peaks) => every index, peak in peaks {
-      leads(obstacles, peak, obstacles.size, cell_at(grid, index))
-    }
-  }
-
-  claim every index in 0..cells.size() {
-    is_peak_of(obstacles, cells.peak(index), cell_at(grid, index))
-  }
-}
-
-proof fn the_floor_rounds_its_peak(floors: Floors, column: Int, row: Int) {
-  spec area = cell(floors.grid, column, row)
-  spec floor = floors.floor_at(column, row)
-
-  require floors.grid.has_cell(column, row)
-
-  claim is_peak_of(floors.obstacles, floors.peak_at(column, row), area)
-  claim floor % floors.step == 0
-  claim floor - floors.step
-    < floors.obstacles[floors.source_at(column, row)].altitude_for(area)
-    <= floor
-}
