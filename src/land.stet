@@ -92,6 +92,12 @@ fn survey_strip(grid: Grid, rows: Span, obstacles: [Obstacle], bounds: [Bounds])
   strip.vacant_cells()
 }
 
+// Adds a strip's bare cells to those south of it. Its first one comes ahead of theirs.
+fn joined(south: BareCells?, north: BareCells?) -> BareCells? {
+  bare = north else return south
+  BareCells { ..bare, count: bare.count + (south?.count else 0) }
+}
+
 fn survey_grid(grid: Grid, obstacles: [Obstacle]) -> BareCells? {
   claim (result is none) == has_land_in(obstacles, grid, grid.rows.all())
   claim if result is some(bare) { bare.describes(obstacles, grid, grid.rows.all()) }
@@ -100,8 +106,6 @@ fn survey_grid(grid: Grid, obstacles: [Obstacle]) -> BareCells? {
 
   bounds = parallel.map(obstacles, obstacle => bounds_of(grid, obstacle))
   strips = map_strips(grid, rows => survey_strip(grid, rows, obstacles, bounds))
-
-  // Each strip is north of those before it, so its first bare cell comes ahead of theirs.
   var found: BareCells? = none
   for index, strip in strips {
     invariant is_survey_of(found, obstacles, grid, Span {
@@ -109,9 +113,8 @@ fn survey_grid(grid: Grid, obstacles: [Obstacle]) -> BareCells? {
       end: min(index * strip_height(grid), grid.rows.count),
     })
 
-    if strip is some(bare) {
-      found = BareCells { ..bare, count: bare.count + (found?.count else 0) }
-    }
+    proof surveys_join(found, strip, obstacles, grid, strip_rows(grid, index))
+    found = joined(found, strip)
   }
 
   found

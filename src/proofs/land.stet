@@ -2,6 +2,8 @@
 part of floors
 
 spec fn is_survey_of(found: BareCells?, obstacles: [Obstacle], grid: Grid, rows: Span) -> Bool {
+  opaque
+
   if found is some(bare) { return bare.describes(obstacles, grid, rows) }
   has_land_in(obstacles, grid, rows) and bare_in(obstacles, grid, rows) == 0
 }
@@ -65,4 +67,18 @@ proof fn flags_count_the_bare(flags: [Bool], obstacles: [Obstacle], grid: Grid, 
   if flags.size > 0 {
     flags_count_the_bare(flags[..flags.size - 1], obstacles, grid, start)
   }
+}
+
+proof fn surveys_join(
+  south: BareCells?,
+  north: BareCells?,
+  obstacles: [Obstacle],
+  grid: Grid,
+  rows: Span,
+) {
+  require 0 <= rows.first <= rows.end
+  require is_survey_of(south, obstacles, grid, Span { first: 0, end: rows.first })
+  require is_survey_of(north, obstacles, grid, rows)
+
+  claim is_survey_of(joined(south, north), obstacles, grid, Span { first: 0, end: rows.end })
 }
