@@ -111,7 +111,6 @@ fn start_from_levels(
   strip = fill_with_levels(grid, rows, obstacles, bounds, edit cells)
   for index, source in cells {
     peaks[index] = if strip.vacancies.has(index) { placeholder(obstacles) } else { Peak { source } }
-    proof the_first_level_one_leads(obstacles, peaks[index], area_at(grid, rows, index))
   }
 }
 

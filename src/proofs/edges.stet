@@ -112,6 +112,8 @@ proof fn walk_is_past_the_tangent(edge: Face, area: Area, height: Int, gaps: Gap
   (from, to, climbed) = (edge.a.point, edge.b.point, height - edge.a.height)
   place = edge.outline().place(walk)
   (x, y) = (from.x * rise + (to.x - from.x) * climbed, from.y * rise + (to.y - from.y) * climbed)
+
+  // The place stays within all four sides of the area when both are scaled by the rise.
   mul_monotonic(area.west * scale, place.x, rise)
   mul_monotonic(place.x, area.east * scale, rise)
   mul_monotonic(area.south * scale, place.y, rise)

@@ -128,7 +128,6 @@ proof fn rows_crossed(
     }
   }
 
-  first_rows_keep_order(axis, low, high)
   first_rows_keep_order(axis, south, south_edge(axis, rows.first))
   first_rows_keep_order(axis, north, south_edge(axis, rows.end))
   first_row_of_an_edge(axis, rows.first)

@@ -64,14 +64,6 @@ proof fn row_has_its_columns(strip: Strip, row: Int) {
   }
 }
 
-proof fn the_first_level_one_leads(obstacles: [Obstacle], peak: Peak, area: Area) {
-  require is_ranked(obstacles), peak.drop == 0
-  require is_first_to_touch(obstacles, peak.source, area)
-    or (peak.source >= obstacles.size and every other in obstacles { not is_level_at(other, area) })
-
-  claim leads(obstacles, peak, 0, area)
-}
-
 proof fn no_later_slope_takes_the_cell(
   obstacles: [Obstacle],
   peak: Peak,

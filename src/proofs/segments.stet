@@ -151,7 +151,6 @@ proof fn narrowing_finds_the_area(segment: Segment, area: Area, in_rows: Ticks, 
 
   claim segment.is_over_during(in_area, area)
 
-  touching.touches_only_nearby(wide_segment(from, to, 0), area)
   prove every now: Progress {
     if now.is_over(from, to, area) {
       in_area.first <= in_area.last and in_area.has(now, segment.whole.last)

@@ -67,6 +67,8 @@ proof fn the_highest_edge_decides(
   faces.rises_with_a_piece(edges[2].face(), faces.edge(face.c, face.a, face.margin), area, third)
   faces.rises_above_lower(edges[0].face(), area, third, first)
   faces.rises_above_lower(edges[1].face(), area, third, second)
+
+  // Whichever of the three edges gets that high, the face does too.
   faces.rises_with_a_piece(face, edges[0].face(), area, third - 1)
   faces.rises_with_a_piece(face, edges[1].face(), area, third - 1)
   faces.rises_with_a_piece(face, edges[2].face(), area, third - 1)
